@@ -1,0 +1,95 @@
+// Recognizes the forbidden sequences in a stream, one symbol at a time, with an Aho-Corasick
+// automaton. A node stands for the longest ending of the stream that begins a forbidden sequence.
+
+pub const root = 0
+
+pub type Matcher {
+  // Each symbol's column in `next`. The symbols that no sequence has all share column 0.
+  columns: [u16; 256],
+
+  // The node that follows each node, by column.
+  next: List<List<Size>>,
+
+  // For each node, whether the stream now ends with a forbidden sequence.
+  matches: List<Bool>,
+}
+
+pub fn Matcher.new(forbidden: [List<u8>]) -> Matcher {
+  (columns, width) = assign_columns(forbidden)
+  (next, fallbacks) = build_nodes(forbidden, columns, width)
+
+  var matches = List.filled(next.size, false)
+  for sequence in forbidden {
+    var node = root
+    for symbol in sequence { node = next[node][columns[symbol]] }
+    matches[node] = true
+  }
+
+  // A forbidden sequence may also be the ending of a longer one's beginning.
+  for node in 1..next.size {
+    if matches[fallbacks[node]] { matches[node] = true }
+  }
+
+  Matcher { columns, next, matches }
+}
+
+pub fn Matcher.node_count(self) -> Size { @next.size }
+
+pub fn Matcher.step(self, node: Size, symbol: u8) -> Size { @next[node][@columns[symbol]] }
+
+pub fn Matcher.is_match(self, node: Size) -> Bool { @matches[node] }
+
+// Returns each symbol's column, and the number of columns.
+fn assign_columns(forbidden: [List<u8>]) -> ([u16; 256], Size) {
+  var is_used = [false; 256]
+  for sequence in forbidden {
+    for symbol in sequence { is_used[symbol] = true }
+  }
+
+  var columns = [u16(0); 256], width = 1
+  for symbol in 0..256 {
+    if is_used[symbol] {
+      columns[symbol] = u16(width)
+      width += 1
+    }
+  }
+
+  (columns, width)
+}
+
+// A node whose row isn't built yet. It stands for the first `depth` symbols of these sequences.
+data Prefix { depth: Size, sequences: List<Size> }
+
+// Returns each node's row, and its fallback, which is the node for its next shorter ending. Nodes
+// are numbered shortest first, so a row can start as a copy of its fallback's.
+fn build_nodes(
+  forbidden: [List<u8>],
+  columns: [u16; 256],
+  width: Size,
+) -> (List<List<Size>>, List<Size>) {
+  var next = List<List<Size>>(), fallbacks: List<Size> = [root]
+  var prefixes: List<Prefix> = [
+    Prefix { depth: 0, sequences: List.filled_by(forbidden.size, i => i) },
+  ]
+  while next.size < fallbacks.size {
+    node = next.size
+    depth = prefixes[node].depth
+    first_child = fallbacks.size
+    var row = if node == root { List<Size>.filled(width, root) } else { copy next[fallbacks[node]] }
+    for index in replace(edit prefixes[node].sequences, []) {
+      symbol = forbidden[index].get(depth) else continue
+      column = columns[symbol]
+      if row[column] < first_child {
+        fallbacks.push(row[column])
+        prefixes.push(Prefix { depth: depth + 1, sequences: [] })
+        row[column] = fallbacks.size - 1
+      }
+
+      prefixes[row[column]].sequences.push(index)
+    }
+
+    next.push(row)
+  }
+
+  (next, fallbacks)
+}
