@@ -1,0 +1,66 @@
+// A slow, plain version of the package, written from SPEC.md. It works on the streams themselves,
+// and calls none of the package's code.
+
+pub data Model { alphabet: List<u8>, forbidden: List<List<u8>> }
+
+pub fn Model.is_clean(self, stream: [u8]) -> Bool {
+  stream.all(symbol => @alphabet.has(symbol))
+    and not @forbidden.any(sequence => stream.contains(sequence))
+}
+
+// Returns as much of a stream's end as can matter to what follows it.
+pub fn Model.ending(self, stream: [u8]) -> List<u8> {
+  longest = @forbidden.map(sequence => sequence.size).max() else 1
+  copy stream.last_items(longest - 1)
+}
+
+// Whether a stream is clean, and can be made as long as we like.
+pub fn Model.is_allowed(self, stream: [u8]) -> Bool {
+  var trail = List<List<u8>>(), given_up = Set<List<u8>>()
+  @is_clean(stream) and @goes_on(@ending(stream), edit trail, edit given_up)
+}
+
+// A stream that comes back to an ending that it had before can repeat that part forever.
+fn Model.goes_on(
+  self,
+  ending: List<u8>,
+  edit trail: List<List<u8>>,
+  edit given_up: Set<List<u8>>,
+) -> Bool {
+  if trail.has(ending) { return true }
+  if given_up.has(ending) { return false }
+  trail.push(ending)
+  for symbol in @alphabet {
+    longer = ending + [symbol]
+    if @is_clean(longer) and @goes_on(@ending(longer), edit trail, edit given_up) { return true }
+  }
+
+  _ = trail.pop()
+  given_up.add(ending)
+  false
+}
+
+// Lists the blocks that may follow a stream, in dictionary order.
+pub fn Model.blocks_after(self, stream: [u8], length: Int) -> List<List<u8>> {
+  var blocks: List<List<u8>> = [[]]
+  for _ in 0..length {
+    blocks = blocks.flat_map(block => @alphabet.map(symbol => block + [symbol]))
+  }
+
+  ending = @ending(stream)
+  blocks.filter(block => @is_allowed(ending + block)).sorted()
+}
+
+// Lists the ending of every allowed stream, including the empty one.
+pub fn Model.endings(self) -> List<List<u8>> {
+  var endings: List<List<u8>> = [[]], done = 0
+  while done < endings.size {
+    for block in @blocks_after(endings[done], 1) {
+      _ = endings.push_unique(@ending(endings[done] + block))
+    }
+
+    done += 1
+  }
+
+  endings
+}
