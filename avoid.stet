@@ -1,3 +1,111 @@
 // Encodes any data as a stream of symbols that never contains a forbidden sequence.
 
 pub module
+
+import big { Nat }
+import codec
+import ./blocks { Blocks }
+import ./machine { Machine }
+
+// A way to encode data under one set of constraints. Making one takes much longer than encoding a
+// short message, so keep it.
+pub type Code {
+  pub readonly alphabet: List<u8>,
+  pub readonly forbidden: List<List<u8>>,
+  pub readonly bits_per_block: Size,
+  blocks: Blocks,
+}
+
+// Why no code was made. An index is a position in the list of forbidden sequences.
+pub type Refused =
+  | bad_block_length(Int)
+  | repeated_symbol(u8)
+  | empty_sequence(Size)
+  | sequence_outside_alphabet(Size)
+  | only_dead_ends
+  | no_capacity(List<u8>)  // Only one block may follow these symbols.
+
+Refused is Shown {
+  fn text(self) -> Text {
+    match self {
+      :bad_block_length(length) => "a block can't have {length} symbols"
+      :repeated_symbol(symbol) => "the alphabet has {quoted([symbol])} more than once"
+      :empty_sequence(index) => "the forbidden sequence at index {index} is empty"
+      :sequence_outside_alphabet(index) =>
+        "the forbidden sequence at index {index} has a symbol that isn't in the alphabet"
+      :only_dead_ends => "there's no capacity, since every stream runs into a dead end"
+      :no_capacity(stream) => "there's no capacity, since only one block may come {place(stream)}"
+    }
+  }
+}
+
+// Each byte of `alphabet` is a symbol, and their order doesn't matter. `block_length` is in
+// symbols.
+pub fn Code.new(alphabet: [u8], forbidden: [List<u8>], block_length: Int) -> Code fails Refused {
+  if block_length < 1 or block_length >= Size.max_items() { fail :bad_block_length(block_length) }
+  check_symbols(alphabet, forbidden)
+
+  blocks = Blocks(Machine(alphabet, forbidden) else fail :only_dead_ends, block_length)
+  tightest = blocks.tightest_state()
+  bits_per_block = blocks.count(tightest).bit_length() - 1
+  if bits_per_block < 1 { fail :no_capacity(blocks.machine.path_to(tightest)) }
+
+  Code { alphabet, forbidden, bits_per_block, blocks }
+}
+
+fn check_symbols(alphabet: [u8], forbidden: [List<u8>]) fails Refused {
+  // A repeat is a typing mistake, or comes from characters that take several bytes each.
+  for at, symbol in alphabet {
+    if alphabet[..at].has(symbol) { fail :repeated_symbol(symbol) }
+  }
+
+  for index, sequence in forbidden {
+    if sequence.is_empty() { fail :empty_sequence(index) }
+
+    // Ignoring "aaaa" in the alphabet "ACGT" would let through the "AAAA" that was meant.
+    if not sequence.all(symbol => alphabet.has(symbol)) { fail :sequence_outside_alphabet(index) }
+  }
+}
+
+// How much a code's blocks carry, and what keeps them from carrying more.
+pub data Report {
+  block_length: Size,
+  bits_per_block: Size,
+
+  // How many states can be reached, once the dead ends are removed.
+  states: Size,
+
+  // The fewest blocks that may follow any state, and a shortest stream that leads to such a state.
+  fewest_blocks: Nat,
+  fewest_after: List<u8>,
+}
+
+pub fn Code.report(self) -> Report {
+  tightest = @blocks.tightest_state()
+  Report {
+    block_length: @blocks.length,
+    bits_per_block: @bits_per_block,
+    states: @blocks.machine.state_count(),
+    fewest_blocks: @blocks.count(tightest),
+    fewest_after: @blocks.machine.path_to(tightest),
+  }
+}
+
+pub fn Report.bits_per_symbol(self) -> F64 { F64(@bits_per_block) / F64(@block_length) }
+
+Report is Shown {
+  fn text(self) -> Text {
+    """
+      symbols per block: {@block_length}
+      bits per block: {@bits_per_block} ({@bits_per_symbol().to_fixed(3)} per symbol)
+      states: {@states}
+      fewest blocks: {@fewest_blocks}, {place(@fewest_after)}
+      """
+  }
+}
+
+fn place(stream: [u8]) -> Text {
+  if stream.is_empty() { "at the start" } else { "after {quoted(stream)}" }
+}
+
+fn quoted(symbols: [u8]) -> Text { "\"{codec.escape_bytes(symbols)}\"" }

@@ -1,0 +1,96 @@
+import ./model { Model }
+import ./samples { Words, spell_all }
+
+type ShortBlock = Int where 1 <= it <= 4
+
+fn dna(block_length: Int) -> Code { Code("ACGT", ["AAAA", "CCCC", "GGGG", "TTTT"], block_length) }
+
+fn every_byte() -> List<u8> { List.filled_by(256, byte => u8(byte)) }
+
+test "the report, worked by hand" {
+  // Without "11", five symbols make 13 blocks. After a 1 the first must be 0, which leaves 8.
+  expect "{Code("01", ["11"], 5).report()}" == """
+    symbols per block: 5
+    bits per block: 3 (0.600 per symbol)
+    states: 2
+    fewest blocks: 8, after "1"
+    """
+}
+
+test "the capacity is the tightest state's, and not the start's" {
+  // Any four symbols but a run of one may start a stream, but "AAA" can't go on with an A.
+  report = dna(4).report()
+  expect report.fewest_blocks == Nat.from_u64(3 * 64 - 3) and report.fewest_after == "AAA"
+  expect report.bits_per_block == 7 and report.states == 13
+}
+
+test "counts are exact beyond 64 bits" {
+  expect Code(every_byte(), [], 100).bits_per_block == 800
+  expect Code("01", [], 64).bits_per_block == 64
+
+  // This is the 201st Fibonacci number.
+  expect "{Code("01", ["11"], 200).report().fewest_blocks}"
+    == "453973694165307953197296969697410619233826"
+}
+
+test "a dead end costs only the symbols that lead to it" {
+  expect Code("abc", ["ca", "cb", "cc"], 8).bits_per_block == 8
+}
+
+test "constraints that leave no capacity are refused" {
+  expect Code("", [], 8) fails :only_dead_ends
+  expect Code("ab", ["a", "b"], 8) fails :only_dead_ends
+  expect Code("a", [], 8) fails Refused.no_capacity("")
+  expect Code("ab", ["aa", "bb"], 8) fails Refused.no_capacity("a")
+}
+
+test "a refusal for capacity can be mended by a longer block, or by forbidding what it names" {
+  expect Code("01", ["11"], 1) fails Refused.no_capacity("1")
+  expect Code("01", ["11"], 2).bits_per_block == 1
+
+  expect Code("abc", ["ca", "cb"], 8) fails Refused.no_capacity("c")
+  expect Code("abc", ["ca", "cb", "c"], 8).bits_per_block == 8
+}
+
+test "mistakes in the constraints are refused" {
+  expect Code("ab", [], 0) fails :bad_block_length(0)
+  expect Code("ab", [], -1) fails :bad_block_length(-1)
+  expect Code("ab", [], Int.max_value()) fails :bad_block_length(_)
+  expect Code("aba", [], 8) fails :repeated_symbol('a')
+  expect Code("αβ", [], 8) fails :repeated_symbol(0xce)
+  expect Code("ab", ["aaa", ""], 8) fails :empty_sequence(1)
+  expect Code("ACGT", ["AAAA", "cccc"], 8) fails :sequence_outside_alphabet(1)
+}
+
+test "a refusal's message shows any symbol safely" {
+  expect "{Refused.no_capacity([0x1b, 'a'])}"
+    == `there's no capacity, since only one block may come after "\x1ba"`
+}
+
+fn expect_capacity_of_model(model: Model, length: Int) {
+  counts = model.endings().map(ending => model.blocks_after(ending, length).size)
+  fewest = counts.min() else panic("the empty stream is always listed")
+  if fewest == 0 {
+    expect Code(model.alphabet, model.forbidden, length) fails :only_dead_ends
+  } else if fewest == 1 {
+    expect Code(model.alphabet, model.forbidden, length) fails :no_capacity(_)
+  } else {
+    report = Code(model.alphabet, model.forbidden, length).report()
+    expect report.fewest_blocks == Nat.from_u64(u64(fewest))
+    expect 1 << report.bits_per_block <= fewest < 2 << report.bits_per_block
+    expect model.blocks_after(report.fewest_after, length).size == fewest
+  }
+}
+
+test "the capacity is the model's" (words: Words, length: ShortBlock) {
+  expect_capacity_of_model(Model { alphabet: "abc", forbidden: spell_all(words) }, length)
+}
+
+// Generated constraints seldom have dead ends, and many of these do.
+test "the capacity is the model's for every set of three-bit sequences" {
+  for set in 0..256 {
+    chosen = [0, 1, 2, 3, 4, 5, 6, 7].filter(bits => (set >> bits) & 1 == 1)
+    forbidden = chosen.map(bits => bits.to_radix(2, 3).into_bytes())
+    expect_capacity_of_model(Model { alphabet: "01", forbidden }, 4)
+  }
+}
