@@ -1,11 +1,7 @@
 import ./model { Model }
-import ./samples { Words, spell_all }
-
-type ShortBlock = Int where 1 <= it <= 4
+import ./samples { ShortBlock, Words, every_byte, spell_all }
 
 fn dna(block_length: Int) -> Code { Code("ACGT", ["AAAA", "CCCC", "GGGG", "TTTT"], block_length) }
-
-fn every_byte() -> List<u8> { List.filled_by(256, byte => u8(byte)) }
 
 test "the report, worked by hand" {
   // Without "11", five symbols make 13 blocks. After a 1 the first must be 0, which leaves 8.

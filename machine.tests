@@ -1,5 +1,5 @@
 import ./model { Model }
-import ./samples { Words, spell_all }
+import ./samples { Words, every_byte, spell_all }
 
 fn Machine.symbols_after(self, stream: [u8]) -> List<u8> {
   var state = start
@@ -34,7 +34,7 @@ test "there's no machine if every stream comes to an end" {
 }
 
 test "neighboring symbols with one target share a move" {
-  machine = built(List.filled_by(256, byte => u8(byte)), ["+++"])
+  machine = built(every_byte(), ["+++"])
   expect machine.moves.map(moves => moves.size) == [3, 3, 2]
 }
 
