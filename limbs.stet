@@ -74,7 +74,7 @@ fn leading_bits(number: [u64], top: Size) -> Int {
   (Int(limb_at(number, top)) << 24) + Int(limb_at(number, top - 1) >> 40)
 }
 
-fn limb_at(number: [u64], at: Size) -> u64 {
+pub fn limb_at(number: [u64], at: Size) -> u64 {
   if at < number.size { number[at] } else { 0 }
 }
 
