@@ -2,9 +2,13 @@
 
 pub module
 
+part messages
+
 import big { Nat }
 import codec
 import ./blocks { Blocks }
+import ./frame
+import ./limbs
 import ./machine { Machine }
 
 // A way to encode data under one set of constraints. Making one takes much longer than encoding a

@@ -28,8 +28,9 @@ pub fn cut(frame: [u8], first_bit: Size, bits: Size, edit number: List<u64>) {
 }
 
 // Part of a frame. `spare` has the bits that don't make a whole byte yet.
-pub type Assembly { bytes: List<u8> = [], spare: u64 = 0, spare_bits: Int = 0 }
-  where 0 <= spare_bits < 8
+pub type Assembly { bytes: List<u8>, spare: u64, spare_bits: Int } where 0 <= spare_bits < 8
+
+pub fn Assembly.new() -> Assembly { Assembly { bytes: [], spare: 0, spare_bits: 0 } }
 
 // Ways in which numbers can't have come from `of` and `cut`.
 pub type Malformed = bad_size | bad_padding
@@ -43,7 +44,7 @@ pub fn Assembly.add(edit self, number: [u64], bits: Size) -> List<u8>? fails Mal
 
   end = start + Int(size)
   if @spare != 0 or @bytes[end..].any(byte => byte != 0) { fail :bad_padding }
-  var data = replace(edit self, Assembly {}).bytes
+  var data = replace(edit self, Assembly()).bytes
   data.truncate(end)
   data.remove_range(0, start)
   data

@@ -21,7 +21,7 @@ test "cutting agrees with taking one bit at a time" (frame: List<u8>, first_bit:
 
 test "the data comes back with the last number, and no sooner" (data: List<u8>, bits: Bits) {
   frame = of(data)
-  var assembly = Assembly {}, number = List<u64>()
+  var assembly = Assembly(), number = List<u64>()
   for first_bit in 0..8 * frame.size by bits {
     cut(frame, first_bit, bits, edit number)
     is_last = first_bit + bits >= 8 * frame.size
@@ -31,7 +31,7 @@ test "the data comes back with the last number, and no sooner" (data: List<u8>, 
 }
 
 fn assembled(number: [u64], bits: Size) -> List<u8>? {
-  var assembly = Assembly {}
+  var assembly = Assembly()
   assembly.add(number, bits)
 }
 

@@ -47,6 +47,12 @@ pub fn trim(edit number: List<u64>) {
   while number.last() == 0 { _ = number.pop() }
 }
 
+// How many bits a number takes, without any zeros at its top.
+pub fn bit_length(number: [u64]) -> Size {
+  top = number.find_last_where(limb => limb != 0) else return 0
+  64 * top + number[top].bit_width()
+}
+
 inline fn is_less(a: [u64], b: [u64]) -> Bool {
   if a.size != b.size { return a.size < b.size }
   for at in reverse 0..a.size {

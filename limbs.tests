@@ -50,3 +50,7 @@ test "the estimate is at most one too low" (limbs: List<u64>, times: Times) {
   if unit.is_zero() or times == 0 { return }
   expect times - 1 <= estimate_quotient(product(unit, times).limbs, unit.limbs) <= times
 }
+
+test "a number's bit length is big.Nat's" (number: List<u64>) {
+  expect bit_length(number) == Nat.from_limbs(number).bit_length()
+}

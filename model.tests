@@ -64,3 +64,27 @@ pub fn Model.endings(self) -> List<List<u8>> {
 
   endings
 }
+
+// The most bits that every state can carry in a block, or 0 if there's no capacity.
+pub fn Model.capacity(self, length: Int) -> Int {
+  counts = @endings().map(ending => @blocks_after(ending, length).size)
+  var bits = 0
+  while counts.all(count => count >= 2 << bits) { bits += 1 }
+  bits
+}
+
+// Encodes data of fewer than 128 bytes to follow a stream, as README.md gives the format.
+pub fn Model.encode(self, before: [u8], data: [u8], length: Int) -> List<u8> {
+  require data.size < 128
+
+  capacity = @capacity(length)
+  bits = ([u8(data.size)] + data).flat_map(byte => List.filled_by(8, at => Int(byte >> at) % 2))
+  var stream = copy before
+  for chunk in bits.chunks(capacity) {
+    var number = 0
+    for bit in reverse chunk { number = 2 * number + bit }
+    stream.append(@blocks_after(stream, length)[number])
+  }
+
+  copy stream[before.size..]
+}

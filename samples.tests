@@ -4,6 +4,7 @@ pub type Letter = a | b | c
 pub type Word = List<Letter> where 1 <= it.size <= 4
 pub type Words = List<Word> where it.size <= 6
 pub type ShortBlock = Int where 1 <= it <= 4
+pub type ShortData = List<u8> where it.size <= 3
 
 pub fn spell(letters: [Letter]) -> List<u8> { letters.map(letter => letter.name[0]) }
 

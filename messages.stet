@@ -1,0 +1,83 @@
+// Turns data into blocks and back. Each block starts from the state that the last one ended in,
+// which is what keeps a forbidden sequence from forming across them.
+part of avoid
+
+// Why symbols can't have come from this code's encoder. An offset counts symbols from the start.
+pub type Damaged =
+  | unexpected_symbol(Size)  // It's foreign, completes a forbidden sequence or leads to a dead end.
+  | unused_block(Size)  // The block is allowed, but its number has more bits than a block carries.
+  | bad_size(Size)
+  | bad_padding(Size)
+  | truncated
+  | trailing_symbols(Size)
+
+Damaged is Shown {
+  fn text(self) -> Text {
+    match self {
+      :unexpected_symbol(offset) => "the symbol at offset {offset} isn't allowed there"
+      :unused_block(offset) => "the block at offset {offset} isn't one that this code uses"
+      :bad_size(offset) => "the block at offset {offset} has a malformed size"
+      :bad_padding(offset) => "the block at offset {offset} isn't padded with zeros"
+      :truncated => "the symbols end before the message does"
+      :trailing_symbols(offset) => "there's more after the message, at offset {offset}"
+    }
+  }
+}
+
+// Returns whole blocks that hold the data and its length.
+pub fn Code.encode(self, data: [u8]) -> List<u8> {
+  var state: Size = machine.start
+  @write_message(edit state, data)
+}
+
+// Returns the data that these symbols encode. There's no checksum, so damage that turns one message
+// into another isn't noticed.
+pub fn Code.decode(self, symbols: [u8]) -> List<u8> fails Damaged {
+  var progress = Progress {}
+  data = @read_message(edit progress, symbols) else fail :truncated
+  if progress.offset < symbols.size { fail :trailing_symbols(progress.offset) }
+  data
+}
+
+fn Code.write_message(self, edit state: Size, data: [u8]) -> List<u8> {
+  framed = frame.of(data)
+  var symbols = List<u8>(), number = List<u64>()
+  for first_bit in 0..8 * framed.size by @bits_per_block {
+    frame.cut(framed, first_bit, @bits_per_block, edit number)
+    state = @blocks.write(state, edit number, edit symbols)
+  }
+
+  symbols
+}
+
+// How far decoding has got. `offset` is how many symbols have been read.
+data Progress {
+  state: Size = machine.start,
+  offset: Size = 0,
+  assembly: frame.Assembly = frame.Assembly(),
+}
+
+// Reads on until a message is complete, or returns none when less than a block is left.
+fn Code.read_message(self, edit progress: Progress, unread: [u8]) -> List<u8>? fails Damaged {
+  var number = List<u64>()
+  for block in unread.chunks(@blocks.length) {
+    if block.size < @blocks.length { break }
+    offset = progress.offset
+    progress.state = @blocks.read(progress.state, block, edit number) catch stray {
+      fail :unexpected_symbol(offset + stray.at)
+    }
+
+    if limbs.bit_length(number) > @bits_per_block { fail :unused_block(offset) }
+    data = progress.assembly.add(number, @bits_per_block) catch problem {
+      match problem {
+        :bad_size => fail :bad_size(offset)
+        :bad_padding => fail :bad_padding(offset)
+      }
+    }
+
+    progress.offset += block.size
+    if data is not none { return data }
+  }
+
+  none
+}
