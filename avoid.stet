@@ -2,7 +2,7 @@
 
 pub module
 
-part messages
+part channel, messages
 
 import big { Nat }
 import codec
