@@ -1,6 +1,8 @@
 // The state machine of safe continuations. No move completes a forbidden sequence, every state can
 // be reached from the start, and every state has a move, so a stream can always go on.
 
+part proofs/machine
+
 import ./matcher { Matcher, root }
 
 pub const start = 0
@@ -19,11 +21,17 @@ pub type Machine {
   pub readonly moves: List<List<Move>>,
   arrivals: List<Arrival?>,
 }
+  claim are_well_formed(@moves)
 
 // Returns none if every stream runs into a dead end.
 pub fn Machine.new(alphabet: [u8], forbidden: [List<u8>]) -> Machine? {
+  claim if result is some(machine) { machine.uses_only(alphabet) }
+  claim if result is some(machine) {
+    every sequence in forbidden { sequence.is_empty() or machine.avoids(sequence) }
+  }
+
   matcher = Matcher(forbidden)
-  symbols = alphabet.sorted()
+  symbols = in_order(alphabet)
   safe = List.filled_by(matcher.node_count(), node => safe_moves(matcher, node, symbols))
   is_dead_end = find_dead_ends(safe)
   if is_dead_end[root] { return none }
@@ -33,8 +41,20 @@ pub fn Machine.new(alphabet: [u8], forbidden: [List<u8>]) -> Machine? {
   var states = List<Size?>.filled(safe.size, none), moves = List<List<Move>>()
   states[root] = start
   while moves.size < nodes.size {
+    invariant moves.size <= nodes.size and is_numbering(nodes, states, safe.size)
+    invariant mirror_safe_moves(moves, nodes, matcher, alphabet)
+
+    node = nodes[moves.size]
     var kept = List<Move>()
-    for move in safe[nodes[moves.size]] {
+    for at, move in safe[node] {
+      invariant moves.size < nodes.size and nodes[moves.size] == node
+      invariant is_numbering(nodes, states, safe.size)
+      invariant mirror_safe_moves(moves, nodes, matcher, alphabet)
+      invariant mirror_row(kept, node, nodes, matcher, alphabet)
+      invariant every earlier in kept {
+        every later in at..safe[node].size { earlier.last < safe[node][later].first }
+      }
+
       if is_dead_end[move.target] { continue }
       target = states[move.target] else nodes.size
       if target == nodes.size {
@@ -47,6 +67,14 @@ pub fn Machine.new(alphabet: [u8], forbidden: [List<u8>]) -> Machine? {
     }
 
     moves.push(kept)
+  }
+
+  prove every sequence in forbidden {
+    if not sequence.is_empty() {
+      every state in 0..moves.size { walk(moves, state, sequence) is none }
+    }
+  } by {
+    no_walk_reads(moves, nodes, matcher, alphabet, sequence)
   }
 
   Machine { moves, arrivals }
@@ -66,10 +94,52 @@ pub fn Machine.path_to(self, state: Size) -> List<u8> {
   path
 }
 
+// The state after a stream, or none if the machine has no move for one of its symbols.
+pub spec fn Machine.state_after(self, state: Int, stream: [u8]) -> Int? {
+  walk(@moves, state, stream)
+}
+
+// No state can read this sequence.
+pub spec fn Machine.avoids(self, sequence: [u8]) -> Bool {
+  every state in 0..@moves.size { @state_after(state, sequence) is none }
+}
+
+pub spec fn Machine.uses_only(self, alphabet: [u8]) -> Bool {
+  every state in 0..@moves.size {
+    every move in @moves[state] {
+      every symbol: u8 {
+        if move.first <= symbol <= move.last { alphabet.has(symbol) }
+      }
+    }
+  }
+}
+
+fn in_order(alphabet: [u8]) -> List<u8> {
+  claim is_rising(result) and every symbol in result { alphabet.has(symbol) }
+
+  var symbols = List<u8>()
+  for byte in 0..256 {
+    invariant is_rising(symbols)
+      and every symbol in symbols { symbol < byte and alphabet.has(symbol) }
+
+    if alphabet.has(u8(byte)) { symbols.push(u8(byte)) }
+  }
+
+  symbols
+}
+
 // Returns the moves from a node that don't complete a forbidden sequence. Their targets are nodes.
 fn safe_moves(matcher: Matcher, node: Size, symbols: [u8]) -> List<Move> {
+  proved require node < matcher.node_count() and is_rising(symbols)
+  claim are_in_order(result)
+  claim every move in result { is_safe(matcher, symbols, node, move, move.target) }
+
   var moves = List<Move>()
-  for symbol in symbols {
+  for at, symbol in symbols {
+    invariant are_in_order(moves)
+    invariant every move in moves { is_safe(matcher, symbols, node, move, move.target) }
+    invariant every move in moves { at > 0 and move.last <= symbols[at - 1] }
+
     target = matcher.step(node, symbol)
     if matcher.is_match(target) { continue }
     if moves.last() is some(move) and move.target == target and Int(move.last) + 1 == symbol {

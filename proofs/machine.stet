@@ -1,0 +1,157 @@
+// Why a stream that the machine can read is clean. Each state stands for one of the matcher's
+// nodes, and no move leads to a match.
+part of machine
+
+spec fn is_rising(symbols: [u8]) -> Bool {
+  every later in 0..symbols.size {
+    every earlier in 0..later { symbols[earlier] < symbols[later] }
+  }
+}
+
+pub spec fn are_in_order(moves: [Move]) -> Bool {
+  every later in 0..moves.size {
+    every earlier in 0..later { moves[earlier].last < moves[later].first }
+  }
+}
+
+spec fn are_well_formed(moves: [List<Move>]) -> Bool {
+  moves.size >= 1 and every state in 0..moves.size {
+    are_in_order(moves[state]) and every move in moves[state] { move.target < moves.size }
+  }
+}
+
+// Where a symbol leads, if one of these moves has it.
+pub spec fn target_of(moves: [Move], symbol: u8) -> Int? {
+  at = try moves.find_where(move => move.first <= symbol <= move.last)
+  Int(moves[at].target)
+}
+
+spec fn walk(moves: [List<Move>], state: Int, stream: [u8]) -> Int? {
+  last = stream.last() else return state
+  before = try walk(moves, state, stream[..stream.size - 1])
+  if 0 <= before < moves.size { target_of(moves[before], last) } else { none }
+}
+
+// Each of the move's symbols is in the alphabet, and takes the matcher from `node` to `target`,
+// which isn't a match.
+spec fn is_safe(matcher: Matcher, alphabet: [u8], node: Size, move: Move, target: Size) -> Bool {
+  node < matcher.node_count()
+    and target < matcher.node_count()
+    and not matcher.is_match(target)
+    and every symbol: u8 {
+      if move.first <= symbol <= move.last {
+        alphabet.has(symbol) and matcher.step(node, symbol) == target
+      }
+    }
+}
+
+// `nodes` has each state's node, and `states` leads back from a node to its state.
+spec fn is_numbering(nodes: [Size], states: [Size?], node_count: Int) -> Bool {
+  nodes.size >= 1
+    and states.size == node_count
+    and (every node in nodes { node < node_count })
+    and every node in 0..node_count {
+      if states[node] is some(state) { state < nodes.size and nodes[state] == node }
+    }
+}
+
+spec fn mirror_row(
+  row: [Move],
+  node: Size,
+  nodes: [Size],
+  matcher: Matcher,
+  alphabet: [u8],
+) -> Bool {
+  are_in_order(row) and every move in row {
+    move.target < nodes.size and is_safe(matcher, alphabet, node, move, nodes[move.target])
+  }
+}
+
+spec fn mirror_safe_moves(
+  moves: [List<Move>],
+  nodes: [Size],
+  matcher: Matcher,
+  alphabet: [u8],
+) -> Bool {
+  moves.size <= nodes.size and every state in 0..moves.size {
+    mirror_row(moves[state], nodes[state], nodes, matcher, alphabet)
+  }
+}
+
+proof fn walk_follows_matcher(
+  moves: [List<Move>],
+  nodes: [Size],
+  matcher: Matcher,
+  alphabet: [u8],
+  state: Int,
+  stream: [u8],
+) {
+  require moves.size == nodes.size, mirror_safe_moves(moves, nodes, matcher, alphabet)
+  require 0 <= state < nodes.size, nodes[state] < matcher.node_count()
+  claim if walk(moves, state, stream) is some(end) {
+    0 <= end < nodes.size
+      and matcher.node_after(nodes[state], stream) == nodes[end]
+      and (stream.is_empty() or not matcher.is_match(nodes[end]))
+  }
+
+  if not stream.is_empty() {
+    walk_follows_matcher(moves, nodes, matcher, alphabet, state, stream[..stream.size - 1])
+  }
+}
+
+proof fn no_walk_reads(
+  moves: [List<Move>],
+  nodes: [Size],
+  matcher: Matcher,
+  alphabet: [u8],
+  sequence: [u8],
+) {
+  require moves.size == nodes.size, mirror_safe_moves(moves, nodes, matcher, alphabet)
+  require every node in nodes { node < matcher.node_count() }
+  require not sequence.is_empty(), matcher.catches(sequence)
+  claim every state in 0..moves.size { walk(moves, state, sequence) is none } by {
+    walk_follows_matcher(moves, nodes, matcher, alphabet, state, sequence)
+  }
+}
+
+// Reading two streams in turn is the same as reading them joined.
+pub proof fn walks_join(machine: Machine, state: Int, first: [u8], second: [u8]) {
+  claim machine.state_after(state, first + second)
+    == if machine.state_after(state, first) is some(middle) {
+      machine.state_after(middle, second)
+    } else {
+      none
+    }
+
+  if not second.is_empty() { walks_join(machine, state, first, second[..second.size - 1]) }
+}
+
+pub proof fn walk_ends_in_a_state(machine: Machine, state: Int, stream: [u8]) {
+  require 0 <= state < machine.moves.size
+  claim if machine.state_after(state, stream) is some(end) { 0 <= end < machine.moves.size }
+}
+
+pub proof fn walk_has_no_sequence(machine: Machine, stream: [u8], sequence: [u8]) {
+  require machine.state_after(start, stream) is not none, machine.avoids(sequence)
+  claim not stream.contains(sequence)
+
+  prove every at in 0..stream.size + 1 { not appears_at(stream, sequence, at) } by {
+    if appears_at(stream, sequence, at) {
+      end = at + sequence.size
+      prove stream[..end] == stream[..at] + sequence
+      prove stream == stream[..end] + stream[end..]
+      walks_join(machine, start, stream[..end], stream[end..])
+      walks_join(machine, start, stream[..at], sequence)
+      walk_ends_in_a_state(machine, start, stream[..at])
+    }
+  }
+}
+
+pub proof fn walk_keeps_to_alphabet(machine: Machine, stream: [u8], alphabet: [u8]) {
+  require machine.state_after(start, stream) is not none, machine.uses_only(alphabet)
+  claim every symbol in stream { alphabet.has(symbol) }
+
+  if not stream.is_empty() {
+    walk_keeps_to_alphabet(machine, stream[..stream.size - 1], alphabet)
+  }
+}
