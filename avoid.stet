@@ -2,7 +2,7 @@
 
 pub module
 
-part channel, messages
+part channel, messages, proofs/avoid
 
 import big { Nat }
 import codec
@@ -19,6 +19,8 @@ pub type Code {
   pub readonly bits_per_block: Size,
   blocks: Blocks,
 }
+  claim @blocks.machine.uses_only(@alphabet)
+  claim every sequence in @forbidden { @blocks.machine.avoids(sequence) }
 
 // Why no code was made. An index is a position in the list of forbidden sequences.
 pub type Refused =
@@ -46,6 +48,10 @@ Refused is Shown {
 // Each byte of `alphabet` is a symbol, and their order doesn't matter. `block_length` is in
 // symbols.
 pub fn Code.new(alphabet: [u8], forbidden: [List<u8>], block_length: Int) -> Code fails Refused {
+  claim if succeeds {
+    result.alphabet == alphabet and result.forbidden == forbidden
+  }
+
   if block_length < 1 or block_length >= Size.max_items() { fail :bad_block_length(block_length) }
   check_symbols(alphabet, forbidden)
 
@@ -58,6 +64,10 @@ pub fn Code.new(alphabet: [u8], forbidden: [List<u8>], block_length: Int) -> Cod
 }
 
 fn check_symbols(alphabet: [u8], forbidden: [List<u8>]) fails Refused {
+  claim if succeeds {
+    every sequence in forbidden { not sequence.is_empty() }
+  }
+
   // A repeat is a typing mistake, or comes from characters that take several bytes each.
   for at, symbol in alphabet {
     if alphabet[..at].has(symbol) { fail :repeated_symbol(symbol) }
@@ -69,6 +79,12 @@ fn check_symbols(alphabet: [u8], forbidden: [List<u8>]) fails Refused {
     // Ignoring "aaaa" in the alphabet "ACGT" would let through the "AAAA" that was meant.
     if not sequence.all(symbol => alphabet.has(symbol)) { fail :sequence_outside_alphabet(index) }
   }
+}
+
+// Whether a channel with these constraints can carry a stream.
+pub spec fn Code.is_clean(self, stream: [u8]) -> Bool {
+  (every sequence in @forbidden { not stream.contains(sequence) })
+    and every symbol in stream { @alphabet.has(symbol) }
 }
 
 // How much a code's blocks carry, and what keeps them from carrying more.

@@ -14,6 +14,8 @@ pub type Blocks {
 }
 
 pub fn Blocks.new(take machine: Machine, length: Size) -> Blocks {
+  claim identical(result.machine, machine) and result.length == length
+
   var counts: List<List<Nat>> = [List.filled(machine.state_count(), Nat.from_u64(1))]
   for shorter in 0..length {
     counts.push(machine.moves.map(moves => count_paths(moves, counts[shorter])))
@@ -48,9 +50,15 @@ pub fn Blocks.tightest_state(self) -> Size {
 // Appends the block with this number, and returns the state after it. The number has to be below
 // the state's count, and is used up.
 pub fn Blocks.write(self, from: Size, edit number: List<u64>, edit out: List<u8>) -> Size {
+  claim out.size == old out.size + @length and out[..old out.size] == old out
+  claim @machine.state_after(from, out[old out.size..]) == Int(result)
+
   limbs.trim(edit number)
   var state = from
   for left in reverse 0..@length {
+    invariant out.size == old out.size + @length - left and out[..old out.size] == old out
+    invariant @machine.state_after(from, out[old out.size..]) == Int(state)
+
     (symbol, target) = choose_symbol(@machine.moves[state], @counts[left], edit number)
     out.push(symbol)
     state = target
@@ -62,6 +70,9 @@ pub fn Blocks.write(self, from: Size, edit number: List<u64>, edit out: List<u8>
 // Takes the paths that begin with lower symbols off the number, and returns the symbol that its own
 // path begins with, and the state after that.
 inline fn choose_symbol(moves: [Move], onward: [Nat], edit number: List<u64>) -> (u8, Size) {
+  proved require machine.are_in_order(moves)
+  claim machine.target_of(moves, result.0) == Int(result.1)
+
   for move in moves {
     skipped = limbs.take_multiples(edit number, onward[move.target].limbs, move.width())
     if skipped < move.width() { return (move.first + u8(skipped), move.target) }

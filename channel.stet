@@ -3,12 +3,25 @@
 part of avoid
 
 // Encodes each message to follow all those before it.
-pub type Sender { pub readonly code: Code, state: Size }
+pub type Sender { pub readonly code: Code, state: Size, pub readonly sent: ProofOnly<List<u8>> }
+  claim @code.blocks.machine.state_after(machine.start, @sent) == Int(@state)
 
-pub fn Sender.new(take code: Code) -> Sender { Sender { code, state: machine.start } }
+pub fn Sender.new(take code: Code) -> Sender {
+  claim result.sent == [] and identical(result.code, code)
+
+  Sender { code, state: machine.start, sent: proof_only([]) }
+}
 
 // Returns the next symbols for the channel.
-pub fn Sender.encode(edit self, data: [u8]) -> List<u8> { @code.write_message(edit @state, data) }
+pub fn Sender.encode(edit self, data: [u8]) -> List<u8> {
+  claim @sent == old @sent + result and identical(@code, old @code)
+  claim @code.is_clean(@sent) by { walk_is_clean(@code, @sent) }
+
+  symbols = @code.write_message(edit @state, data)
+  proof machine.walks_join(@code.blocks.machine, machine.start, @sent, symbols)
+  @sent = proof_only(@sent + symbols)
+  symbols
+}
 
 // Decodes a Sender's messages from symbols that arrive in pieces of any size.
 pub type Receiver {

@@ -26,6 +26,8 @@ Damaged is Shown {
 
 // Returns whole blocks that hold the data and its length.
 pub fn Code.encode(self, data: [u8]) -> List<u8> {
+  claim @is_clean(result) by { walk_is_clean(self, result) }
+
   var state: Size = machine.start
   @write_message(edit state, data)
 }
@@ -40,11 +42,17 @@ pub fn Code.decode(self, symbols: [u8]) -> List<u8> fails Damaged {
 }
 
 fn Code.write_message(self, edit state: Size, data: [u8]) -> List<u8> {
+  claim @blocks.machine.state_after(old state, result) == Int(state)
+
   framed = frame.of(data)
   var symbols = List<u8>(), number = List<u64>()
   for first_bit in 0..8 * framed.size by @bits_per_block {
+    invariant @blocks.machine.state_after(old state, symbols) == Int(state)
+
+    spec before = symbols
     frame.cut(framed, first_bit, @bits_per_block, edit number)
     state = @blocks.write(state, edit number, edit symbols)
+    proof machine.walks_join(@blocks.machine, old state, before, symbols[before.size..])
   }
 
   symbols
