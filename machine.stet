@@ -43,6 +43,8 @@ pub fn Machine.new(alphabet: [u8], forbidden: [List<u8>]) -> Machine? {
   while moves.size < nodes.size {
     invariant moves.size <= nodes.size and is_numbering(nodes, states, safe.size)
     invariant mirror_safe_moves(moves, nodes, matcher, alphabet)
+    invariant (every node in nodes { not is_dead_end[node] })
+      and every row in moves { row.size > 0 }
 
     node = nodes[moves.size]
     var kept = List<Move>()
@@ -50,6 +52,8 @@ pub fn Machine.new(alphabet: [u8], forbidden: [List<u8>]) -> Machine? {
       invariant moves.size < nodes.size and nodes[moves.size] == node
       invariant is_numbering(nodes, states, safe.size)
       invariant mirror_safe_moves(moves, nodes, matcher, alphabet)
+      invariant every other in nodes { not is_dead_end[other] }
+      invariant kept.size > 0 or every i in 0..at { is_dead_end[safe[node][i].target] }
       invariant mirror_row(kept, node, nodes, matcher, alphabet)
       invariant every earlier in kept {
         every later in at..safe[node].size { earlier.last < safe[node][later].first }
@@ -154,22 +158,76 @@ fn safe_moves(matcher: Matcher, node: Size, symbols: [u8]) -> List<Move> {
 
 // A node is a dead end if it has no move, or if all its moves lead to dead ends.
 fn find_dead_ends(moves: [List<Move>]) -> List<Bool> {
-  var sources = List.filled(moves.size, List<Size>())
-  for node, own in moves {
-    for move in own { sources[move.target].push(node) }
+  claim result.size == moves.size
+  claim every node in 0..moves.size {
+    result[node] or any move in moves[node] { not result[move.target] }
   }
 
+  sources = list_sources(moves)
   var moves_left = moves.map(own => own.size), found = List<Size>()
+  spec var is_done = List.filled(moves.size, false)
   for node, count in moves_left {
+    invariant every other in 0..moves.size {
+      found.count_of(other) == Int(other < node and moves_left[other] == 0)
+    }
+
+    invariant every other in found { other < moves.size }
+
     if count == 0 { found.push(node) }
   }
 
   while found.pop() is some(dead_end) {
-    for source in sources[dead_end] {
+    invariant is_done.size == moves.size and moves_left.size == moves.size
+    invariant are_found_once(found, is_done, moves_left)
+    invariant every node in 0..moves.size {
+      moves_left[node] == moves_not_done(moves[node], is_done)
+    }
+
+    prove every node in 0..moves.size {
+      moves_left[node]
+        == moves_not_done(moves[node], is_done.with_item_at(dead_end, true))
+          + sources[dead_end].count_of(node)
+    } by {
+      one_more_done(moves[node], is_done, dead_end)
+    }
+
+    spec is_done = is_done.with_item_at(dead_end, true)
+    for at, source in sources[dead_end] {
+      invariant moves_left.size == moves.size and are_found_once(found, is_done, moves_left)
+      invariant every node in 0..moves.size {
+        moves_left[node]
+          == moves_not_done(moves[node], is_done) + sources[dead_end][at..].count_of(node)
+      }
+
       moves_left[source] -= 1
       if moves_left[source] == 0 { found.push(source) }
     }
   }
 
   moves_left.map(count => count == 0)
+}
+
+// Lists the nodes that lead to each node, once for each move.
+fn list_sources(moves: [List<Move>]) -> List<List<Size>> {
+  claim result.size == moves.size and are_sources(result, moves, moves.size, [])
+  claim every own in moves {
+    every move in own { move.target < moves.size }
+  }
+
+  var sources = List.filled(moves.size, List<Size>())
+  for node, own in moves {
+    invariant sources.size == moves.size and are_sources(sources, moves, node, [])
+    invariant every i in 0..node {
+      every move in moves[i] { move.target < moves.size }
+    }
+
+    for at, move in own {
+      invariant sources.size == moves.size and are_sources(sources, moves, node, own[..at])
+      invariant every i in 0..at { own[i].target < moves.size }
+
+      sources[move.target].push(node)
+    }
+  }
+
+  sources
 }

@@ -16,7 +16,9 @@ pub spec fn are_in_order(moves: [Move]) -> Bool {
 
 spec fn are_well_formed(moves: [List<Move>]) -> Bool {
   moves.size >= 1 and every state in 0..moves.size {
-    are_in_order(moves[state]) and every move in moves[state] { move.target < moves.size }
+    moves[state].size > 0
+      and are_in_order(moves[state])
+      and every move in moves[state] { move.target < moves.size }
   }
 }
 
@@ -112,6 +114,43 @@ proof fn no_walk_reads(
   claim every state in 0..moves.size { walk(moves, state, sequence) is none } by {
     walk_follows_matcher(moves, nodes, matcher, alphabet, state, sequence)
   }
+}
+
+// `sources` has the moves of the nodes before `next`, and those of its own that are in `listed`.
+spec fn are_sources(sources: [List<Size>], moves: [List<Move>], next: Int, listed: [Move]) -> Bool {
+  every target in 0..sources.size {
+    every node in 0..moves.size {
+      sources[target].count_of(node)
+        == if node < next {
+          moves_to(moves[node], target)
+        } else if node == next {
+          moves_to(listed, target)
+        } else {
+          0
+        }
+    }
+  }
+}
+
+spec fn moves_to(moves: [Move], target: Int) -> Int { moves.count(move => move.target == target) }
+
+spec fn moves_not_done(moves: [Move], is_done: [Bool]) -> Int {
+  moves.count(move => not (is_done.get(move.target) else false))
+}
+
+// A node with no moves left is waiting in `found` or is done, and no other node is either.
+spec fn are_found_once(found: [Size], is_done: [Bool], moves_left: [Int]) -> Bool {
+  is_done.size == moves_left.size
+    and (every node in found { node < is_done.size })
+    and every node in 0..is_done.size {
+      found.count_of(node) + Int(is_done[node]) == Int(moves_left[node] == 0)
+    }
+}
+
+proof fn one_more_done(moves: [Move], is_done: [Bool], node: Int) {
+  require 0 <= node < is_done.size, not is_done[node]
+  claim moves_not_done(moves, is_done)
+    == moves_not_done(moves, is_done.with_item_at(node, true)) + moves_to(moves, node)
 }
 
 // Reading two streams in turn is the same as reading them joined.
