@@ -22,6 +22,12 @@ pub type Code {
   claim @blocks.machine.uses_only(@alphabet)
   claim every sequence in @forbidden { @blocks.machine.avoids(sequence) }
 
+  // Every state has a block for each number that a block carries.
+  claim @bits_per_block >= 1 and @blocks.length >= 1
+  claim every state in 0..@blocks.machine.state_count() {
+    big.power(2, @bits_per_block) <= @blocks.count(state).value()
+  }
+
 // Why no code was made. An index is a position in the list of forbidden sequences.
 pub type Refused =
   | bad_block_length(Int)

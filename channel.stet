@@ -5,6 +5,7 @@ part of avoid
 // Encodes each message to follow all those before it.
 pub type Sender { pub readonly code: Code, state: Size, pub readonly sent: ProofOnly<List<u8>> }
   claim @code.blocks.machine.state_after(machine.start, @sent) == Int(@state)
+  claim @state < @code.blocks.machine.state_count()
 
 pub fn Sender.new(take code: Code) -> Sender {
   claim result.sent == [] and identical(result.code, code)
@@ -34,6 +35,7 @@ pub type Receiver {
 
   damage: Damaged? = none,
 }
+  claim @progress.state < @code.blocks.machine.state_count()
 
 pub fn Receiver.new(take code: Code) -> Receiver { Receiver { code } }
 

@@ -3,6 +3,7 @@
 // A frame is the data's size as a shortest LEB128 varint, and then the data. Its bits are taken
 // lowest first, and the last number is filled up with zeros.
 
+import big { limbs_value, power }
 import leb128
 import cursor/low_bits
 import ./limbs
@@ -19,8 +20,13 @@ pub fn of(data: [u8]) -> List<u8> {
 
 // Sets `number` to the bits of a frame that begin at `first_bit`.
 pub fn cut(frame: [u8], first_bit: Size, bits: Size, edit number: List<u64>) {
+  claim limbs_value(number) < power(2, bits) by { limbs.fits_in_bits(number, bits) }
+
   number.clear()
   for done in 0..bits by 64 {
+    invariant number.size == done.ceil_div(64)
+    invariant if done > bits { Int(number[number.size - 1]) < 1 << (bits % 64) }
+
     low = low_bits.peek_at(frame, first_bit + done) & 0xffff_ffff
     high = low_bits.peek_at(frame, first_bit + done + piece_bits) <<% piece_bits
     number.push((high | low) & (u64.max_value() >> max(done + 64 - bits, 0)))

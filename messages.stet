@@ -42,12 +42,15 @@ pub fn Code.decode(self, symbols: [u8]) -> List<u8> fails Damaged {
 }
 
 fn Code.write_message(self, edit state: Size, data: [u8]) -> List<u8> {
+  proved require state < @blocks.machine.state_count()
   claim @blocks.machine.state_after(old state, result) == Int(state)
+  claim state < @blocks.machine.state_count()
 
   framed = frame.of(data)
   var symbols = List<u8>(), number = List<u64>()
   for first_bit in 0..8 * framed.size by @bits_per_block {
     invariant @blocks.machine.state_after(old state, symbols) == Int(state)
+    invariant state < @blocks.machine.state_count()
 
     spec before = symbols
     frame.cut(framed, first_bit, @bits_per_block, edit number)
@@ -67,6 +70,9 @@ data Progress {
 
 // Reads on until a message is complete, or returns none when less than a block is left.
 fn Code.read_message(self, edit progress: Progress, unread: [u8]) -> List<u8>? fails Damaged {
+  proved require progress.state < @blocks.machine.state_count()
+  claim progress.state < @blocks.machine.state_count()
+
   var number = List<u64>()
   for block in unread.chunks(@blocks.length) {
     if block.size < @blocks.length { break }

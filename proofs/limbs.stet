@@ -113,6 +113,21 @@ proof fn estimate_is_low(number: [u64], unit: [u64], top: Int, times: Int) {
   prove place * (times * (leading_limbs(unit, top) + 1)) <= place * leading_limbs(number, top)
 }
 
+pub proof fn fits_in_bits(number: [u64], bits: Int) {
+  require 0 <= bits, number.size == bits.ceil_div(64)
+  require bits % 64 == 0 or Int(number[number.size - 1]) < 1 << (bits % 64)
+  claim limbs_value(number) < power(2, bits)
+
+  spec whole = bits / 64
+  big.limb_place_value(whole)
+  big.value_upper_bound(number[..whole])
+  if bits % 64 != 0 {
+    big.prefix_value_step(number, whole)
+    big.exponents_add(2, 64 * whole, bits % 64)
+    big.power_of_two_is_shift(bits % 64)
+  }
+}
+
 pub proof fn small_number_is_short(number: [u64], size: Int) {
   require is_trimmed(number), 0 <= size, limbs_value(number) < place_value(2 * size)
   claim number.size <= size
