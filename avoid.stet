@@ -6,6 +6,7 @@ part channel, messages, proofs/avoid
 
 import big { Nat }
 import codec
+import cursor/low_bits
 import ./blocks { Blocks }
 import ./frame
 import ./limbs

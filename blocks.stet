@@ -46,7 +46,12 @@ fn count_paths(moves: [Move], onward: [Nat]) -> Nat {
 }
 
 // The number of blocks that may follow a state.
-pub fn Blocks.count(self, state: Size) -> read Nat { @counts[@length][state] }
+pub fn Blocks.count(self, state: Size) -> read Nat {
+  require state < @machine.moves.size
+  claim never panics
+
+  @counts[@length][state]
+}
 
 // Returns the first of the states that have the fewest blocks.
 pub fn Blocks.tightest_state(self) -> Size {

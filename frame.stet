@@ -3,15 +3,21 @@
 // A frame is the data's size as a shortest LEB128 varint, and then the data. Its bits are taken
 // lowest first, and the last number is filled up with zeros.
 
-import big { limbs_value, power }
+part proofs/frame
+
+import big { limbs_value }
 import leb128
-import cursor/low_bits
+import cursor/low_bits { number_at }
 import ./limbs
 
 // Half a limb, which leaves room in a word for the bits of an unfinished byte.
 const piece_bits = 32
 
+pub spec fn framed(data: [u8]) -> [u8] { leb128.encoding(data.size) + data }
+
 pub fn of(data: [u8]) -> List<u8> {
+  claim result == framed(data)
+
   var frame = List<u8>()
   leb128.put(edit frame, u64(data.size))
   frame.extend(data)
@@ -20,17 +26,32 @@ pub fn of(data: [u8]) -> List<u8> {
 
 // Sets `number` to the bits of a frame that begin at `first_bit`.
 pub fn cut(frame: [u8], first_bit: Size, bits: Size, edit number: List<u64>) {
-  claim limbs_value(number) < power(2, bits) by { limbs.fits_in_bits(number, bits) }
+  claim limbs_value(number) == number_at(frame, first_bit, bits) by {
+    limbs_make_number(number, frame, first_bit, bits)
+  }
 
   number.clear()
   for done in 0..bits by 64 {
-    invariant number.size == done.ceil_div(64)
-    invariant if done > bits { Int(number[number.size - 1]) < 1 << (bits % 64) }
+    invariant 64 * number.size == done
+    invariant every i in 0..number.size { number[i] == limb_of(frame, first_bit, bits, i) }
 
-    low = low_bits.peek_at(frame, first_bit + done) & 0xffff_ffff
-    high = low_bits.peek_at(frame, first_bit + done + piece_bits) <<% piece_bits
-    number.push((high | low) & (u64.max_value() >> max(done + 64 - bits, 0)))
+    low = piece_at(frame, first_bit + done, bits - done)
+    high = piece_at(frame, first_bit + done + piece_bits, bits - done - piece_bits)
+    proof pieces_make_limb(frame, first_bit + done, bits - done)
+    number.push(low + (high << piece_bits))
   }
+}
+
+// Returns a piece of the frame, which is shorter if the number has fewer bits left.
+inline fn piece_at(frame: [u8], first_bit: Int, bits_left: Int) -> u64 {
+  require first_bit >= 0
+  claim result == number_at(frame, first_bit, min(bits_left, piece_bits))
+    and result < 1 << piece_bits
+
+  bits = bits_left.clamp(0, piece_bits)
+  word = low_bits.peek_at(frame, first_bit)
+  proof low_bits.buffer_has_number(word, frame, first_bit, 64 - (first_bit & 7), bits)
+  word & ((u64(1) << bits) - 1)
 }
 
 // Part of a frame. `spare` has the bits that don't make a whole byte yet.
@@ -38,18 +59,33 @@ pub type Assembly { bytes: List<u8>, spare: u64, spare_bits: Int } where 0 <= sp
 
 pub fn Assembly.new() -> Assembly { Assembly { bytes: [], spare: 0, spare_bits: 0 } }
 
+pub spec fn Assembly.bit_count(self) -> Int { 8 * @bytes.size + @spare_bits }
+
+// Whether these are the first bits of a frame that's followed by zeros.
+pub spec fn Assembly.begins(self, frame: [u8]) -> Bool {
+  are_first_bits(@bytes, @spare, @spare_bits, frame)
+}
+
 // Ways in which numbers can't have come from `of` and `cut`.
 pub type Malformed = bad_size | bad_padding
 
 // Adds the next number, which has to fit in `bits`. Returns the data if that completes the frame,
 // and is then ready for another.
 pub fn Assembly.add(edit self, number: [u64], bits: Size) -> List<u8>? fails Malformed {
-  @append(number, bits)
-  (start, size) = try read_size(@bytes)
-  if size > @bytes.size - start { return none }
+  claim every data: List<u8> {
+    if (old self).begins(framed(data))
+        and limbs_value(number) == number_at(framed(data), (old self).bit_count(), bits) {
+      succeeds
+        and if (old self).bit_count() + bits >= 8 * framed(data).size {
+          result == some(data)
+        } else {
+          result is none and @begins(framed(data)) and @bit_count() == (old self).bit_count() + bits
+        }
+    }
+  }
 
-  end = start + Int(size)
-  if @spare != 0 or @bytes[end..].any(byte => byte != 0) { fail :bad_padding }
+  @append(number, bits)
+  (start, end) = try @find_data()
   var data = replace(edit self, Assembly()).bytes
   data.truncate(end)
   data.remove_range(0, start)
@@ -59,12 +95,54 @@ pub fn Assembly.add(edit self, number: [u64], bits: Size) -> List<u8>? fails Mal
 pub fn Assembly.is_empty(self) -> Bool { @bytes.is_empty() and @spare_bits == 0 }
 
 fn Assembly.append(edit self, number: [u64], bits: Size) {
+  claim @bit_count() == (old self).bit_count() + bits
+  claim every data: List<u8> {
+    if (old self).is_continued_by(number, bits, framed(data)) { @begins(framed(data)) }
+  }
+
   var word = @spare, count = @spare_bits
   for done in 0..bits by piece_bits {
+    invariant 0 <= count < 8 and 8 * @bytes.size + count == (old self).bit_count() + min(done, bits)
+    invariant every data: List<u8> {
+      if (old self).is_continued_by(number, bits, framed(data)) {
+        are_first_bits(@bytes, word, count, framed(data))
+      }
+    }
+
     piece = (limbs.limb_at(number, done / 64) >> (done % 64)) & 0xffff_ffff
+    prove every data: List<u8> {
+      if (old self).is_continued_by(number, bits, framed(data)) {
+        are_first_bits(
+          @bytes,
+          word | (piece << count),
+          count + min(piece_bits, bits - done),
+          framed(data),
+        )
+      }
+    } by {
+      piece_of_number(number, framed(data), (old self).bit_count(), bits, done)
+      piece_joins_word(@bytes, word, count, piece, min(piece_bits, bits - done), framed(data))
+    }
+
     word |= piece << count
     count += min(piece_bits, bits - done)
     while count >= 8 {
+      invariant 0 <= count < 40
+        and 8 * @bytes.size + count == (old self).bit_count() + min(done + piece_bits, bits)
+      invariant every data: List<u8> {
+        if (old self).is_continued_by(number, bits, framed(data)) {
+          are_first_bits(@bytes, word, count, framed(data))
+        }
+      }
+
+      prove every data: List<u8> {
+        if are_first_bits(@bytes, word, count, framed(data)) {
+          are_first_bits(@bytes + [u8.wrap(word)], word >> 8, count - 8, framed(data))
+        }
+      } by {
+        byte_leaves_word(@bytes, word, count, framed(data))
+      }
+
       @bytes.push(u8.wrap(word))
       word >>= 8
       count -= 8
@@ -75,9 +153,58 @@ fn Assembly.append(edit self, number: [u64], bits: Size) {
   @spare_bits = count
 }
 
+// Returns where the data starts and ends, or none if the frame isn't complete.
+fn Assembly.find_data(self) -> (Size, Size)? fails Malformed {
+  claim every data: List<u8> {
+    if @begins(framed(data)) {
+      succeeds
+        and if @bytes.size < framed(data).size {
+          result is none
+        } else {
+          result is some((start, end))
+            and start <= end <= @bytes.size
+            and @bytes[start..end] == data
+        }
+    }
+  }
+
+  prove every data: List<u8> {
+    if @begins(framed(data)) {
+      starts_like(@bytes, leb128.encoding(data.size))
+        and (@bytes.size < framed(data).size or @spare == 0)
+    }
+  } by {
+    if @bytes.size >= framed(data).size { zeros_follow(framed(data), 8 * @bytes.size, @spare_bits) }
+  }
+
+  (start, size) = try read_size(@bytes)
+  if size > @bytes.size - start { return none }
+
+  end = start + Int(size)
+  if @spare != 0 or @bytes[end..].any(byte => byte != 0) { fail :bad_padding }
+  (start, end)
+}
+
 // Returns where the data starts and its size, or none if more bytes are needed to tell.
 fn read_size(bytes: [u8]) -> (Size, u64)? fails Malformed {
+  claim every size: u64 {
+    if starts_like(bytes, leb128.encoding(size)) {
+      succeeds
+        and if bytes.size < leb128.encoding(size).size {
+          result is none
+        } else {
+          result is some((start, found)) and start == leb128.encoding(size).size and found == size
+        }
+    }
+  }
+
   header = bytes.first_items(leb128.max_size)
+  prove every size: u64 {
+    if starts_like(bytes, leb128.encoding(size)) { is_header_of(header, size) }
+  } by {
+    header_reads_back(header, size)
+  }
+
   if header.size < leb128.max_size and header.all(byte => byte >= 0x80) { return none }
 
   var start = 0

@@ -82,7 +82,12 @@ pub fn trim(edit number: List<u64>) {
 
 // How many bits a number takes, without any zeros at its top.
 pub fn bit_length(number: [u64]) -> Size {
+  claim every bit in 0..result { power(2, bit) <= limbs_value(number) } by {
+    big.power_of_two_is_monotonic(bit, result - 1)
+  }
+
   top = number.find_last_where(limb => limb != 0) else return 0
+  proof top_bit_is_set(number, top)
   64 * top + number[top].bit_width()
 }
 

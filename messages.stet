@@ -27,6 +27,7 @@ Damaged is Shown {
 // Returns whole blocks that hold the data and its length.
 pub fn Code.encode(self, data: [u8]) -> List<u8> {
   claim @is_clean(result) by { walk_is_clean(self, result) }
+  claim @encodes(result, data)
 
   var state: Size = machine.start
   @write_message(edit state, data)
@@ -35,6 +36,10 @@ pub fn Code.encode(self, data: [u8]) -> List<u8> {
 // Returns the data that these symbols encode. There's no checksum, so damage that turns one message
 // into another isn't noticed.
 pub fn Code.decode(self, symbols: [u8]) -> List<u8> fails Damaged {
+  claim every data: List<u8> {
+    if @encodes(symbols, data) { succeeds and result == data }
+  }
+
   var progress = Progress {}
   data = @read_message(edit progress, symbols) else fail :truncated
   if progress.offset < symbols.size { fail :trailing_symbols(progress.offset) }
@@ -45,17 +50,21 @@ fn Code.write_message(self, edit state: Size, data: [u8]) -> List<u8> {
   proved require state < @blocks.machine.state_count()
   claim @blocks.machine.state_after(old state, result) == Int(state)
   claim state < @blocks.machine.state_count()
+  claim @carries(old state, result, frame.framed(data), 0)
 
   framed = frame.of(data)
   var symbols = List<u8>(), number = List<u64>()
   for first_bit in 0..8 * framed.size by @bits_per_block {
     invariant @blocks.machine.state_after(old state, symbols) == Int(state)
     invariant state < @blocks.machine.state_count()
+    invariant @leads_up_to(old state, symbols, framed, first_bit)
 
     spec before = symbols
+    proof number_fits(framed, first_bit, @bits_per_block)
     frame.cut(framed, first_bit, @bits_per_block, edit number)
     state = @blocks.write(state, edit number, edit symbols)
     proof machine.walks_join(@blocks.machine, old state, before, symbols[before.size..])
+    proof one_more_block(self, old state, before, symbols[before.size..], framed, first_bit)
   }
 
   symbols
@@ -72,13 +81,32 @@ data Progress {
 fn Code.read_message(self, edit progress: Progress, unread: [u8]) -> List<u8>? fails Damaged {
   proved require progress.state < @blocks.machine.state_count()
   claim progress.state < @blocks.machine.state_count()
+  claim every data: List<u8> {
+    if @completes(old progress, unread, data) {
+      succeeds and result == some(data) and progress.offset == old progress.offset + unread.size
+    }
+  }
 
-  var number = List<u64>()
-  for block in unread.chunks(@blocks.length) {
-    if block.size < @blocks.length { break }
+  var number = List<u64>(), rest = unread
+  while rest.size >= @blocks.length {
+    invariant progress.state < @blocks.machine.state_count()
+    invariant progress.offset + rest.size == old progress.offset + unread.size
+    invariant every data: List<u8> {
+      if @completes(old progress, unread, data) { @completes(progress, rest, data) }
+    }
+
+    block = rest[..@blocks.length]
     offset = progress.offset
     progress.state = @blocks.read(progress.state, block, edit number) catch stray {
       fail :unexpected_symbol(offset + stray.at)
+    }
+
+    prove every data: List<u8> {
+      if @completes(old progress, unread, data) {
+        big.limbs_value(number) < big.power(2, @bits_per_block)
+      }
+    } by {
+      number_fits(frame.framed(data), progress.assembly.bit_count(), @bits_per_block)
     }
 
     if limbs.bit_length(number) > @bits_per_block { fail :unused_block(offset) }
@@ -90,6 +118,7 @@ fn Code.read_message(self, edit progress: Progress, unread: [u8]) -> List<u8>? f
     }
 
     progress.offset += block.size
+    rest = rest[block.size..]
     if data is not none { return data }
   }
 

@@ -113,19 +113,16 @@ proof fn estimate_is_low(number: [u64], unit: [u64], top: Int, times: Int) {
   prove place * (times * (leading_limbs(unit, top) + 1)) <= place * leading_limbs(number, top)
 }
 
-pub proof fn fits_in_bits(number: [u64], bits: Int) {
-  require 0 <= bits, number.size == bits.ceil_div(64)
-  require bits % 64 == 0 or Int(number[number.size - 1]) < 1 << (bits % 64)
-  claim limbs_value(number) < power(2, bits)
+proof fn top_bit_is_set(number: [u64], top: Int) {
+  require 0 <= top < number.size, number[top] != 0
+  claim power(2, 64 * top + number[top].bit_width() - 1) <= limbs_value(number)
 
-  spec whole = bits / 64
-  big.limb_place_value(whole)
-  big.value_upper_bound(number[..whole])
-  if bits % 64 != 0 {
-    big.prefix_value_step(number, whole)
-    big.exponents_add(2, 64 * whole, bits % 64)
-    big.power_of_two_is_shift(bits % 64)
-  }
+  spec bit = number[top].bit_width() - 1
+  big.value_split_at_limb(number, top)
+  big.limb_place_value(top)
+  big.exponents_add(2, 64 * top, bit)
+  big.power_of_two_is_shift(bit)
+  prove power(2, bit) <= limbs_value(number[top..])
 }
 
 pub proof fn small_number_is_short(number: [u64], size: Int) {
