@@ -17,6 +17,7 @@ pub fn Sender.new(take code: Code) -> Sender {
 pub fn Sender.encode(edit self, data: [u8]) -> List<u8> {
   claim @sent == old @sent + result and identical(@code, old @code)
   claim @code.is_clean(@sent) by { walk_is_clean(@code, @sent) }
+  claim never panics
 
   symbols = @code.write_message(edit @state, data)
   proof machine.walks_join(@code.blocks.machine, machine.start, @sent, symbols)

@@ -28,6 +28,8 @@ Damaged is Shown {
 pub fn Code.encode(self, data: [u8]) -> List<u8> {
   claim @is_clean(result) by { walk_is_clean(self, result) }
   claim @encodes(result, data)
+  claim never panics
+  claim terminates
 
   var state: Size = machine.start
   @write_message(edit state, data)
@@ -39,6 +41,9 @@ pub fn Code.decode(self, symbols: [u8]) -> List<u8> fails Damaged {
   claim every data: List<u8> {
     if @encodes(symbols, data) { succeeds and result == data }
   }
+
+  claim never panics
+  claim terminates
 
   var progress = Progress {}
   data = @read_message(edit progress, symbols) else fail :truncated
