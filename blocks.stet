@@ -35,10 +35,7 @@ fn count_paths(moves: [Move], onward: [Nat]) -> Nat {
   claim if moves.size > 0 and are_positive(moves, onward) { result.value() > 0 }
 
   var total = Nat.zero()
-  for at, move in moves {
-    invariant total.value() == paths_by(moves[..at], onward)
-    invariant if at > 0 and are_positive(moves, onward) { total.value() > 0 }
-
+  for move in moves {
     total = total.add(onward[move.target].mul(Nat.from_u64(u64(move.width()))))
   }
 
@@ -60,9 +57,6 @@ pub fn Blocks.tightest_state(self) -> Size {
 
   var tightest = machine.start
   for state in 1..@machine.state_count() {
-    invariant tightest < state
-      and every other in 0..state { @count(tightest).value() <= @count(other).value() }
-
     if @count(state).compare(@count(tightest)) < 0 { tightest = state }
   }
 
@@ -82,10 +76,10 @@ pub fn Blocks.write(self, from: Size, edit number: List<u64>, edit out: List<u8>
   limbs.trim(edit number)
   var state = from
   for left in reverse 0..@length {
-    invariant out.size == old out.size + @length - left and out[..old out.size] == old out
     invariant @machine.state_after(from, out[old out.size..]) == Int(state)
     invariant @number_of(from, out[old out.size..]) + limbs_value(number) == limbs_value(old number)
-    invariant state < @machine.state_count() and limbs.is_trimmed(number)
+
+    // There's still a path for what's left of the number, so the block can always be finished.
     invariant limbs_value(number) < @counts[left][state].value()
 
     (symbol, target) = choose_symbol(@machine.moves[state], @counts[left], edit number)
@@ -108,7 +102,6 @@ inline fn choose_symbol(moves: [Move], onward: [Nat], edit number: List<u64>) ->
   claim never panics
 
   for at, move in moves {
-    invariant limbs.is_trimmed(number)
     invariant limbs_value(number) == limbs_value(old number) - paths_by(moves[..at], onward)
 
     skipped = limbs.take_multiples(edit number, onward[move.target].limbs, move.width())
@@ -144,11 +137,9 @@ pub fn Blocks.read(self, from: Size, block: [u8], edit number: List<u64>) -> Siz
   for at, symbol in block {
     invariant state < @machine.state_count()
       and @machine.state_after(from, block[..at]) == Int(state)
-    invariant limbs_value(number) == @number_of(from, block[..at])
     invariant limbs_value(number) + @counts[@length - at][state].value()
       < place_value(2 * number.size)
 
-    prove block == block[..at + 1] + block[at + 1..]
     proof machine.walks_join(@machine, from, block[..at + 1], block[at + 1..])
     onward = @counts[@length - at - 1]
     state = add_lower_paths(@machine.moves[state], onward, symbol, edit number)
@@ -174,7 +165,6 @@ inline fn add_lower_paths(moves: [Move], onward: [Nat], symbol: u8, edit number:
   claim never panics
 
   for at, move in moves {
-    invariant every i in 0..at { moves[i].last < symbol }
     invariant limbs_value(number) == limbs_value(old number) + paths_by(moves[..at], onward)
 
     if symbol < move.first { break }

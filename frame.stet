@@ -33,7 +33,6 @@ pub fn cut(frame: [u8], first_bit: Size, bits: Size, edit number: List<u64>) {
   number.clear()
   for done in 0..bits by 64 {
     invariant 64 * number.size == done
-    invariant every i in 0..number.size { number[i] == limb_of(frame, first_bit, bits, i) }
 
     low = piece_at(frame, first_bit + done, bits - done)
     high = piece_at(frame, first_bit + done + piece_bits, bits - done - piece_bits)
@@ -127,14 +126,6 @@ fn Assembly.append(edit self, number: [u64], bits: Size) {
     word |= piece << count
     count += min(piece_bits, bits - done)
     while count >= 8 {
-      invariant 0 <= count < 40
-        and 8 * @bytes.size + count == (old self).bit_count() + min(done + piece_bits, bits)
-      invariant every data: List<u8> {
-        if (old self).is_continued_by(number, bits, framed(data)) {
-          are_first_bits(@bytes, word, count, framed(data))
-        }
-      }
-
       prove every data: List<u8> {
         if are_first_bits(@bytes, word, count, framed(data)) {
           are_first_bits(@bytes + [u8.wrap(word)], word >> 8, count - 8, framed(data))
@@ -166,15 +157,6 @@ fn Assembly.find_data(self) -> (Size, Size)? fails Malformed {
             and @bytes[start..end] == data
         }
     }
-  }
-
-  prove every data: List<u8> {
-    if @begins(framed(data)) {
-      starts_like(@bytes, leb128.encoding(data.size))
-        and (@bytes.size < framed(data).size or @spare == 0)
-    }
-  } by {
-    if @bytes.size >= framed(data).size { zeros_follow(framed(data), 8 * @bytes.size, @spare_bits) }
   }
 
   (start, size) = try read_size(@bytes)

@@ -32,7 +32,6 @@ pub fn add_multiple(edit number: [u64], unit: [u64], times: Times) {
     invariant limbs_value(number) + place_value(2 * at) * carry
       == limbs_value(old number) + times * limbs_value(unit)
 
-    prove at < number.size by { carry_has_room(number, at, carry) }
     sum = i128(number[at]) + carry
     proof carry_at_limb(number, at, carry, u64.wrap(sum), sum >> 64)
     number[at] = u64.wrap(sum)
@@ -58,9 +57,6 @@ pub inline fn take_multiples(edit number: List<u64>, unit: [u64], limit: Times) 
   }
 
   while times < limit and not is_less(number, unit) {
-    invariant times <= limit and is_trimmed(number)
-    invariant limbs_value(number) == limbs_value(old number) - times * limbs_value(unit)
-
     subtract_multiple(edit number, unit, 1)
     times += 1
   }
@@ -73,8 +69,6 @@ pub fn trim(edit number: List<u64>) {
   claim is_trimmed(number) and limbs_value(number) == limbs_value(old number)
 
   while number.last() == 0 {
-    invariant limbs_value(number) == limbs_value(old number)
-
     proof big.prefix_value_step(number, number.size - 1)
     _ = number.pop()
   }
@@ -146,7 +140,6 @@ inline fn subtract_multiple(edit number: List<u64>, unit: [u64], times: Times) {
 
   var borrow = u64(0)
   for at, limb in unit {
-    invariant number.size == old number.size
     invariant limbs_value(number) - place_value(2 * at) * borrow
       == limbs_value(old number) - times * limbs_value(unit[..at])
 

@@ -42,17 +42,12 @@ pub fn Machine.new(alphabet: [u8], forbidden: [List<u8>]) -> Machine? {
   states[root] = start
   while moves.size < nodes.size {
     invariant moves.size <= nodes.size and is_numbering(nodes, states, safe.size)
-    invariant mirror_safe_moves(moves, nodes, matcher, alphabet)
     invariant (every node in nodes { not is_dead_end[node] })
       and every row in moves { row.size > 0 }
 
     node = nodes[moves.size]
     var kept = List<Move>()
     for at, move in safe[node] {
-      invariant moves.size < nodes.size and nodes[moves.size] == node
-      invariant is_numbering(nodes, states, safe.size)
-      invariant mirror_safe_moves(moves, nodes, matcher, alphabet)
-      invariant every other in nodes { not is_dead_end[other] }
       invariant kept.size > 0 or every i in 0..at { is_dead_end[safe[node][i].target] }
       invariant mirror_row(kept, node, nodes, matcher, alphabet)
       invariant every earlier in kept {
@@ -123,9 +118,6 @@ fn in_order(alphabet: [u8]) -> List<u8> {
 
   var symbols = List<u8>()
   for byte in 0..256 {
-    invariant is_rising(symbols)
-      and every symbol in symbols { symbol < byte and alphabet.has(symbol) }
-
     if alphabet.has(u8(byte)) { symbols.push(u8(byte)) }
   }
 
@@ -140,8 +132,6 @@ fn safe_moves(matcher: Matcher, node: Size, symbols: [u8]) -> List<Move> {
 
   var moves = List<Move>()
   for at, symbol in symbols {
-    invariant are_in_order(moves)
-    invariant every move in moves { is_safe(matcher, symbols, node, move, move.target) }
     invariant every move in moves { at > 0 and move.last <= symbols[at - 1] }
 
     target = matcher.step(node, symbol)

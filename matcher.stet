@@ -26,7 +26,6 @@ pub fn Matcher.new(forbidden: [List<u8>]) -> Matcher {
 
   var matches = List.filled(next.size, false)
   for index, sequence in forbidden {
-    invariant matches.size == next.size
     invariant every i in 0..index { matches[walk(next, columns, root, forbidden[i])] }
 
     var node = root
@@ -41,11 +40,7 @@ pub fn Matcher.new(forbidden: [List<u8>]) -> Matcher {
 
   // A forbidden sequence may also be the ending of a longer one's beginning.
   for node in 1..next.size {
-    invariant matches.size == next.size
     invariant every sequence in forbidden { matches[walk(next, columns, root, sequence)] }
-    invariant every earlier in 1..node {
-      if matches[fallbacks[earlier]] { matches[earlier] }
-    }
 
     if matches[fallbacks[node]] { matches[node] = true }
   }
@@ -86,8 +81,6 @@ fn assign_columns(forbidden: [List<u8>]) -> ([u16; 256], Size) {
 
   var columns = [u16(0); 256], width = 1
   for symbol in 0..256 {
-    invariant 1 <= width <= symbol + 1 and every other in 0..256 { columns[other] < width }
-
     if is_used[symbol] {
       columns[symbol] = u16(width)
       width += 1

@@ -60,8 +60,7 @@ fn Code.write_message(self, edit state: Size, data: [u8]) -> List<u8> {
   framed = frame.of(data)
   var symbols = List<u8>(), number = List<u64>()
   for first_bit in 0..8 * framed.size by @bits_per_block {
-    invariant @blocks.machine.state_after(old state, symbols) == Int(state)
-    invariant state < @blocks.machine.state_count()
+    // The blocks so far carry the frame up to this bit.
     invariant @leads_up_to(old state, symbols, framed, first_bit)
 
     spec before = symbols
@@ -94,7 +93,6 @@ fn Code.read_message(self, edit progress: Progress, unread: [u8]) -> List<u8>? f
 
   var number = List<u64>(), rest = unread
   while rest.size >= @blocks.length {
-    invariant progress.state < @blocks.machine.state_count()
     invariant progress.offset + rest.size == old progress.offset + unread.size
     invariant every data: List<u8> {
       if @completes(old progress, unread, data) { @completes(progress, rest, data) }

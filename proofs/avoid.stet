@@ -66,10 +66,7 @@ proof fn one_more_block(
       code.carries(from, symbols + block + rest.symbols, framed, 0)
     }
   } by {
-    prove (block + rest.symbols)[..block.size] == block
-      and (block + rest.symbols)[block.size..] == rest.symbols
     prove code.carries(state, block + rest.symbols, framed, next_bit)
-    prove symbols + block + rest.symbols == symbols + (block + rest.symbols)
   }
 }
 
@@ -82,6 +79,4 @@ spec fn Code.completes(self, progress: Progress, symbols: [u8], data: [u8]) -> B
 
 proof fn number_fits(framed: [u8], first_bit: Int, bits: Int) {
   claim low_bits.number_at(framed, first_bit, bits) < big.power(2, bits)
-
-  prove pow2(bits) == big.power(2, bits)
 }

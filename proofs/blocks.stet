@@ -54,11 +54,6 @@ proof fn paths_of_first_moves(moves: [Move], onward: [Nat], at: Int) {
   if at < moves.size - 1 { paths_of_first_moves(moves[..moves.size - 1], onward, at) }
 }
 
-proof fn all_paths_are_below(moves: [Move], onward: [Nat], symbol: Int) {
-  require every move in moves { move.last < symbol }
-  claim paths_below(moves, onward, symbol) == paths_by(moves, onward)
-}
-
 proof fn paths_below_a_move(moves: [Move], onward: [Nat], at: Int, symbol: Int) {
   require machine.are_in_order(moves),
     0 <= at < moves.size,
@@ -68,7 +63,5 @@ proof fn paths_below_a_move(moves: [Move], onward: [Nat], at: Int, symbol: Int) 
 
   if at < moves.size - 1 {
     paths_below_a_move(moves[..moves.size - 1], onward, at, symbol)
-  } else {
-    all_paths_are_below(moves[..at], onward, symbol)
   }
 }

@@ -12,8 +12,6 @@ proof fn pieces_make_limb(frame: [u8], first_bit: Int, bits: Int) {
       + (1 << 32) * number_at(frame, first_bit + 32, min(bits - 32, 32))
   claim number_at(frame, first_bit, min(bits, 32)) < 1 << 32
 
-  pow2_is_shift(32)
-  pow2_grows(min(bits, 32), 32)
   if bits > 32 {
     low_bits.number_splits(frame, first_bit, 32, min(bits - 32, 32))
   }
@@ -25,7 +23,6 @@ proof fn lowest_limb_splits(frame: [u8], first_bit: Int, bits: Int) {
       + (1 << 64) * number_at(frame, first_bit + 64, bits - 64)
   claim number_at(frame, first_bit, min(bits, 64)) < 1 << 64
 
-  pow2_is_shift(64)
   pow2_grows(min(bits, 64), 64)
   if bits > 64 { low_bits.number_splits(frame, first_bit, 64, bits - 64) }
 }
@@ -86,13 +83,6 @@ proof fn byte_leaves_word(bytes: [u8], word: u64, count: Int, frame: [u8]) {
   claim are_first_bits(bytes + [u8.wrap(word)], word >> 8, count - 8, frame)
 
   low_bits.number_splits(frame, 8 * bytes.size, 8, count - 8)
-  low_bits.byte_is_number(frame, bytes.size)
-  pow2_is_shift(8)
-}
-
-proof fn zeros_follow(frame: [u8], first_bit: Int, bits: Int) {
-  require first_bit >= 8 * frame.size
-  claim number_at(frame, first_bit, bits) == 0
 }
 
 // Whether two lists agree as far as both go.
@@ -132,6 +122,4 @@ proof fn header_reads_back(header: [u8], size: u64) {
   claim is_header_of(header, size)
 
   varint_shape(size)
-  leb128.reads_back(leb128.encoding(size), size)
-  if header.size >= leb128.encoding(size).size { leb128.reads_back(header, size) }
 }

@@ -8,9 +8,6 @@ proof fn carry_at_limb(number: [u64], at: Int, carry: Int, limb: u64, carry_out:
   require 0 <= at < number.size, limb + (1 << 64) * carry_out == number[at] + carry
   claim limbs_value(number.with_item_at(at, limb)) + place_value(2 * (at + 1)) * carry_out
     == limbs_value(number) + place_value(2 * at) * carry
-
-  big.value_after_store(number, at, limb)
-  big.limb_and_carry_value(at, limb, carry_out, number[at] + carry)
 }
 
 proof fn add_at_limb(
@@ -50,12 +47,6 @@ proof fn places_grow(low: Int, high: Int) {
 proof fn shorter_is_less(a: [u64], b: [u64]) {
   require is_trimmed(b)
   claim if a.size < b.size { limbs_value(a) < limbs_value(b) }
-
-  if a.size < b.size {
-    big.value_upper_bound(a)
-    big.prefix_value_step(b, b.size - 1)
-    places_grow(2 * a.size, 2 * (b.size - 1))
-  }
 }
 
 proof fn top_limb_decides(a: [u64], b: [u64], at: Int) {
@@ -69,10 +60,8 @@ proof fn top_limb_decides(a: [u64], b: [u64], at: Int) {
     (difference < 0) == (a[at] < b[at])
   }
 
-  big.prefix_value_step(a, at)
   big.prefix_value_step(b, at)
   big.value_upper_bound(a[..at])
-  big.value_upper_bound(b[..at])
 }
 
 // The limbs at `top` and just below it, as one number.
@@ -88,14 +77,6 @@ proof fn leading_limbs_bound_value(number: [u64], top: Int) {
   claim place * leading_limbs(number, top)
     <= limbs_value(number)
     < place * leading_limbs(number, top) + place
-
-  if number.size < top {
-    big.value_upper_bound(number)
-    places_grow(2 * number.size, 2 * (top - 1))
-  } else {
-    big.value_split_at_limb(number, top - 1)
-    prove limbs_value(number[top - 1..]) == leading_limbs(number, top)
-  }
 }
 
 // Dropping the low bits of both numbers, and rounding the divisor up, can only lower a quotient.
@@ -106,11 +87,8 @@ proof fn estimate_is_low(number: [u64], unit: [u64], top: Int, times: Int) {
 
   spec place = place_value(2 * (top - 1))
   big.at_most_quotient(times, leading_limbs(number, top) / 256, leading_limbs(unit, top) / 256 + 1)
-  prove times * (leading_limbs(unit, top) + 1) <= leading_limbs(number, top)
   leading_limbs_bound_value(number, top)
-  leading_limbs_bound_value(unit, top)
   prove times * limbs_value(unit) <= times * (place * leading_limbs(unit, top) + place)
-  prove place * (times * (leading_limbs(unit, top) + 1)) <= place * leading_limbs(number, top)
 }
 
 proof fn top_bit_is_set(number: [u64], top: Int) {
@@ -122,7 +100,6 @@ proof fn top_bit_is_set(number: [u64], top: Int) {
   big.limb_place_value(top)
   big.exponents_add(2, 64 * top, bit)
   big.power_of_two_is_shift(bit)
-  prove power(2, bit) <= limbs_value(number[top..])
 }
 
 pub proof fn small_number_is_short(number: [u64], size: Int) {

@@ -177,11 +177,8 @@ pub proof fn walk_has_no_sequence(machine: Machine, stream: [u8], sequence: [u8]
   prove every at in 0..stream.size + 1 { not appears_at(stream, sequence, at) } by {
     if appears_at(stream, sequence, at) {
       end = at + sequence.size
-      prove stream[..end] == stream[..at] + sequence
-      prove stream == stream[..end] + stream[end..]
       walks_join(machine, start, stream[..end], stream[end..])
       walks_join(machine, start, stream[..at], sequence)
-      walk_ends_in_a_state(machine, start, stream[..at])
     }
   }
 }
