@@ -82,3 +82,21 @@ test "whatever decodes is just what the encoder writes" (
   decoded = code.decode(symbols) catch _ { return }
   expect code.encode(decoded) == symbols
 }
+
+test "of all the streams of two blocks, just the encoder's are accepted" {
+  // Each block carries a byte, so two hold a size of 1 and any one byte.
+  code = Code("abcdefg", ["aaa", "cb"], 3)
+  var accepted = 0
+  for number in 0..7.pow(6) {
+    symbols = List.filled_by(6, at => 'a' + u8(number / 7.pow(at) % 7))
+    data = code.decode(symbols) catch _ { continue }
+    expect code.encode(data) == symbols
+    accepted += 1
+  }
+
+  expect code.bits_per_block == 8 and accepted == 256
+}
+
+test "a failure's message gives its offset" {
+  expect "{avoid.Damaged.unexpected_symbol(7)}" == "the symbol at offset 7 isn't allowed there"
+}
