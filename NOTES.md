@@ -10,3 +10,13 @@
 4. Every block carries the reported number of bits, whatever came before it, so the encoder never gets stuck.
 5. Constraints that leave no capacity are refused, and those that leave some get all of it.
 6. A stream that the encoder couldn't have written is refused, and never crashes my program.
+
+## Other rules
+- An alphabet that has a symbol twice is refused, as is a block length below 1.
+- A forbidden sequence is refused if it's empty, or has a symbol that isn't in the alphabet, since that's likely a typing mistake that would let the real sequence through.
+- The order of the alphabet and of the forbidden sequences doesn't change the encoding, and nor does repeating a sequence.
+- Empty data takes a byte for its length, and so at least one block.
+- `decode` takes exactly one message. Symbols after it are refused.
+- Once a Receiver has found damage, it keeps failing with it. `next` has delivered the messages before it by then.
+- If `finish` fails, it returns no messages, so call `next` until it returns none first.
+- A Receiver sets no limit on a message's size. Its memory grows only with the symbols that it's given, and not with the length that a message declares.
