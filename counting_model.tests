@@ -71,6 +71,22 @@ pub fn CountingModel.block(self, before: [u8], number: Nat) -> List<u8> {
   block
 }
 
+// How many of the blocks that may follow a stream come before this one, which has to be among them.
+pub fn CountingModel.number_of(self, before: [u8], block: [u8]) -> Nat {
+  var number = Nat.zero()
+  for at, symbol in block {
+    lower = @ways[@model.ending(before + block[..at])].filter(way => way.symbol < symbol)
+    number = number.add(count_runs(lower, @counts[@length - at - 1]))
+  }
+
+  number
+}
+
+// Whether this symbol may follow an allowed stream.
+pub fn CountingModel.allows(self, before: [u8], symbol: u8) -> Bool {
+  @ways[@model.ending(before)].any(way => way.symbol == symbol)
+}
+
 // Returns the blocks that carry these bytes after a stream, whether or not they're a valid message.
 pub fn CountingModel.carry(self, before: [u8], bytes: [u8]) -> List<u8> {
   bits = bytes.flat_map(byte => List.filled_by(8, at => Int(byte >> at) % 2))
