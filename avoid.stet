@@ -56,8 +56,14 @@ Refused is Shown {
 // symbols.
 pub fn Code.new(alphabet: [u8], forbidden: [List<u8>], block_length: Int) -> Code fails Refused {
   claim if succeeds {
-    result.alphabet == alphabet and result.forbidden == forbidden
+    result.alphabet == alphabet
+      and result.forbidden == forbidden
+      and result.block_length() == block_length
   }
+
+  // A mistake is always refused, and a refusal only names a mistake that's there.
+  claim if succeeds { are_well_written(alphabet, forbidden) }
+  claim if fails refusal { refusal.is_true_of(alphabet, forbidden, block_length) }
 
   if block_length < 1 or block_length >= Size.max_items() { fail :bad_block_length(block_length) }
   check_symbols(alphabet, forbidden)
@@ -71,8 +77,10 @@ pub fn Code.new(alphabet: [u8], forbidden: [List<u8>], block_length: Int) -> Cod
 }
 
 fn check_symbols(alphabet: [u8], forbidden: [List<u8>]) fails Refused {
-  claim if succeeds {
-    every sequence in forbidden { not sequence.is_empty() }
+  claim succeeds == are_well_written(alphabet, forbidden)
+  claim if fails refusal {
+    refusal is :repeated_symbol(_) | :empty_sequence(_) | :sequence_outside_alphabet(_)
+      and refusal.is_true_of(alphabet, forbidden, 1)
   }
 
   // A repeat is a typing mistake, or comes from characters that take several bytes each.
@@ -87,6 +95,35 @@ fn check_symbols(alphabet: [u8], forbidden: [List<u8>]) fails Refused {
     if not sequence.all(symbol => alphabet.has(symbol)) { fail :sequence_outside_alphabet(index) }
   }
 }
+
+// Whether no symbol is listed twice, and each sequence is one or more of the symbols.
+pub spec fn are_well_written(alphabet: [u8], forbidden: [List<u8>]) -> Bool {
+  (every at, symbol in alphabet { not alphabet[..at].has(symbol) })
+    and every sequence in forbidden {
+      not sequence.is_empty() and every symbol in sequence { alphabet.has(symbol) }
+    }
+}
+
+// Whether the arguments of `Code.new` have the fault that this refusal names.
+pub spec fn Refused.is_true_of(
+  self,
+  alphabet: [u8],
+  forbidden: [List<u8>],
+  block_length: Int,
+) -> Bool {
+  match self {
+    :bad_block_length(length) => length == block_length and not (1 <= length < 1 << 48)
+    :repeated_symbol(symbol) => any at in 0..alphabet.size {
+      alphabet[at] == symbol and alphabet[..at].has(symbol)
+    }
+    :empty_sequence(index) => index < forbidden.size and forbidden[index].is_empty()
+    :sequence_outside_alphabet(index) => index < forbidden.size
+      and any symbol in forbidden[index] { not alphabet.has(symbol) }
+    :only_dead_ends | :no_capacity(_) => true
+  }
+}
+
+pub spec fn Code.block_length(self) -> Int { @blocks.length }
 
 // Whether a channel with these constraints can carry a stream.
 pub spec fn Code.is_clean(self, stream: [u8]) -> Bool {
@@ -108,6 +145,8 @@ pub data Report {
 }
 
 pub fn Code.report(self) -> Report {
+  claim result.block_length == @block_length() and result.bits_per_block == @bits_per_block
+
   tightest = @blocks.tightest_state()
   Report {
     block_length: @blocks.length,
