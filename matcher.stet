@@ -1,7 +1,7 @@
 // Recognizes the forbidden sequences in a stream, one symbol at a time, with an Aho-Corasick
 // automaton. A node stands for the longest ending of the stream that begins a forbidden sequence.
 
-part proofs/matcher
+part proofs/matcher, proofs/labels
 
 pub const root = 0
 
@@ -14,23 +14,32 @@ pub type Matcher {
 
   // For each node, whether the stream now ends with a forbidden sequence.
   matches: List<Bool>,
+
+  // The symbols that each node stands for.
+  labels: ProofOnly<List<List<u8>>>,
 }
   claim @matches.size == @next.size and is_table(@next, @columns)
+  claim are_labels(@labels, @next, @columns)
 
 pub fn Matcher.new(forbidden: [List<u8>]) -> Matcher {
   // Whatever came before a forbidden sequence, it ends in a match.
   claim every sequence in forbidden { result.catches(sequence) }
 
+  // Nothing else does.
+  claim result.finds_only(forbidden)
+
   (columns, width) = assign_columns(forbidden)
-  (next, fallbacks) = build_nodes(forbidden, columns, width)
+  (next, fallbacks, labels) = build_nodes(forbidden, columns, width)
 
   var matches = List.filled(next.size, false)
   for index, sequence in forbidden {
     invariant every i in 0..index { matches[walk(next, columns, root, forbidden[i])] }
+    invariant are_real_matches(matches, labels, forbidden)
 
     var node = root
     for at, symbol in sequence {
       invariant node == walk(next, columns, root, sequence[..at])
+      invariant label_of(labels, node) == sequence[..at]
 
       node = next[node][columns[symbol]]
     }
@@ -41,7 +50,9 @@ pub fn Matcher.new(forbidden: [List<u8>]) -> Matcher {
   // A forbidden sequence may also be the ending of a longer one's beginning.
   for node in 1..next.size {
     invariant every sequence in forbidden { matches[walk(next, columns, root, sequence)] }
+    invariant are_real_matches(matches, labels, forbidden)
 
+    proof ending_of_ending(forbidden, label_of(labels, fallbacks[node]), label_of(labels, node))
     if matches[fallbacks[node]] { matches[node] = true }
   }
 
@@ -51,7 +62,7 @@ pub fn Matcher.new(forbidden: [List<u8>]) -> Matcher {
     match_from_any_node(next, columns, width, fallbacks, matches, sequence)
   }
 
-  Matcher { columns, next, matches }
+  Matcher { columns, next, matches, labels }
 }
 
 pub fn Matcher.node_count(self) -> Size { @next.size }
@@ -70,17 +81,45 @@ pub spec fn Matcher.catches(self, sequence: [u8]) -> Bool {
   every node in 0..@next.size { @matches[@node_after(node, sequence)] }
 }
 
+pub spec fn Matcher.finds_only(self, forbidden: [List<u8>]) -> Bool {
+  are_real_matches(@matches, @labels, forbidden)
+}
+
 // Returns each symbol's column, and the number of columns.
 fn assign_columns(forbidden: [List<u8>]) -> ([u16; 256], Size) {
   claim every symbol in 0..256 { result.0[symbol] < result.1 }
+  claim have_own_columns(forbidden, result.0)
 
   var is_used = [false; 256]
-  for sequence in forbidden {
-    for symbol in sequence { is_used[symbol] = true }
+  for index, sequence in forbidden {
+    invariant every i in 0..index {
+      every symbol in forbidden[i] { is_used[symbol] }
+    }
+
+    for at, symbol in sequence {
+      invariant every i in 0..index {
+        every earlier in forbidden[i] { is_used[earlier] }
+      }
+
+      invariant every i in 0..at { is_used[sequence[i]] }
+
+      is_used[symbol] = true
+    }
   }
 
   var columns = [u16(0); 256], width = 1
   for symbol in 0..256 {
+    invariant 1 <= width <= symbol + 1
+    invariant every a in 0..256 {
+      columns[a] < width and (columns[a] != 0) == (a < symbol and is_used[a])
+    }
+
+    invariant every a in 0..256 {
+      every b in 0..256 {
+        if columns[a] == columns[b] { a == b or columns[a] == 0 }
+      }
+    }
+
     if is_used[symbol] {
       columns[symbol] = u16(width)
       width += 1
@@ -99,26 +138,77 @@ fn build_nodes(
   forbidden: [List<u8>],
   columns: [u16; 256],
   width: Size,
-) -> (List<List<Size>>, List<Size>) {
+) -> (List<List<Size>>, List<Size>, ProofOnly<List<List<u8>>>) {
+  proved require have_own_columns(forbidden, columns)
+  proved require every symbol in 0..256 { columns[symbol] < width }
   claim result.0.size == result.1.size and are_linked(result.0, result.1, width)
+  claim result.2.size == result.0.size and are_labels(result.2, result.0, columns)
+  claim fall_to_endings(result.1, result.2)
+    and spell_sequences(result.0, columns, result.2, forbidden)
 
   var next = List<List<Size>>(), fallbacks: List<Size> = [root]
   var prefixes: List<Prefix> = [
     Prefix { depth: 0, sequences: List.filled_by(forbidden.size, i => i) },
   ]
+  spec var labels: List<List<u8>> = [[]]
   while next.size < fallbacks.size {
     invariant next.size <= fallbacks.size and are_linked(next, fallbacks, width)
+    invariant labels.size == fallbacks.size and prefixes.size == fallbacks.size
+    invariant are_labels(labels, next, columns) and fall_to_endings(fallbacks, labels)
+    invariant spell_sequences(next, columns, labels, forbidden)
+    invariant every waiting in next.size..prefixes.size {
+      prefixes[waiting].is_of(labels[waiting], forbidden)
+    }
 
     node = next.size
     depth = prefixes[node].depth
     first_child = fallbacks.size
     var row = if node == root { List<Size>.filled(width, root) } else { copy next[fallbacks[node]] }
-    for index in replace(edit prefixes[node].sequences, []) {
+    spec label = labels[node]
+    prove leads_to_endings(row, columns, labels, label) by {
+      if node != root {
+        row_suits_longer_label(row, columns, labels, labels[fallbacks[node]], label)
+      }
+    }
+
+    spec known = labels
+    sequences = replace(edit prefixes[node].sequences, [])
+    for at, index in sequences {
       invariant first_child <= fallbacks.size and are_linked(next, fallbacks, width)
       invariant is_linked_row(row, node, next, fallbacks, width)
       invariant every column in 0..width {
         if node != root and row[column] < first_child {
           row[column] == next[fallbacks[node]][column]
+        }
+      }
+
+      invariant labels.size == fallbacks.size and prefixes.size == fallbacks.size
+      invariant every older in 0..first_child { labels[older] == known[older] }
+      invariant fall_to_endings(fallbacks, labels) and leads_to_endings(row, columns, labels, label)
+      invariant every waiting in node + 1..first_child {
+        prefixes[waiting].is_of(known[waiting], forbidden)
+      }
+
+      invariant every symbol: u8 {
+        if row[columns[symbol]] >= first_child { labels[row[columns[symbol]]] == label + [symbol] }
+      }
+
+      invariant every child in first_child..labels.size {
+        labels[child].size == depth + 1
+          and prefixes[child].depth == depth + 1
+          and row[columns[labels[child][depth]]] == child
+      }
+
+      invariant every child in first_child..labels.size {
+        every i in prefixes[child].sequences {
+          i < forbidden.size and labels[child].is_prefix_of(forbidden[i])
+        }
+      }
+
+      invariant every i in 0..at {
+        if forbidden[sequences[i]].get(depth) is some(symbol) {
+          row[columns[symbol]] >= first_child
+            and prefixes[row[columns[symbol]]].sequences.has(sequences[i])
         }
       }
 
@@ -128,6 +218,7 @@ fn build_nodes(
         fallbacks.push(row[column])
         prefixes.push(Prefix { depth: depth + 1, sequences: [] })
         row[column] = fallbacks.size - 1
+        spec labels = labels + [label + [symbol]]
       }
 
       prefixes[row[column]].sequences.push(index)
@@ -136,5 +227,5 @@ fn build_nodes(
     next.push(row)
   }
 
-  (next, fallbacks)
+  (next, fallbacks, proof_only(labels))
 }
