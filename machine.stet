@@ -1,9 +1,10 @@
 // The state machine of safe continuations. No move completes a forbidden sequence, every state can
 // be reached from the start, and every state has a move, so a stream can always go on.
 
-part proofs/machine
+part proofs/machine, proofs/allowed
 
-import ./matcher { Matcher, root }
+import ./matcher { Matcher, is_ending, match_is_real, root }
+import ./rules { Rules, Stream }
 
 pub const start = 0
 
@@ -30,10 +31,17 @@ pub fn Machine.new(alphabet: [u8], forbidden: [List<u8>]) -> Machine? {
     every sequence in forbidden { sequence.is_empty() or machine.avoids(sequence) }
   }
 
+  // Nothing else is left out.
+  spec rules = Rules { alphabet, forbidden }
+
+  claim if result is some(machine) { machine.reads_all(rules) } else { not rules.allows([]) }
+
   matcher = Matcher(forbidden)
   symbols = in_order(alphabet)
   safe = List.filled_by(matcher.node_count(), node => safe_moves(matcher, node, symbols))
   is_dead_end = find_dead_ends(safe)
+  prove has_safe_moves(safe, matcher, alphabet)
+  proof allowed_stream_lasts(rules, matcher, safe, [], safe.size)
   if is_dead_end[root] { return none }
 
   // A breadth-first search numbers the nodes that are left.
@@ -44,11 +52,16 @@ pub fn Machine.new(alphabet: [u8], forbidden: [List<u8>]) -> Machine? {
     invariant moves.size <= nodes.size and is_numbering(nodes, states, safe.size)
     invariant (every node in nodes { not is_dead_end[node] })
       and every row in moves { row.size > 0 }
+    invariant nodes[start] == root
+    invariant every state in 0..moves.size {
+      keeps_live_moves(moves[state], safe[nodes[state]], is_dead_end)
+    }
 
     node = nodes[moves.size]
     var kept = List<Move>()
     for at, move in safe[node] {
       invariant kept.size > 0 or every i in 0..at { is_dead_end[safe[node][i].target] }
+      invariant keeps_live_moves(kept, safe[node][..at], is_dead_end)
       invariant mirror_row(kept, node, nodes, matcher, alphabet)
       invariant every earlier in kept {
         every later in at..safe[node].size { earlier.last < safe[node][later].first }
@@ -74,6 +87,12 @@ pub fn Machine.new(alphabet: [u8], forbidden: [List<u8>]) -> Machine? {
     }
   } by {
     no_walk_reads(moves, nodes, matcher, alphabet, sequence)
+  }
+
+  prove every stream: Stream {
+    if rules.allows(stream.symbols) { walk(moves, start, stream.symbols) is not none }
+  } by {
+    allowed_stream_is_read(rules, matcher, safe, is_dead_end, moves, nodes, stream.symbols)
   }
 
   Machine { moves, arrivals }
@@ -113,11 +132,21 @@ pub spec fn Machine.uses_only(self, alphabet: [u8]) -> Bool {
   }
 }
 
+// Every stream that the rules allow can be read from the start.
+pub spec fn Machine.reads_all(self, rules: Rules) -> Bool {
+  every stream: Stream {
+    if rules.allows(stream.symbols) { @state_after(start, stream.symbols) is not none }
+  }
+}
+
 fn in_order(alphabet: [u8]) -> List<u8> {
   claim is_rising(result) and every symbol in result { alphabet.has(symbol) }
+  claim every symbol in alphabet { result.has(symbol) }
 
   var symbols = List<u8>()
   for byte in 0..256 {
+    invariant every symbol in alphabet { symbol >= byte or symbols.has(symbol) }
+
     if alphabet.has(u8(byte)) { symbols.push(u8(byte)) }
   }
 
@@ -129,10 +158,12 @@ fn safe_moves(matcher: Matcher, node: Size, symbols: [u8]) -> List<Move> {
   proved require node < matcher.node_count() and is_rising(symbols)
   claim are_in_order(result)
   claim every move in result { is_safe(matcher, symbols, node, move, move.target) }
+  claim has_safe_symbols(result, matcher, node, symbols)
 
   var moves = List<Move>()
   for at, symbol in symbols {
     invariant every move in moves { at > 0 and move.last <= symbols[at - 1] }
+    invariant has_safe_symbols(moves, matcher, node, symbols[..at])
 
     target = matcher.step(node, symbol)
     if matcher.is_match(target) { continue }
@@ -151,6 +182,10 @@ fn find_dead_ends(moves: [List<Move>]) -> List<Bool> {
   claim result.size == moves.size
   claim every node in 0..moves.size {
     result[node] or any move in moves[node] { not result[move.target] }
+  }
+
+  claim every node in 0..moves.size {
+    if result[node] { ends_within(moves, node, moves.size) }
   }
 
   sources = list_sources(moves)
@@ -173,6 +208,9 @@ fn find_dead_ends(moves: [List<Move>]) -> List<Bool> {
       moves_left[node] == moves_not_done(moves[node], is_done)
     }
 
+    invariant are_dead_ends(moves, is_done)
+
+    proof one_more_dead_end(moves, is_done, dead_end)
     prove every node in 0..moves.size {
       moves_left[node]
         == moves_not_done(moves[node], is_done.with_item_at(dead_end, true))
@@ -192,6 +230,12 @@ fn find_dead_ends(moves: [List<Move>]) -> List<Bool> {
       moves_left[source] -= 1
       if moves_left[source] == 0 { found.push(source) }
     }
+  }
+
+  prove every node in 0..moves.size {
+    if is_done[node] { ends_within(moves, node, moves.size) }
+  } by {
+    ends_within_more(moves, node, is_done.count_of(true), moves.size)
   }
 
   moves_left.map(count => count == 0)

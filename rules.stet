@@ -1,0 +1,24 @@
+// What an alphabet and its forbidden sequences allow, in terms of the streams themselves. Claims
+// hold the machine and its counts to this, so it uses none of the package's code.
+
+pub spec data Rules { alphabet: List<u8>, forbidden: List<List<u8>> }
+
+// Unlike a List, this has no limit on its size.
+pub spec data Stream { symbols: List<u8> }
+
+pub spec fn Rules.is_clean(self, stream: [u8]) -> Bool {
+  (every sequence in @forbidden { not stream.contains(sequence) })
+    and every symbol in stream { @alphabet.has(symbol) }
+}
+
+// Whether a stream is clean, and can stay so for this many more symbols.
+pub spec fn Rules.can_go_on(self, stream: [u8], count: Int) -> Bool {
+  decreases count
+
+  @is_clean(stream) and (count <= 0 or any symbol: u8 { @can_go_on(stream + [symbol], count - 1) })
+}
+
+// Whether a stream is clean, and doesn't lead to a dead end.
+pub spec fn Rules.allows(self, stream: [u8]) -> Bool {
+  every count: Size { @can_go_on(stream, count) }
+}
