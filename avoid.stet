@@ -7,10 +7,13 @@ part channel, messages, proofs/avoid
 import big { Nat }
 import codec
 import cursor/low_bits
-import ./blocks { Blocks }
+import ./blocks { Blocks, count_is_right }
 import ./frame
 import ./limbs
 import ./machine { Machine }
+import ./rules { Stream }
+
+pub type Rules = rules.Rules
 
 // A way to encode data under one set of constraints. Making one takes much longer than encoding a
 // short message, so keep it.
@@ -20,13 +23,17 @@ pub type Code {
   pub readonly bits_per_block: Size,
   blocks: Blocks,
 }
-  claim @blocks.machine.uses_only(@alphabet)
-  claim every sequence in @forbidden { @blocks.machine.avoids(sequence) }
+  claim @blocks.machine.follows(@rules())
 
   // Every state has a block for each number that a block carries.
   claim @bits_per_block >= 1 and @blocks.length >= 1
   claim every state in 0..@blocks.machine.state_count() {
     big.power(2, @bits_per_block) <= @blocks.count(state).value()
+  }
+
+  // With one more bit, some state wouldn't.
+  claim any state in 0..@blocks.machine.state_count() {
+    @blocks.count(state).value() < big.power(2, @bits_per_block + 1)
   }
 
 // Why no code was made. An index is a position in the list of forbidden sequences.
@@ -61,8 +68,16 @@ pub fn Code.new(alphabet: [u8], forbidden: [List<u8>], block_length: Int) -> Cod
       and result.block_length() == block_length
   }
 
-  // A mistake is always refused, and a refusal only names a mistake that's there.
-  claim if succeeds { are_well_written(alphabet, forbidden) }
+  // It makes a code whenever there's no mistake, and there's always a choice of two blocks.
+  spec rules = Rules { alphabet, forbidden }
+
+  claim succeeds
+    == (1 <= block_length < 1 << 48
+      and are_well_written(alphabet, forbidden)
+      and rules.allows([])
+      and rules.always_has(2, block_length))
+
+  // A refusal only names a fault that's there.
   claim if fails refusal { refusal.is_true_of(alphabet, forbidden, block_length) }
 
   if block_length < 1 or block_length >= Size.max_items() { fail :bad_block_length(block_length) }
@@ -71,7 +86,13 @@ pub fn Code.new(alphabet: [u8], forbidden: [List<u8>], block_length: Int) -> Cod
   blocks = Blocks(Machine(alphabet, forbidden) else fail :only_dead_ends, block_length)
   tightest = blocks.tightest_state()
   bits_per_block = blocks.count(tightest).bit_length() - 1
-  if bits_per_block < 1 { fail :no_capacity(blocks.machine.path_to(tightest)) }
+  proof tightest_has_fewest(blocks, rules, tightest)
+  proof count_is_right(blocks, rules, [])
+  if bits_per_block < 1 {
+    stream = blocks.machine.path_to(tightest)
+    proof count_is_right(blocks, rules, stream)
+    fail :no_capacity(stream)
+  }
 
   Code { alphabet, forbidden, bits_per_block, blocks }
 }
@@ -111,6 +132,7 @@ pub spec fn Refused.is_true_of(
   forbidden: [List<u8>],
   block_length: Int,
 ) -> Bool {
+  rules = Rules { alphabet, forbidden }
   match self {
     :bad_block_length(length) => length == block_length and not (1 <= length < 1 << 48)
     :repeated_symbol(symbol) => any at in 0..alphabet.size {
@@ -119,17 +141,17 @@ pub spec fn Refused.is_true_of(
     :empty_sequence(index) => index < forbidden.size and forbidden[index].is_empty()
     :sequence_outside_alphabet(index) => index < forbidden.size
       and any symbol in forbidden[index] { not alphabet.has(symbol) }
-    :only_dead_ends | :no_capacity(_) => true
+    :only_dead_ends => not rules.allows([])
+    :no_capacity(stream) => rules.allows(stream) and rules.count_blocks(stream, block_length) == 1
   }
 }
+
+pub spec fn Code.rules(self) -> Rules { Rules { alphabet: @alphabet, forbidden: @forbidden } }
 
 pub spec fn Code.block_length(self) -> Int { @blocks.length }
 
 // Whether a channel with these constraints can carry a stream.
-pub spec fn Code.is_clean(self, stream: [u8]) -> Bool {
-  (every sequence in @forbidden { not stream.contains(sequence) })
-    and every symbol in stream { @alphabet.has(symbol) }
-}
+pub spec fn Code.is_clean(self, stream: [u8]) -> Bool { @rules().is_clean(stream) }
 
 // How much a code's blocks carry, and what keeps them from carrying more.
 pub data Report {
@@ -147,13 +169,27 @@ pub data Report {
 pub fn Code.report(self) -> Report {
   claim result.block_length == @block_length() and result.bits_per_block == @bits_per_block
 
+  // The count is the true one after that stream, and no stream has fewer.
+  spec fewest = result.fewest_blocks.value()
+
+  claim @rules().allows(result.fewest_after)
+    and @rules().count_blocks(result.fewest_after, @block_length()) == fewest
+  claim @rules().always_has(fewest, @block_length())
+
+  // A block carries all the whole bits that this leaves room for.
+  claim big.power(2, @bits_per_block) <= fewest < big.power(2, @bits_per_block + 1)
+  claim never panics
+
   tightest = @blocks.tightest_state()
+  fewest_after = @blocks.machine.path_to(tightest)
+  proof tightest_has_fewest(@blocks, @rules(), tightest)
+  proof count_is_right(@blocks, @rules(), fewest_after)
   Report {
     block_length: @blocks.length,
     bits_per_block: @bits_per_block,
     states: @blocks.machine.state_count(),
     fewest_blocks: @blocks.count(tightest),
-    fewest_after: @blocks.machine.path_to(tightest),
+    fewest_after,
   }
 }
 

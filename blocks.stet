@@ -6,6 +6,7 @@ part proofs/blocks
 import big { Nat, limbs_value, place_value }
 import ./limbs
 import ./machine { Machine, Move }
+import ./rules { Rules }
 
 pub type Blocks {
   pub readonly machine: Machine,

@@ -23,6 +23,7 @@ pub type Machine {
   arrivals: List<Arrival?>,
 }
   claim are_well_formed(@moves)
+  claim @arrivals.size == @moves.size and are_arrivals(@arrivals, @moves)
 
 // Returns none if every stream runs into a dead end.
 pub fn Machine.new(alphabet: [u8], forbidden: [List<u8>]) -> Machine? {
@@ -53,6 +54,7 @@ pub fn Machine.new(alphabet: [u8], forbidden: [List<u8>]) -> Machine? {
     invariant (every node in nodes { not is_dead_end[node] })
       and every row in moves { row.size > 0 }
     invariant nodes[start] == root
+    invariant arrivals.size == nodes.size and are_arrivals(arrivals, moves)
     invariant every state in 0..moves.size {
       keeps_live_moves(moves[state], safe[nodes[state]], is_dead_end)
     }
@@ -62,6 +64,7 @@ pub fn Machine.new(alphabet: [u8], forbidden: [List<u8>]) -> Machine? {
     for at, move in safe[node] {
       invariant kept.size > 0 or every i in 0..at { is_dead_end[safe[node][i].target] }
       invariant keeps_live_moves(kept, safe[node][..at], is_dead_end)
+      invariant arrivals.size == nodes.size and are_arrivals(arrivals, moves + [kept])
       invariant mirror_row(kept, node, nodes, matcher, alphabet)
       invariant every earlier in kept {
         every later in at..safe[node].size { earlier.last < safe[node][later].first }
@@ -102,8 +105,20 @@ pub fn Machine.state_count(self) -> Size { @moves.size }
 
 // Returns a shortest stream that leads from the start to this state.
 pub fn Machine.path_to(self, state: Size) -> List<u8> {
+  proved require state < @state_count()
+  claim @state_after(start, result) == Int(state)
+  claim never panics
+  claim terminates
+
   var path = List<u8>(), at = state
   while @arrivals[at] is some(arrival) {
+    invariant at < @moves.size
+      and path.size + at <= state
+      and @state_after(at, path.reversed()) == Int(state)
+    decreases at
+
+    proof walks_join(self, arrival.source, [arrival.symbol], path.reversed())
+    prove (path + [arrival.symbol]).reversed() == [arrival.symbol] + path.reversed()
     path.push(arrival.symbol)
     at = arrival.source
   }
@@ -137,6 +152,13 @@ pub spec fn Machine.reads_all(self, rules: Rules) -> Bool {
   every stream: Stream {
     if rules.allows(stream.symbols) { @state_after(start, stream.symbols) is not none }
   }
+}
+
+// It reads just the streams that the rules allow.
+pub spec fn Machine.follows(self, rules: Rules) -> Bool {
+  @uses_only(rules.alphabet)
+    and (every sequence in rules.forbidden { @avoids(sequence) })
+    and @reads_all(rules)
 }
 
 fn in_order(alphabet: [u8]) -> List<u8> {

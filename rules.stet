@@ -22,3 +22,26 @@ pub spec fn Rules.can_go_on(self, stream: [u8], count: Int) -> Bool {
 pub spec fn Rules.allows(self, stream: [u8]) -> Bool {
   every count: Size { @can_go_on(stream, count) }
 }
+
+// How many blocks of this length may follow a stream.
+pub spec fn Rules.count_blocks(self, stream: [u8], length: Int) -> Int {
+  decreases (length, 257)
+
+  if length <= 0 { Int(@allows(stream)) } else { @count_blocks_below(stream, length, 256) }
+}
+
+// How many of those begin with a symbol that's below `limit`.
+pub spec fn Rules.count_blocks_below(self, stream: [u8], length: Int, limit: Int) -> Int {
+  decreases (length, limit)
+
+  if length <= 0 or limit <= 0 or limit > 256 { return 0 }
+  @count_blocks_below(stream, length, limit - 1)
+    + @count_blocks(stream + [u8(limit - 1)], length - 1)
+}
+
+// Whether at least this many blocks may follow every stream that's allowed.
+pub spec fn Rules.always_has(self, count: Int, length: Int) -> Bool {
+  every stream: Stream {
+    if @allows(stream.symbols) { count <= @count_blocks(stream.symbols, length) }
+  }
+}

@@ -116,6 +116,11 @@ proof fn beginning_is_clean(rules: Rules, before: [u8], symbol: u8) {
   claim rules.is_clean(before)
 }
 
+proof fn goes_on_by(rules: Rules, stream: [u8], symbol: u8, count: Int) {
+  require rules.is_clean(stream), rules.can_go_on(stream + [symbol], count - 1)
+  claim rules.can_go_on(stream, count)
+}
+
 proof fn beginning_is_allowed(rules: Rules, before: [u8], symbol: u8) {
   require rules.allows(before + [symbol])
   claim rules.allows(before)
@@ -167,5 +172,45 @@ proof fn allowed_stream_is_read(
     spec state = walk(moves, start, before) else 0
     prove has_symbol(safe[nodes[state]], last)
     prove has_symbol(moves[state], last)
+  }
+}
+
+// The other way is easier, since what the machine reads is clean and every state has a move.
+proof fn read_stream_goes_on(machine: Machine, rules: Rules, stream: [u8], count: Int) {
+  require machine.follows(rules), machine.state_after(start, stream) is not none
+  claim rules.can_go_on(stream, count)
+  decreases count
+
+  read_stream_is_clean(machine, rules, stream)
+  if count > 0 {
+    walk_ends_in_a_state(machine, start, stream)
+    spec state = machine.state_after(start, stream) else start
+    spec symbol = machine.moves[state][0].first
+    prove machine.state_after(start, stream + [symbol]) is not none
+    read_stream_goes_on(machine, rules, stream + [symbol], count - 1)
+    goes_on_by(rules, stream, symbol, count)
+  }
+}
+
+pub proof fn read_stream_is_clean(machine: Machine, rules: Rules, stream: [u8]) {
+  require machine.follows(rules), machine.state_after(start, stream) is not none
+  claim rules.is_clean(stream)
+
+  walk_keeps_to_alphabet(machine, stream, rules.alphabet)
+  prove every sequence in rules.forbidden { not stream.contains(sequence) } by {
+    walk_has_no_sequence(machine, stream, sequence)
+  }
+}
+
+pub proof fn reads_just_allowed(machine: Machine, rules: Rules, stream: [u8]) {
+  require machine.follows(rules)
+  claim rules.allows(stream) == (machine.state_after(start, stream) is not none)
+
+  spec whole = Stream { symbols: stream }
+  prove if rules.allows(whole.symbols) { machine.state_after(start, whole.symbols) is not none }
+  if machine.state_after(start, stream) is not none {
+    prove every count: Size { rules.can_go_on(stream, count) } by {
+      read_stream_goes_on(machine, rules, stream, count)
+    }
   }
 }

@@ -5,9 +5,24 @@ proof fn walk_is_clean(code: Code, stream: [u8]) {
   require code.blocks.machine.state_after(machine.start, stream) is not none
   claim code.is_clean(stream)
 
-  machine.walk_keeps_to_alphabet(code.blocks.machine, stream, code.alphabet)
-  prove every sequence in code.forbidden { not stream.contains(sequence) } by {
-    machine.walk_has_no_sequence(code.blocks.machine, stream, sequence)
+  machine.read_stream_is_clean(code.blocks.machine, code.rules(), stream)
+}
+
+// No allowed stream has fewer blocks after it than one that leads to the tightest state.
+proof fn tightest_has_fewest(blocks: Blocks, rules: Rules, tightest: Size) {
+  require blocks.machine.follows(rules), tightest < blocks.machine.state_count()
+  require every state in 0..blocks.machine.state_count() {
+    blocks.count(tightest).value() <= blocks.count(state).value()
+  }
+
+  claim rules.always_has(blocks.count(tightest).value(), blocks.length)
+
+  prove every stream: Stream {
+    if rules.allows(stream.symbols) {
+      blocks.count(tightest).value() <= rules.count_blocks(stream.symbols, blocks.length)
+    }
+  } by {
+    count_is_right(blocks, rules, stream.symbols)
   }
 }
 

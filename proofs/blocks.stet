@@ -65,3 +65,91 @@ proof fn paths_below_a_move(moves: [Move], onward: [Nat], at: Int, symbol: Int) 
     paths_below_a_move(moves[..moves.size - 1], onward, at, symbol)
   }
 }
+
+// How many paths begin with this symbol.
+spec fn paths_with(moves: [Move], onward: [Nat], symbol: u8) -> Int {
+  claim result >= 0
+
+  target = machine.target_of(moves, symbol) else return 0
+  if target < onward.size { onward[target].value() } else { 0 }
+}
+
+proof fn paths_below_next(moves: [Move], onward: [Nat], symbol: u8) {
+  require machine.are_in_order(moves)
+  claim paths_below(moves, onward, symbol + 1)
+    == paths_below(moves, onward, symbol) + paths_with(moves, onward, symbol)
+
+  if not moves.is_empty() { paths_below_next(moves[..moves.size - 1], onward, symbol) }
+}
+
+proof fn paths_below_ends(moves: [Move], onward: [Nat]) {
+  claim paths_below(moves, onward, 0) == 0
+    and paths_below(moves, onward, 256) == paths_by(moves, onward)
+}
+
+// The table counts just the blocks that the rules allow.
+proof fn counts_are_right(blocks: Blocks, rules: Rules, stream: [u8], length: Int) {
+  require blocks.machine.follows(rules), 0 <= length <= blocks.length
+  claim if blocks.machine.state_after(machine.start, stream) is some(state) {
+    0 <= state < blocks.machine.moves.size
+      and rules.count_blocks(stream, length) == blocks.counts[length][state].value()
+  } else {
+    rules.count_blocks(stream, length) == 0
+  }
+
+  decreases (length, 257)
+
+  machine.walk_ends_in_a_state(blocks.machine, machine.start, stream)
+  if length == 0 {
+    machine.reads_just_allowed(blocks.machine, rules, stream)
+  } else {
+    counts_below_are_right(blocks, rules, stream, length, 256)
+    if blocks.machine.state_after(machine.start, stream) is some(state) {
+      paths_below_ends(blocks.machine.moves[state], blocks.counts[length - 1])
+    }
+  }
+}
+
+proof fn counts_below_are_right(
+  blocks: Blocks,
+  rules: Rules,
+  stream: [u8],
+  length: Int,
+  limit: Int,
+) {
+  require blocks.machine.follows(rules), 0 < length <= blocks.length, 0 <= limit <= 256
+  claim if blocks.machine.state_after(machine.start, stream) is some(state) {
+    0 <= state < blocks.machine.moves.size
+      and rules.count_blocks_below(stream, length, limit)
+        == paths_below(blocks.machine.moves[state], blocks.counts[length - 1], limit)
+  } else {
+    rules.count_blocks_below(stream, length, limit) == 0
+  }
+
+  decreases (length, limit)
+
+  machine.walk_ends_in_a_state(blocks.machine, machine.start, stream)
+  if limit > 0 {
+    counts_below_are_right(blocks, rules, stream, length, limit - 1)
+    counts_are_right(blocks, rules, stream + [u8(limit - 1)], length - 1)
+  }
+
+  if blocks.machine.state_after(machine.start, stream) is some(state) {
+    paths_below_ends(blocks.machine.moves[state], blocks.counts[length - 1])
+    if limit > 0 {
+      paths_below_next(blocks.machine.moves[state], blocks.counts[length - 1], u8(limit - 1))
+    }
+  }
+}
+
+pub proof fn count_is_right(blocks: Blocks, rules: Rules, stream: [u8]) {
+  require blocks.machine.follows(rules)
+  claim rules.allows(stream) == (blocks.machine.state_after(machine.start, stream) is not none)
+  claim if blocks.machine.state_after(machine.start, stream) is some(state) {
+    0 <= state < blocks.machine.moves.size
+      and rules.count_blocks(stream, blocks.length) == blocks.count(state).value()
+  }
+
+  machine.reads_just_allowed(blocks.machine, rules, stream)
+  counts_are_right(blocks, rules, stream, blocks.length)
+}

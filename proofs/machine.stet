@@ -22,6 +22,19 @@ spec fn are_well_formed(moves: [List<Move>]) -> Bool {
   }
 }
 
+// Each state but the start is reached by a move from an earlier one.
+spec fn are_arrivals(arrivals: [Arrival?], moves: [List<Move>]) -> Bool {
+  every state in 0..arrivals.size {
+    if arrivals[state] is some(arrival) {
+      arrival.source < state and arrival.source < moves.size and any move in moves[arrival.source] {
+        move.first == arrival.symbol and move.target == state
+      }
+    } else {
+      state == start
+    }
+  }
+}
+
 // Where a symbol leads, if one of these moves has it.
 pub spec fn target_of(moves: [Move], symbol: u8) -> Int? {
   at = try moves.find_where(move => move.first <= symbol <= move.last)
