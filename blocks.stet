@@ -32,6 +32,7 @@ pub fn Blocks.new(take machine: Machine, length: Size) -> Blocks {
 
 // Adds up the paths that begin with these moves, given how many go on from each state.
 fn count_paths(moves: [Move], onward: [Nat]) -> Nat {
+  proved require every move in moves { move.target < onward.size }
   claim result.value() == paths_by(moves, onward)
   claim if moves.size > 0 and are_positive(moves, onward) { result.value() > 0 }
 

@@ -59,9 +59,13 @@ pub fn Machine.new(alphabet: [u8], forbidden: [List<u8>]) -> Machine? {
       keeps_live_moves(moves[state], safe[nodes[state]], is_dead_end)
     }
 
+    decreases nodes.size - moves.size + states.count(state => state is none)
+
     node = nodes[moves.size]
     var kept = List<Move>()
+    spec node_count = nodes.size + states.count(state => state is none)
     for at, move in safe[node] {
+      invariant nodes.size + states.count(state => state is none) == node_count
       invariant kept.size > 0 or every i in 0..at { is_dead_end[safe[node][i].target] }
       invariant keeps_live_moves(kept, safe[node][..at], is_dead_end)
       invariant arrivals.size == nodes.size and are_arrivals(arrivals, moves + [kept])
@@ -201,6 +205,10 @@ fn safe_moves(matcher: Matcher, node: Size, symbols: [u8]) -> List<Move> {
 
 // A node is a dead end if it has no move, or if all its moves lead to dead ends.
 fn find_dead_ends(moves: [List<Move>]) -> List<Bool> {
+  proved require every own in moves {
+    every move in own { move.target < moves.size }
+  }
+
   claim result.size == moves.size
   claim every node in 0..moves.size {
     result[node] or any move in moves[node] { not result[move.target] }
@@ -231,6 +239,7 @@ fn find_dead_ends(moves: [List<Move>]) -> List<Bool> {
     }
 
     invariant are_dead_ends(moves, is_done)
+    decreases is_done.count_of(false)
 
     proof one_more_dead_end(moves, is_done, dead_end)
     prove every node in 0..moves.size {
@@ -265,21 +274,27 @@ fn find_dead_ends(moves: [List<Move>]) -> List<Bool> {
 
 // Lists the nodes that lead to each node, once for each move.
 fn list_sources(moves: [List<Move>]) -> List<List<Size>> {
-  claim result.size == moves.size and are_sources(result, moves, moves.size, [])
-  claim every own in moves {
+  proved require every own in moves {
     every move in own { move.target < moves.size }
+  }
+
+  claim result.size == moves.size and are_sources(result, moves, moves.size, [])
+  claim every listed in result {
+    every source in listed { source < moves.size }
   }
 
   var sources = List.filled(moves.size, List<Size>())
   for node, own in moves {
     invariant sources.size == moves.size and are_sources(sources, moves, node, [])
-    invariant every i in 0..node {
-      every move in moves[i] { move.target < moves.size }
+    invariant every listed in sources {
+      every source in listed { source < moves.size }
     }
 
     for at, move in own {
       invariant sources.size == moves.size and are_sources(sources, moves, node, own[..at])
-      invariant every i in 0..at { own[i].target < moves.size }
+      invariant every listed in sources {
+        every source in listed { source < moves.size }
+      }
 
       sources[move.target].push(node)
     }

@@ -151,6 +151,10 @@ fn build_nodes(
     Prefix { depth: 0, sequences: List.filled_by(forbidden.size, i => i) },
   ]
   spec var labels: List<List<u8>> = [[]]
+
+  // The nodes that wait are `level` deep up to `level_end`, and one deeper after it.
+  spec var level = 0
+  spec var level_end = 1
   while next.size < fallbacks.size {
     invariant next.size <= fallbacks.size and are_linked(next, fallbacks, width)
     invariant labels.size == fallbacks.size and prefixes.size == fallbacks.size
@@ -159,6 +163,13 @@ fn build_nodes(
     invariant every waiting in next.size..prefixes.size {
       prefixes[waiting].is_of(labels[waiting], forbidden)
     }
+
+    invariant next.size < level_end <= fallbacks.size or next.size == fallbacks.size
+    invariant every waiting in next.size..labels.size {
+      labels[waiting].size == level + Int(waiting >= level_end)
+    }
+
+    decreases ((1 << 56) - level, level_end - next.size)
 
     node = next.size
     depth = prefixes[node].depth
@@ -225,6 +236,8 @@ fn build_nodes(
     }
 
     next.push(row)
+    spec level += Int(next.size == level_end)
+    spec level_end = if next.size == level_end { fallbacks.size } else { level_end }
   }
 
   (next, fallbacks, proof_only(labels))
