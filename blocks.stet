@@ -1,7 +1,7 @@
 // Counts the blocks that may follow each state of a machine, and numbers them from 0 in dictionary
 // order. A block's number is the sum, over its symbols, of the paths that begin with a lower one.
 
-part proofs/blocks
+part proofs/blocks, proofs/numbering
 
 import big { Nat, limbs_value, place_value }
 import ./limbs

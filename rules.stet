@@ -45,3 +45,23 @@ pub spec fn Rules.always_has(self, count: Int, length: Int) -> Bool {
     if @allows(stream.symbols) { count <= @count_blocks(stream.symbols, length) }
   }
 }
+
+// The block with this number, counting from 0 in dictionary order, of those that may follow a
+// stream.
+pub spec fn Rules.block(self, stream: [u8], length: Int, number: Int) -> [u8] {
+  claim result.size == max(length, 0)
+  decreases length
+
+  if length <= 0 { return [] }
+  symbol = @first_symbol(stream, length, number, 255)
+  rest = number - @count_blocks_below(stream, length, symbol)
+  [symbol] + @block(stream + [symbol], length - 1, rest)
+}
+
+// The highest symbol, up to `limit`, that has no more than `number` blocks before it.
+pub spec fn Rules.first_symbol(self, stream: [u8], length: Int, number: Int, limit: u8) -> u8 {
+  decreases limit
+
+  if limit == 0 or @count_blocks_below(stream, length, limit) <= number { return limit }
+  @first_symbol(stream, length, number, limit - 1)
+}
