@@ -2,12 +2,12 @@
 
 pub module
 
-part channel, messages, proofs/avoid
+part channel, format, messages, proofs/avoid
 
 import big { Nat }
 import codec
 import cursor/low_bits
-import ./blocks { Blocks, count_is_right }
+import ./blocks { Blocks, block_of_number, count_is_right }
 import ./frame
 import ./limbs
 import ./machine { Machine }

@@ -3,24 +3,34 @@
 part of avoid
 
 // Encodes each message to follow all those before it.
-pub type Sender { pub readonly code: Code, state: Size, pub readonly sent: ProofOnly<List<u8>> }
+pub type Sender {
+  pub readonly code: Code,
+  state: Size,
+
+  // All the data that it has been given, and all the symbols that it has returned.
+  pub readonly messages: ProofOnly<List<List<u8>>>,
+  pub readonly sent: ProofOnly<List<u8>>,
+}
+  claim @sent == @code.stream_of(@messages)
   claim @code.blocks.machine.state_after(machine.start, @sent) == Int(@state)
   claim @state < @code.blocks.machine.state_count()
 
 pub fn Sender.new(take code: Code) -> Sender {
-  claim result.sent == [] and identical(result.code, code)
+  claim result.messages == [] and result.sent == [] and identical(result.code, code)
 
-  Sender { code, state: machine.start, sent: proof_only([]) }
+  Sender { code, state: machine.start, messages: proof_only([]), sent: proof_only([]) }
 }
 
 // Returns the next symbols for the channel.
 pub fn Sender.encode(edit self, data: [u8]) -> List<u8> {
+  claim @messages == old @messages + [data]
   claim @sent == old @sent + result and identical(@code, old @code)
   claim @code.is_clean(@sent) by { walk_is_clean(@code, @sent) }
   claim never panics
 
-  symbols = @code.write_message(edit @state, data)
+  symbols = @code.write_message(edit @state, @sent, data)
   proof machine.walks_join(@code.blocks.machine, machine.start, @sent, symbols)
+  @messages = proof_only(@messages + [data])
   @sent = proof_only(@sent + symbols)
   symbols
 }

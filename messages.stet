@@ -28,11 +28,12 @@ Damaged is Shown {
 pub fn Code.encode(self, data: [u8]) -> List<u8> {
   claim @is_clean(result) by { walk_is_clean(self, result) }
   claim @encodes(result, data)
+  claim result == @message([], data)
   claim never panics
   claim terminates
 
   var state: Size = machine.start
-  @write_message(edit state, data)
+  @write_message(edit state, proof_only([]), data)
 }
 
 // Returns the data that these symbols encode. There's no checksum, so damage that turns one message
@@ -51,8 +52,10 @@ pub fn Code.decode(self, symbols: [u8]) -> List<u8> fails Damaged {
   data
 }
 
-fn Code.write_message(self, edit state: Size, data: [u8]) -> List<u8> {
-  proved require state < @blocks.machine.state_count()
+// `sent` is all that came before the message, and has led to `state`.
+fn Code.write_message(self, edit state: Size, sent: ProofOnly<List<u8>>, data: [u8]) -> List<u8> {
+  proved require @blocks.is_at(@rules(), sent, state)
+  claim result == @message(sent, data)
   claim @blocks.machine.state_after(old state, result) == Int(state)
   claim state < @blocks.machine.state_count()
   claim @carries(old state, result, frame.framed(data), 0)
@@ -62,12 +65,16 @@ fn Code.write_message(self, edit state: Size, data: [u8]) -> List<u8> {
   for first_bit in 0..8 * framed.size by @bits_per_block {
     // The blocks so far carry the frame up to this bit.
     invariant @leads_up_to(old state, symbols, framed, first_bit)
+    invariant @blocks.is_at(@rules(), sent + symbols, state)
+    invariant symbols + @blocks_from(sent + symbols, framed, first_bit) == @message(sent, data)
 
     spec before = symbols
+    spec from = state
     proof number_fits(framed, first_bit, @bits_per_block)
     frame.cut(framed, first_bit, @bits_per_block, edit number)
     state = @blocks.write(state, edit number, edit symbols)
     proof machine.walks_join(@blocks.machine, old state, before, symbols[before.size..])
+    proof block_is_written(self, sent, before, symbols, from, framed, first_bit)
     proof one_more_block(self, old state, before, symbols[before.size..], framed, first_bit)
   }
 

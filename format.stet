@@ -1,0 +1,28 @@
+// The format in README.md, for claims. It depends only on the rules, the block length and the bits
+// per block, and not on the machine or its counts.
+part of avoid
+
+// The symbols of these messages, when they're sent in turn on one channel.
+pub spec fn Code.stream_of(self, messages: [List<u8>]) -> [u8] {
+  last = messages.last() else return []
+  before = @stream_of(messages[..messages.size - 1])
+  before + @message(before, last)
+}
+
+// The symbols for some data, after those that came before it.
+pub spec fn Code.message(self, before: [u8], data: [u8]) -> [u8] {
+  @blocks_from(before, frame.framed(data), 0)
+}
+
+// The blocks that carry a frame from this bit on.
+spec fn Code.blocks_from(self, before: [u8], framed: [u8], first_bit: Int) -> [u8] {
+  decreases 8 * framed.size - first_bit
+
+  if first_bit >= 8 * framed.size { return [] }
+  block = @block_at(before, framed, first_bit)
+  block + @blocks_from(before + block, framed, first_bit + @bits_per_block)
+}
+
+spec fn Code.block_at(self, before: [u8], framed: [u8], first_bit: Int) -> [u8] {
+  @rules().block(before, @block_length(), low_bits.number_at(framed, first_bit, @bits_per_block))
+}
