@@ -3,7 +3,7 @@
 // A frame is the data's size as a shortest LEB128 varint, and then the data. Its bits are taken
 // lowest first, and the last number is filled up with zeros.
 
-part proofs/frame
+part proofs/frame, proofs/strict
 
 import big { limbs_value }
 import leb128
@@ -55,6 +55,7 @@ inline fn piece_at(frame: [u8], first_bit: Int, bits_left: Int) -> u64 {
 
 // Part of a frame. `spare` has the bits that don't make a whole byte yet.
 pub type Assembly { bytes: List<u8>, spare: u64, spare_bits: Int } where 0 <= spare_bits < 8
+  claim @spare < pow2(@spare_bits)
 
 pub fn Assembly.new() -> Assembly { Assembly { bytes: [], spare: 0, spare_bits: 0 } }
 
@@ -71,6 +72,7 @@ pub type Malformed = bad_size | bad_padding
 // Adds the next number, which has to fit in `bits`. Returns the data if that completes the frame,
 // and is then ready for another.
 pub fn Assembly.add(edit self, number: [u64], bits: Size) -> List<u8>? fails Malformed {
+  proved require limbs_value(number) < pow2(bits)
   claim every data: List<u8> {
     if (old self).begins(framed(data))
         and limbs_value(number) == number_at(framed(data), (old self).bit_count(), bits) {
@@ -80,6 +82,17 @@ pub fn Assembly.add(edit self, number: [u64], bits: Size) -> List<u8>? fails Mal
         } else {
           result is none and @begins(framed(data)) and @bit_count() == (old self).bit_count() + bits
         }
+    }
+  }
+
+  // It only returns data, or goes on to expect some, if it was given the numbers of that data.
+  claim if succeeds {
+    if result is some(data) {
+      (old self).is_continued_by(number, bits, framed(data)) and @bit_count() == 0
+    } else {
+      @bit_count() == (old self).bit_count() + bits and every data: List<u8> {
+        if @begins(framed(data)) { (old self).is_continued_by(number, bits, framed(data)) }
+      }
     }
   }
 
@@ -94,9 +107,16 @@ pub fn Assembly.add(edit self, number: [u64], bits: Size) -> List<u8>? fails Mal
 pub fn Assembly.is_empty(self) -> Bool { @bytes.is_empty() and @spare_bits == 0 }
 
 fn Assembly.append(edit self, number: [u64], bits: Size) {
+  proved require limbs_value(number) < pow2(bits)
   claim @bit_count() == (old self).bit_count() + bits
   claim every data: List<u8> {
     if (old self).is_continued_by(number, bits, framed(data)) { @begins(framed(data)) }
+  }
+
+  claim every data: List<u8> {
+    if @begins(framed(data)) { (old self).is_continued_by(number, bits, framed(data)) }
+  } by {
+    pieces_make_number(number, bits.ceil_div(32), framed(data), (old self).bit_count(), bits)
   }
 
   var word = @spare, count = @spare_bits
@@ -108,7 +128,31 @@ fn Assembly.append(edit self, number: [u64], bits: Size) {
       }
     }
 
+    invariant word < pow2(count)
+    invariant every data: List<u8> {
+      if are_first_bits(@bytes, word, count, framed(data)) {
+        (old self).begins(framed(data))
+          and pieces_match(number, done / 32, framed(data), (old self).bit_count(), bits)
+      }
+    }
+
     piece = (limbs.limb_at(number, done / 64) >> (done % 64)) & 0xffff_ffff
+    proof piece_fits(number, bits, done)
+    proof joined_word_fits(word, count, piece, min(piece_bits, bits - done))
+    prove every data: List<u8> {
+      if are_first_bits(
+        @bytes,
+        word | (piece << count),
+        count + min(piece_bits, bits - done),
+        framed(data),
+      ) {
+        (old self).begins(framed(data))
+          and pieces_match(number, done / 32 + 1, framed(data), (old self).bit_count(), bits)
+      }
+    } by {
+      piece_was_next(@bytes, word, count, piece, min(piece_bits, bits - done), framed(data))
+    }
+
     prove every data: List<u8> {
       if (old self).is_continued_by(number, bits, framed(data)) {
         are_first_bits(
@@ -126,10 +170,18 @@ fn Assembly.append(edit self, number: [u64], bits: Size) {
     word |= piece << count
     count += min(piece_bits, bits - done)
     while count >= 8 {
-      prove every data: List<u8> {
+      invariant word < pow2(count)
+      invariant every data: List<u8> {
         if are_first_bits(@bytes, word, count, framed(data)) {
-          are_first_bits(@bytes + [u8.wrap(word)], word >> 8, count - 8, framed(data))
+          (old self).begins(framed(data))
+            and pieces_match(number, done / 32 + 1, framed(data), (old self).bit_count(), bits)
         }
+      }
+
+      proof pow2_of_sum(8, count - 8)
+      prove every data: List<u8> {
+        are_first_bits(@bytes, word, count, framed(data))
+          == are_first_bits(@bytes + [u8.wrap(word)], word >> 8, count - 8, framed(data))
       } by {
         byte_leaves_word(@bytes, word, count, framed(data))
       }
@@ -159,11 +211,17 @@ fn Assembly.find_data(self) -> (Size, Size)? fails Malformed {
     }
   }
 
+  claim if succeeds and result is some((start, end)) {
+    start <= end <= @bytes.size and @begins(framed(@bytes[start..end]))
+  }
+
   (start, size) = try read_size(@bytes)
   if size > @bytes.size - start { return none }
 
   end = start + Int(size)
   if @spare != 0 or @bytes[end..].any(byte => byte != 0) { fail :bad_padding }
+  prove framed(@bytes[start..end]) == @bytes[..end]
+  proof nothing_follows_frame(@bytes[..end], 8 * @bytes.size, @spare_bits)
   (start, end)
 }
 
@@ -180,6 +238,10 @@ fn read_size(bytes: [u8]) -> (Size, u64)? fails Malformed {
     }
   }
 
+  claim if succeeds and result is some((start, size)) {
+    start <= bytes.size and bytes[..start] == leb128.encoding(size)
+  }
+
   header = bytes.first_items(leb128.max_size)
   prove every size: u64 {
     if starts_like(bytes, leb128.encoding(size)) { is_header_of(header, size) }
@@ -192,5 +254,6 @@ fn read_size(bytes: [u8]) -> (Size, u64)? fails Malformed {
   var start = 0
   size = leb128.read(header, edit start) else fail :bad_size
   if start > 1 and header[start - 1] == 0 { fail :bad_size }
+  proof header_is_written(header)
   (start, size)
 }

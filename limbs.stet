@@ -80,7 +80,14 @@ pub fn bit_length(number: [u64]) -> Size {
     big.power_of_two_is_monotonic(bit, result - 1)
   }
 
-  top = number.find_last_where(limb => limb != 0) else return 0
+  claim limbs_value(number) < power(2, result)
+
+  top = number.find_last_where(limb => limb != 0) else {
+    proof big.value_of_zeros(number)
+    return 0
+  }
+
+  proof no_higher_bit_is_set(number, top)
   proof top_bit_is_set(number, top)
   64 * top + number[top].bit_width()
 }

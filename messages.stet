@@ -120,6 +120,7 @@ fn Code.read_message(self, edit progress: Progress, unread: [u8]) -> List<u8>? f
     }
 
     if limbs.bit_length(number) > @bits_per_block { fail :unused_block(offset) }
+    proof fits_in_bits(big.limbs_value(number), limbs.bit_length(number), @bits_per_block)
     data = progress.assembly.add(number, @bits_per_block) catch problem {
       match problem {
         :bad_size => fail :bad_size(offset)

@@ -124,3 +124,13 @@ proof fn block_is_written(
   prove sent + before + block == sent + after
   machine.walks_join(code.blocks.machine, machine.start, sent + before, block)
 }
+
+proof fn fits_in_bits(number: Int, used: Int, bits: Int) {
+  require number < big.power(2, used), used <= bits
+  claim number < pow2(bits)
+
+  big.power_of_two_is_monotonic(used, bits)
+  powers_agree(bits)
+}
+
+proof fn powers_agree(bits: Int) { claim big.power(2, bits) == pow2(bits) }

@@ -64,7 +64,7 @@ spec fn are_first_bits(bytes: [u8], word: u64, count: Int, frame: [u8]) -> Bool 
     and word == number_at(frame, 8 * bytes.size, count)
 }
 
-spec fn Assembly.is_continued_by(self, number: [u64], bits: Int, frame: [u8]) -> Bool {
+pub spec fn Assembly.is_continued_by(self, number: [u64], bits: Int, frame: [u8]) -> Bool {
   @begins(frame) and limbs_value(number) == number_at(frame, @bit_count(), bits)
 }
 
@@ -79,9 +79,11 @@ proof fn piece_joins_word(bytes: [u8], word: u64, count: Int, piece: u64, bits: 
 }
 
 proof fn byte_leaves_word(bytes: [u8], word: u64, count: Int, frame: [u8]) {
-  require count >= 8, are_first_bits(bytes, word, count, frame)
-  claim are_first_bits(bytes + [u8.wrap(word)], word >> 8, count - 8, frame)
+  require count >= 8
+  claim are_first_bits(bytes, word, count, frame)
+    == are_first_bits(bytes + [u8.wrap(word)], word >> 8, count - 8, frame)
 
+  low_bits.byte_is_number(frame, bytes.size)
   low_bits.number_splits(frame, 8 * bytes.size, 8, count - 8)
 }
 

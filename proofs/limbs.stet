@@ -102,6 +102,19 @@ proof fn top_bit_is_set(number: [u64], top: Int) {
   big.power_of_two_is_shift(bit)
 }
 
+proof fn no_higher_bit_is_set(number: [u64], top: Int) {
+  require 0 <= top < number.size, every at in top + 1..number.size { number[at] == 0 }
+  claim limbs_value(number) < power(2, 64 * top + number[top].bit_width())
+
+  spec width = number[top].bit_width()
+  big.value_split_at_limb(number, top)
+  big.value_of_zeros(number[top + 1..])
+  big.limb_place_value(top)
+  big.exponents_add(2, 64 * top, width)
+  big.power_of_two_is_shift(width)
+  prove number[top] + 1 <= power(2, width)
+}
+
 pub proof fn small_number_is_short(number: [u64], size: Int) {
   require is_trimmed(number), 0 <= size, limbs_value(number) < place_value(2 * size)
   claim number.size <= size
