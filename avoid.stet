@@ -2,13 +2,13 @@
 
 pub module
 
-part channel, format, messages, proofs/avoid
+part channel, format, messages, proofs/avoid, proofs/reading
 
 import big { Nat }
 import codec
 import cursor/low_bits
-import ./blocks { Blocks, block_of_number, count_is_right }
-import ./frame
+import ./blocks { Blocks, block_of_number, count_is_right, number_of_block }
+import ./frame { starts_like }
 import ./limbs
 import ./machine { Machine }
 import ./rules { Stream }

@@ -46,9 +46,12 @@ pub type Receiver {
 
   damage: Damaged? = none,
 }
-  claim @progress.state < @code.blocks.machine.state_count()
+  claim @damage is not none or @code.is_reading(@progress)
 
-pub fn Receiver.new(take code: Code) -> Receiver { Receiver { code } }
+pub fn Receiver.new(take code: Code) -> Receiver {
+  proof fresh_is_reading(code, Progress {})
+  Receiver { code }
+}
 
 pub fn Receiver.push(edit self, symbols: [u8]) {
   // Waiting until half has been read keeps the time linear, however pushes and reads take turns.

@@ -9,6 +9,9 @@ pub spec fn Code.stream_of(self, messages: [List<u8>]) -> [u8] {
   before + @message(before, last)
 }
 
+// Whether these symbols are the message for this data, on a channel that has carried nothing yet.
+pub spec fn Code.encodes(self, symbols: [u8], data: [u8]) -> Bool { symbols == @message([], data) }
+
 // The symbols for some data, after those that came before it.
 pub spec fn Code.message(self, before: [u8], data: [u8]) -> [u8] {
   @blocks_from(before, frame.framed(data), 0)

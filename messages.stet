@@ -28,7 +28,6 @@ Damaged is Shown {
 pub fn Code.encode(self, data: [u8]) -> List<u8> {
   claim @is_clean(result) by { walk_is_clean(self, result) }
   claim @encodes(result, data)
-  claim result == @message([], data)
   claim never panics
   claim terminates
 
@@ -43,10 +42,13 @@ pub fn Code.decode(self, symbols: [u8]) -> List<u8> fails Damaged {
     if @encodes(symbols, data) { succeeds and result == data }
   }
 
+  // Whatever else it's given is refused.
+  claim if succeeds { @encodes(symbols, result) }
   claim never panics
   claim terminates
 
   var progress = Progress {}
+  proof fresh_is_reading(self, progress)
   data = @read_message(edit progress, symbols) else fail :truncated
   if progress.offset < symbols.size { fail :trailing_symbols(progress.offset) }
   data
@@ -58,13 +60,10 @@ fn Code.write_message(self, edit state: Size, sent: ProofOnly<List<u8>>, data: [
   claim result == @message(sent, data)
   claim @blocks.machine.state_after(old state, result) == Int(state)
   claim state < @blocks.machine.state_count()
-  claim @carries(old state, result, frame.framed(data), 0)
 
   framed = frame.of(data)
   var symbols = List<u8>(), number = List<u64>()
   for first_bit in 0..8 * framed.size by @bits_per_block {
-    // The blocks so far carry the frame up to this bit.
-    invariant @leads_up_to(old state, symbols, framed, first_bit)
     invariant @blocks.is_at(@rules(), sent + symbols, state)
     invariant symbols + @blocks_from(sent + symbols, framed, first_bit) == @message(sent, data)
 
@@ -75,7 +74,6 @@ fn Code.write_message(self, edit state: Size, sent: ProofOnly<List<u8>>, data: [
     state = @blocks.write(state, edit number, edit symbols)
     proof machine.walks_join(@blocks.machine, old state, before, symbols[before.size..])
     proof block_is_written(self, sent, before, symbols, from, framed, first_bit)
-    proof one_more_block(self, old state, before, symbols[before.size..], framed, first_bit)
   }
 
   symbols
@@ -86,52 +84,114 @@ data Progress {
   state: Size = machine.start,
   offset: Size = 0,
   assembly: frame.Assembly = frame.Assembly(),
+
+  // Those symbols are some whole messages, and then the beginning of the next.
+  whole: ProofOnly<List<u8>> = proof_only([]),
+  begun: ProofOnly<List<u8>> = proof_only([]),
 }
 
 // Reads on until a message is complete, or returns none when less than a block is left.
 fn Code.read_message(self, edit progress: Progress, unread: [u8]) -> List<u8>? fails Damaged {
-  proved require progress.state < @blocks.machine.state_count()
-  claim progress.state < @blocks.machine.state_count()
+  proved require @is_reading(progress)
+  claim if succeeds {
+    @is_reading(progress)
+      and 0 <= progress.offset - old progress.offset <= unread.size
+      and @has_read(old progress, unread[..progress.offset - old progress.offset], progress, result)
+      and (result is not none
+        or unread.size - (progress.offset - old progress.offset) < @blocks.length)
+  }
+
+  claim old progress.offset <= progress.offset <= old progress.offset + unread.size
   claim every data: List<u8> {
-    if @completes(old progress, unread, data) {
-      succeeds and result == some(data) and progress.offset == old progress.offset + unread.size
+    if starts_like(old progress.begun + unread, @message(old progress.whole, data)) {
+      succeeds
+        and if old progress.begun.size + unread.size < @message(old progress.whole, data).size {
+          result is none
+        } else {
+          result == some(data)
+        }
     }
   }
 
   var number = List<u64>(), rest = unread
   while rest.size >= @blocks.length {
     invariant progress.offset + rest.size == old progress.offset + unread.size
-    invariant every data: List<u8> {
-      if @completes(old progress, unread, data) { @completes(progress, rest, data) }
-    }
-
-    block = rest[..@blocks.length]
-    offset = progress.offset
-    progress.state = @blocks.read(progress.state, block, edit number) catch stray {
-      fail :unexpected_symbol(offset + stray.at)
-    }
+    invariant rest.size <= unread.size and rest == unread[unread.size - rest.size..]
+    invariant @is_reading(progress) and progress.whole == old progress.whole
+    invariant progress.begun == old progress.begun + unread[..unread.size - rest.size]
 
     prove every data: List<u8> {
-      if @completes(old progress, unread, data) {
-        big.limbs_value(number) < big.power(2, @bits_per_block)
-      }
-    } by {
-      number_fits(frame.framed(data), progress.assembly.bit_count(), @bits_per_block)
-    }
-
-    if limbs.bit_length(number) > @bits_per_block { fail :unused_block(offset) }
-    proof fits_in_bits(big.limbs_value(number), limbs.bit_length(number), @bits_per_block)
-    data = progress.assembly.add(number, @bits_per_block) catch problem {
-      match problem {
-        :bad_size => fail :bad_size(offset)
-        :bad_padding => fail :bad_padding(offset)
+      if starts_like(old progress.begun + unread, @message(progress.whole, data)) {
+        starts_like(progress.begun + rest[..@blocks.length], @message(progress.whole, data))
       }
     }
 
-    progress.offset += block.size
-    rest = rest[block.size..]
+    data = @read_block(edit progress, rest[..@blocks.length], edit number)
+    rest = rest[@blocks.length..]
     if data is not none { return data }
   }
 
+  prove every data: List<u8> {
+    if starts_like(old progress.begun + unread, @message(progress.whole, data)) {
+      old progress.begun.size + unread.size < @message(progress.whole, data).size
+    }
+  } by {
+    next_block(self, progress, data)
+  }
+
   none
+}
+
+// Returns the data if this block completes a message. `number` is only passed to reuse its memory.
+inline fn Code.read_block(
+  self,
+  edit progress: Progress,
+  block: [u8],
+  edit number: List<u64>,
+) -> List<u8>? fails Damaged {
+  proved require @is_reading(progress) and block.size == @blocks.length
+  claim progress.offset == old progress.offset + if succeeds { block.size } else { 0 }
+  claim if succeeds {
+    @is_reading(progress) and @has_read(old progress, block, progress, result)
+  }
+
+  claim every data: List<u8> {
+    if starts_like(old progress.begun + block, @message(old progress.whole, data)) {
+      succeeds and if result is some(found) { found == data }
+    }
+  }
+
+  prove every data: List<u8> {
+    if starts_like(progress.begun + block, @message(progress.whole, data)) {
+      @is_next_block(progress, block, data)
+    }
+  } by {
+    block_continues(self, progress, block, data)
+  }
+
+  offset = progress.offset
+  progress.state = @blocks.read(progress.state, block, edit number) catch stray {
+    fail :unexpected_symbol(offset + stray.at)
+  }
+
+  if limbs.bit_length(number) > @bits_per_block { fail :unused_block(offset) }
+  proof fits_in_bits(big.limbs_value(number), limbs.bit_length(number), @bits_per_block)
+  data = progress.assembly.add(number, @bits_per_block) catch problem {
+    match problem {
+      :bad_size => fail :bad_size(offset)
+      :bad_padding => fail :bad_padding(offset)
+    }
+  }
+
+  progress.offset += block.size
+  progress.begun = proof_only(progress.begun + block)
+  if data is some(complete) {
+    progress.whole = proof_only(progress.whole + progress.begun)
+    progress.begun = proof_only([])
+    proof message_ends(self, old progress, block, progress, complete)
+  } else {
+    proof message_goes_on(self, old progress, block, progress)
+  }
+
+  data
 }

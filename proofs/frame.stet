@@ -88,7 +88,7 @@ proof fn byte_leaves_word(bytes: [u8], word: u64, count: Int, frame: [u8]) {
 }
 
 // Whether two lists agree as far as both go.
-spec fn starts_like(a: [u8], b: [u8]) -> Bool {
+pub spec fn starts_like(a: [u8], b: [u8]) -> Bool {
   every i in 0..min(a.size, b.size) { a[i] == b[i] }
 }
 
@@ -124,4 +124,9 @@ proof fn header_reads_back(header: [u8], size: u64) {
   claim is_header_of(header, size)
 
   varint_shape(size)
+}
+
+pub proof fn empty_begins_all(assembly: Assembly, frame: [u8]) {
+  require assembly.bit_count() == 0
+  claim assembly.begins(frame)
 }
