@@ -2,7 +2,7 @@
 
 pub module
 
-part channel, format, messages, proofs/avoid, proofs/reading
+part channel, format, messages, proofs/avoid, proofs/channel, proofs/reading
 
 import big { Nat }
 import codec

@@ -37,7 +37,7 @@ pub fn Sender.encode(edit self, data: [u8]) -> List<u8> {
 
 // Decodes a Sender's messages from symbols that arrive in pieces of any size.
 pub type Receiver {
-  code: Code,
+  pub readonly code: Code,
   progress: Progress = Progress {},
 
   // The symbols from `buffer_offset` on. Those before `progress.offset` have been read.
@@ -45,15 +45,43 @@ pub type Receiver {
   buffer_offset: Size = 0,
 
   damage: Damaged? = none,
+
+  // All the symbols that it has been given, and all the messages that it has returned.
+  pub readonly received: ProofOnly<List<u8>> = proof_only([]),
+  pub readonly delivered: ProofOnly<List<List<u8>>> = proof_only([]),
 }
-  claim @damage is not none or @code.is_reading(@progress)
+  // It only delivers messages whose symbols it was given, just as a Sender writes them.
+  claim @code.stream_of(@delivered).is_prefix_of(@received)
+
+  claim @buffer_offset <= @progress.offset <= @received.size <= max_stream_size
+  claim @buffer == @received[@buffer_offset..]
+  claim if @damage is none {
+    @code.is_reading(@progress)
+      and @progress.whole == @code.stream_of(@delivered)
+      and @progress.whole + @progress.begun == @received[..@progress.offset]
+  } else {
+    @code.fits_no_message(@delivered, @received)
+  }
+
+// An offset has to fit in a Size. At 100 MB/s, that lasts for over 20 years.
+const max_stream_size = Size.largest()
+
+fn stream_is_too_long() -> never { panic("a Receiver can't count more than 2^56 symbols") }
 
 pub fn Receiver.new(take code: Code) -> Receiver {
+  claim result.received == [] and result.delivered == [] and identical(result.code, code)
+
   proof fresh_is_reading(code, Progress {})
   Receiver { code }
 }
 
 pub fn Receiver.push(edit self, symbols: [u8]) {
+  claim @received == old @received + symbols
+  claim @delivered == old @delivered and @damage == old @damage and identical(@code, old @code)
+  claim never panics except [stream_is_too_long]
+
+  if @buffer_offset + @buffer.size + symbols.size > max_stream_size { stream_is_too_long() }
+
   // Waiting until half has been read keeps the time linear, however pushes and reads take turns.
   done = @progress.offset - @buffer_offset
   if 2 * done >= @buffer.size {
@@ -62,24 +90,88 @@ pub fn Receiver.push(edit self, symbols: [u8]) {
   }
 
   @buffer.extend(symbols)
+  @received = proof_only(@received + symbols)
 }
 
 // Returns the next message, or none if more symbols are needed. After damage there's no telling
 // where a message begins, so once it has failed, it always fails.
 pub fn Receiver.next(edit self) -> List<u8>? fails Damaged {
+  claim @received == old @received and identical(@code, old @code)
+  claim @delivered
+    == if succeeds and result is some(data) { old @delivered + [data] } else { old @delivered }
+
+  // A message is returned as soon as all its symbols have come, whatever follows them.
+  claim every data: List<u8> {
+    if @code.stream_of(old @delivered + [data]).is_prefix_of(@received) {
+      succeeds and result == some(data)
+    }
+  }
+
+  // It doesn't fail, or return the wrong message, on any beginning of a Sender's symbols.
+  claim every coming: List<List<u8>> {
+    if @received.is_prefix_of(@code.stream_of(old @delivered + coming)) {
+      succeeds and if result is some(data) { coming.size > 0 and data == coming[0] }
+    }
+  }
+
+  claim if fails damage { @damage == damage } else { @damage is none }
+  claim if old @damage is some(damage) { fails damage }
+  claim never panics
+  claim terminates
+
+  proof what_may_come(@code, @delivered, @received)
   if @damage is some(damage) { fail damage }
   unread = @buffer[@progress.offset - @buffer_offset..]
-  @code.read_message(edit @progress, unread) catch damage {
+  proof unread_symbols_fit(@code, @delivered, @received, @progress.begun, unread)
+  data = @code.read_message(edit @progress, unread) catch damage {
     @damage = damage
     fail damage
   }
+
+  if data is some(message) { @delivered = proof_only(@delivered + [message]) }
+  data
 }
 
 // Call this when the channel has closed. It returns the messages that `next` hasn't yet, and fails
 // if the symbols end inside one.
 pub fn Receiver.finish(take self) -> List<List<u8>> fails Damaged {
+  spec code = old @code
+
+  // It succeeds on just the streams that a Sender can write.
+  claim if succeeds { code.stream_of(old @delivered + result) == old @received }
+  claim every rest: List<List<u8>> {
+    if code.stream_of(old @delivered + rest) == old @received { succeeds and result == rest }
+  }
+
+  claim never panics
+  claim terminates
+
   var messages = List<List<u8>>()
-  while @next() is some(message) { messages.push(message) }
+  while @next() is some(message) {
+    invariant identical(@code, code) and @received == old @received
+    invariant @delivered == old @delivered + messages
+    invariant every rest: List<List<u8>> {
+      if code.stream_of(old @delivered + rest) == @received {
+        messages.is_prefix_of(rest) and @delivered + rest[messages.size..] == old @delivered + rest
+      }
+    }
+
+    decreases @received.size - code.stream_of(@delivered).size
+
+    messages.push(message)
+  }
+
+  prove every rest: List<List<u8>> {
+    if code.stream_of(old @delivered + rest) == @received {
+      rest == messages and @progress.whole == @received
+    }
+  } by {
+    if messages.size < rest.size {
+      next_message_has_come(code, @delivered, rest[messages.size..])
+    }
+
+    prove rest == messages
+  }
 
   has_unread = @progress.offset < @buffer_offset + @buffer.size
   if has_unread or not @progress.assembly.is_empty() { fail :truncated }

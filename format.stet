@@ -14,6 +14,8 @@ pub spec fn Code.encodes(self, symbols: [u8], data: [u8]) -> Bool { symbols == @
 
 // The symbols for some data, after those that came before it.
 pub spec fn Code.message(self, before: [u8], data: [u8]) -> [u8] {
+  claim result.size > 0
+
   @blocks_from(before, frame.framed(data), 0)
 }
 

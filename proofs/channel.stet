@@ -1,0 +1,71 @@
+// Ties what a Receiver does with one message to a whole channel's symbols.
+part of avoid
+
+// Whether these symbols can't have come from a Sender that began with these messages.
+spec fn Code.fits_no_message(self, delivered: [List<u8>], received: [u8]) -> Bool {
+  every data: List<u8> { not starts_like(received, @stream_of(delivered + [data])) }
+}
+
+proof fn more_messages_add_symbols(code: Code, first: [List<u8>], more: [List<u8>]) {
+  claim code.stream_of(first).is_prefix_of(code.stream_of(first + more))
+
+  if not more.is_empty() {
+    more_messages_add_symbols(code, first, more[..more.size - 1])
+  }
+}
+
+// Symbols that begin a Sender's agree with its next message, or have none to spare if there's none.
+proof fn what_may_come(code: Code, delivered: [List<u8>], received: [u8]) {
+  claim every coming: List<List<u8>> {
+    if received.is_prefix_of(code.stream_of(delivered + coming)) {
+      starts_like(received, code.stream_of(delivered + [coming.first() else []]))
+        and (coming.size > 0 or received.size <= code.stream_of(delivered).size)
+    }
+  } by {
+    if coming.size > 0 {
+      next_message_has_come(code, delivered, coming)
+    } else {
+      more_messages_add_symbols(code, delivered, [[]])
+      prove delivered + coming == delivered
+    }
+  }
+}
+
+proof fn next_message_has_come(code: Code, delivered: [List<u8>], coming: [List<u8>]) {
+  require coming.size > 0
+  claim code.stream_of(delivered + [coming[0]]).is_prefix_of(code.stream_of(delivered + coming))
+
+  more_messages_add_symbols(code, delivered + [coming[0]], coming[1..])
+  prove delivered + [coming[0]] + coming[1..] == delivered + coming
+}
+
+proof fn unread_symbols_fit(
+  code: Code,
+  delivered: [List<u8>],
+  received: [u8],
+  begun: [u8],
+  unread: [u8],
+) {
+  spec whole = code.stream_of(delivered)
+
+  require received == whole + begun + unread
+
+  claim every data: List<u8> {
+    code.stream_of(delivered + [data]) == whole + code.message(whole, data)
+      and starts_like(received, code.stream_of(delivered + [data]))
+        == starts_like(begun + unread, code.message(whole, data))
+  } by {
+    same_start_cancels(whole, begun + unread, code.message(whole, data))
+    prove received == whole + (begun + unread)
+  }
+}
+
+proof fn same_start_cancels(start: [u8], a: [u8], b: [u8]) {
+  claim starts_like(start + a, start + b) == starts_like(a, b)
+
+  prove if starts_like(start + a, start + b) { starts_like(a, b) } by {
+    prove every i in 0..min(a.size, b.size) { a[i] == b[i] } by {
+      prove (start + a)[start.size + i] == (start + b)[start.size + i]
+    }
+  }
+}
