@@ -1,10 +1,86 @@
 // Laws that involve both directions. This file has no "pub module" line, so the package's users
 // can't import it.
-import ./avoid { Code }
+import ./avoid { Code, Damaged, Receiver, Sender }
 
 // Data comes back exactly, with its length.
 pub fn decoding_undoes_encoding(code: Code, data: [u8]) -> Bool {
   claim succeeds and result
 
   code.decode(code.encode(data)) == data
+}
+
+// What decodes is just what the encoder writes for that data.
+pub fn encoding_undoes_decoding(code: Code, symbols: [u8]) -> Bool {
+  claim result
+
+  data = code.decode(symbols) catch _ { return true }
+  code.encode(data) == symbols
+}
+
+// A Receiver gives back a Sender's messages, however its pushes and reads take turns.
+pub fn receiving_undoes_sending(code: Code, messages: [List<u8>], steps: [Step]) -> Bool {
+  claim succeeds and result
+
+  receive(code, send(code, messages), steps) == messages
+}
+
+// What a Receiver accepts is just what a Sender writes for those messages.
+pub fn sending_undoes_receiving(code: Code, symbols: [u8], steps: [Step]) -> Bool {
+  claim result
+
+  messages = receive(code, symbols, steps) catch _ { return true }
+  send(code, messages) == symbols
+}
+
+fn send(code: Code, messages: [List<u8>]) -> List<u8> {
+  claim result == code.stream_of(messages)
+
+  // All that a Sender returns is clean, when it's joined together.
+  claim messages.is_empty() or code.is_clean(result)
+
+  var sender = Sender(code), symbols = List<u8>()
+  for at, message in messages {
+    invariant identical(sender.code, code)
+    invariant sender.messages == messages[..at] and sender.sent == symbols
+    invariant at == 0 or code.is_clean(symbols)
+
+    symbols.append(sender.encode(message))
+  }
+
+  symbols
+}
+
+// A push of this many symbols, or a call of `next`.
+pub type Step = push(Size) | next
+
+// Takes the steps, pushes whatever is left, and closes the channel.
+fn receive(code: Code, symbols: [u8], steps: [Step]) -> List<List<u8>> fails Damaged {
+  claim if succeeds { code.stream_of(result) == symbols }
+  claim every sent: List<List<u8>> {
+    if code.stream_of(sent) == symbols { succeeds and result == sent }
+  }
+
+  var receiver = Receiver(code), pushed = 0, messages = List<List<u8>>()
+  for step in steps {
+    invariant identical(receiver.code, code) and receiver.delivered == messages
+    invariant 0 <= pushed <= symbols.size and receiver.received == symbols[..pushed]
+    invariant every sent: List<List<u8>> {
+      if code.stream_of(sent) == symbols {
+        messages.is_prefix_of(sent) and messages + sent[messages.size..] == sent
+      }
+    }
+
+    match step {
+      :push(size) => {
+        piece = symbols[pushed..].first_items(size)
+        receiver.push(piece)
+        pushed += piece.size
+      }
+      :next => if receiver.next() is some(message) { messages.push(message) }
+    }
+  }
+
+  receiver.push(symbols[pushed..])
+  prove receiver.received == symbols
+  messages + receiver.finish()
 }
