@@ -63,6 +63,30 @@ test "a refusal's message shows any symbol safely" {
     == `there's no capacity, since only one block may come after "\x1ba"`
 }
 
+test "each refusal's message says what to mend" {
+  expect "{Refused.bad_block_length(0)}" == "a block can't have 0 symbols"
+  expect "{Refused.repeated_symbol('a')}" == `the alphabet has "a" more than once`
+  expect "{Refused.empty_sequence(2)}" == "the forbidden sequence at index 2 is empty"
+  expect "{Refused.sequence_outside_alphabet(3)}"
+    == "the forbidden sequence at index 3 has a symbol that isn't in the alphabet"
+  expect "{Refused.only_dead_ends}"
+    == "there's no capacity, since every stream runs into a dead end"
+  expect "{Refused.no_capacity("")}"
+    == "there's no capacity, since only one block may come at the start"
+}
+
+test "a Receiver lets go of the symbols that it has read" {
+  code = dna(8)
+  var sender = Sender(code), receiver = Receiver(code)
+  for _ in 0..300 {
+    for piece in sender.encode("a message").chunks(7) {
+      receiver.push(piece)
+      _ = receiver.next()
+      expect receiver.buffer.size <= 2 * 8 + 7
+    }
+  }
+}
+
 fn expect_capacity_of_model(model: Model, length: Int) {
   counts = model.endings().map(ending => model.blocks_after(ending, length).size)
   fewest = counts.min() else panic("the empty stream is always listed")

@@ -1,6 +1,6 @@
 // Runs large data, long blocks and long lists of sequences through the built package, and prints
 // how long each takes.
-import avoid { Code }
+import avoid { Code, Receiver, Sender }
 import random
 import extra/multi_search
 
@@ -21,6 +21,33 @@ fn check(channel: Channel, block_length: Int, data: [u8]) {
 
   if decoded != data { panic("the data didn't come back") }
   if not is_clean(channel, symbols) { panic("the output isn't clean") }
+}
+
+// A Receiver that moved or reread its buffer on each call would miss the deadline, where
+// this one takes under a second.
+fn check_receiver(code: Code, messages: [List<u8>], piece_size: Int) {
+  var sender = Sender(code), receiver = Receiver(code), received = List<List<u8>>()
+  var symbols = List<u8>()
+  for message in messages { symbols.append(sender.encode(message)) }
+
+  started = Clock.monotonic()
+  deadline = started + 60s
+  for piece in symbols.chunks(piece_size) {
+    receiver.push(piece)
+    while receiver.next() is some(message) {
+      received.push(message)
+      receiver.push([])
+      if Clock.monotonic() > deadline { panic("the Receiver is far too slow") }
+    }
+
+    if Clock.monotonic() > deadline { panic("the Receiver is far too slow") }
+  }
+
+  time = Clock.monotonic() - started
+  Console.print(
+    "{messages.size.with_noun("message", "messages")} in pieces of {piece_size}: received in {time}"
+  )
+  if received + receiver.finish() != messages { panic("the messages didn't come back") }
 }
 
 fn is_clean(channel: Channel, symbols: [u8]) -> Bool {
@@ -47,6 +74,10 @@ fn main() {
   modem = Channel { name: "modem", alphabet: bytes, forbidden: ["+++"] }
   check(modem, 8, data)
   check(modem, 64, data)
+
+  line = Code(modem.alphabet, modem.forbidden, 8)
+  check_receiver(line, [data], 1)
+  check_receiver(line, List.filled_by(2_000_000, i => copy data[i..i + 3]), 16_000_000)
 
   letters = List.filled_by(26, i => 'a' + u8(i))
   words = List.filled_by(5_000, _ => List.filled_by(6, _ => letters[rng.below(26)]))

@@ -99,4 +99,9 @@ test "of all the streams of two blocks, just the encoder's are accepted" {
 
 test "a failure's message gives its offset" {
   expect "{avoid.Damaged.unexpected_symbol(7)}" == "the symbol at offset 7 isn't allowed there"
+  expect "{avoid.Damaged.unused_block(8)}" == "the block at offset 8 isn't one that this code uses"
+  expect "{avoid.Damaged.bad_size(9)}" == "the block at offset 9 has a malformed size"
+  expect "{avoid.Damaged.bad_padding(10)}" == "the block at offset 10 isn't padded with zeros"
+  expect "{avoid.Damaged.trailing_symbols(11)}" == "there's more after the message, at offset 11"
+  expect "{avoid.Damaged.truncated}" == "the symbols end before the message does"
 }

@@ -38,6 +38,10 @@ test "the capacity and the refusals are the model's" (constraints: Constraints, 
 
   expect report.block_length == length and report.bits_per_block == counting.capacity()
   expect report.fewest_blocks == fewest and counting.count_after(report.fewest_after) == fewest
+
+  // An ending that's this short is the whole of a stream.
+  shorter = model.endings().filter(stream => stream.size < report.fewest_after.size)
+  expect shorter.all(stream => counting.count_after(stream) != fewest)
 }
 
 test "messages are the model's" (
