@@ -89,7 +89,6 @@ pub fn Code.new(alphabet: [u8], forbidden: [List<u8>], block_length: Int) -> Cod
   tightest = blocks.tightest_state()
   bits_per_block = blocks.count(tightest).bit_length() - 1
   proof tightest_has_fewest(blocks, rules, tightest)
-  proof count_is_right(blocks, rules, [])
   if bits_per_block < 1 {
     stream = blocks.machine.path_to(tightest)
     proof count_is_right(blocks, rules, stream)
@@ -184,7 +183,6 @@ pub fn Code.report(self) -> Report {
 
   tightest = @blocks.tightest_state()
   fewest_after = @blocks.machine.path_to(tightest)
-  proof tightest_has_fewest(@blocks, @rules(), tightest)
   proof count_is_right(@blocks, @rules(), fewest_after)
   Report {
     block_length: @blocks.length,

@@ -71,7 +71,6 @@ fn stream_is_too_long() -> never { panic("a Receiver can't count more than 2^56 
 pub fn Receiver.new(take code: Code) -> Receiver {
   claim result.received == [] and result.delivered == [] and identical(result.code, code)
 
-  proof fresh_is_reading(code, Progress {})
   Receiver { code }
 }
 
@@ -148,7 +147,6 @@ pub fn Receiver.finish(take self) -> List<List<u8>> fails Damaged {
 
   var messages = List<List<u8>>()
   while @next() is some(message) {
-    invariant identical(@code, code) and @received == old @received
     invariant @delivered == old @delivered + messages
     invariant every rest: List<List<u8>> {
       if code.stream_of(old @delivered + rest) == @received {
@@ -169,8 +167,6 @@ pub fn Receiver.finish(take self) -> List<List<u8>> fails Damaged {
     if messages.size < rest.size {
       next_message_has_come(code, @delivered, rest[messages.size..])
     }
-
-    prove rest == messages
   }
 
   has_unread = @progress.offset < @buffer_offset + @buffer.size

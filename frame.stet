@@ -128,7 +128,7 @@ fn Assembly.append(edit self, number: [u64], bits: Size) {
       }
     }
 
-    invariant word < pow2(count)
+    // The other way round, these bits only begin a frame if the pieces so far were its own.
     invariant every data: List<u8> {
       if are_first_bits(@bytes, word, count, framed(data)) {
         (old self).begins(framed(data))
@@ -171,14 +171,7 @@ fn Assembly.append(edit self, number: [u64], bits: Size) {
     count += min(piece_bits, bits - done)
     while count >= 8 {
       invariant word < pow2(count)
-      invariant every data: List<u8> {
-        if are_first_bits(@bytes, word, count, framed(data)) {
-          (old self).begins(framed(data))
-            and pieces_match(number, done / 32 + 1, framed(data), (old self).bit_count(), bits)
-        }
-      }
 
-      proof pow2_of_sum(8, count - 8)
       prove every data: List<u8> {
         are_first_bits(@bytes, word, count, framed(data))
           == are_first_bits(@bytes + [u8.wrap(word)], word >> 8, count - 8, framed(data))
@@ -220,8 +213,6 @@ fn Assembly.find_data(self) -> (Size, Size)? fails Malformed {
 
   end = start + Int(size)
   if @spare != 0 or @bytes[end..].any(byte => byte != 0) { fail :bad_padding }
-  prove framed(@bytes[start..end]) == @bytes[..end]
-  proof nothing_follows_frame(@bytes[..end], 8 * @bytes.size, @spare_bits)
   (start, end)
 }
 

@@ -53,8 +53,8 @@ pub fn Machine.new(alphabet: [u8], forbidden: [List<u8>]) -> Machine? {
     invariant moves.size <= nodes.size and is_numbering(nodes, states, safe.size)
     invariant (every node in nodes { not is_dead_end[node] })
       and every row in moves { row.size > 0 }
-    invariant nodes[start] == root
-    invariant arrivals.size == nodes.size and are_arrivals(arrivals, moves)
+
+    // A safe move is only dropped if it leads to a dead end.
     invariant every state in 0..moves.size {
       keeps_live_moves(moves[state], safe[nodes[state]], is_dead_end)
     }
@@ -66,7 +66,6 @@ pub fn Machine.new(alphabet: [u8], forbidden: [List<u8>]) -> Machine? {
     spec node_count = nodes.size + states.count(state => state is none)
     for at, move in safe[node] {
       invariant nodes.size + states.count(state => state is none) == node_count
-      invariant kept.size > 0 or every i in 0..at { is_dead_end[safe[node][i].target] }
       invariant keeps_live_moves(kept, safe[node][..at], is_dead_end)
       invariant arrivals.size == nodes.size and are_arrivals(arrivals, moves + [kept])
       invariant mirror_row(kept, node, nodes, matcher, alphabet)
@@ -122,7 +121,6 @@ pub fn Machine.path_to(self, state: Size) -> List<u8> {
     decreases at
 
     proof walks_join(self, arrival.source, [arrival.symbol], path.reversed())
-    prove (path + [arrival.symbol]).reversed() == [arrival.symbol] + path.reversed()
     path.push(arrival.symbol)
     at = arrival.source
   }
@@ -189,7 +187,6 @@ fn safe_moves(matcher: Matcher, node: Size, symbols: [u8]) -> List<Move> {
   var moves = List<Move>()
   for at, symbol in symbols {
     invariant every move in moves { at > 0 and move.last <= symbols[at - 1] }
-    invariant has_safe_symbols(moves, matcher, node, symbols[..at])
 
     target = matcher.step(node, symbol)
     if matcher.is_match(target) { continue }
@@ -292,9 +289,6 @@ fn list_sources(moves: [List<Move>]) -> List<List<Size>> {
 
     for at, move in own {
       invariant sources.size == moves.size and are_sources(sources, moves, node, own[..at])
-      invariant every listed in sources {
-        every source in listed { source < moves.size }
-      }
 
       sources[move.target].push(node)
     }

@@ -34,7 +34,6 @@ pub fn Matcher.new(forbidden: [List<u8>]) -> Matcher {
   var matches = List.filled(next.size, false)
   for index, sequence in forbidden {
     invariant every i in 0..index { matches[walk(next, columns, root, forbidden[i])] }
-    invariant are_real_matches(matches, labels, forbidden)
 
     var node = root
     for at, symbol in sequence {
@@ -50,9 +49,7 @@ pub fn Matcher.new(forbidden: [List<u8>]) -> Matcher {
   // A forbidden sequence may also be the ending of a longer one's beginning.
   for node in 1..next.size {
     invariant every sequence in forbidden { matches[walk(next, columns, root, sequence)] }
-    invariant are_real_matches(matches, labels, forbidden)
 
-    proof ending_of_ending(forbidden, label_of(labels, fallbacks[node]), label_of(labels, node))
     if matches[fallbacks[node]] { matches[node] = true }
   }
 
@@ -96,20 +93,11 @@ fn assign_columns(forbidden: [List<u8>]) -> ([u16; 256], Size) {
       every symbol in forbidden[i] { is_used[symbol] }
     }
 
-    for at, symbol in sequence {
-      invariant every i in 0..index {
-        every earlier in forbidden[i] { is_used[earlier] }
-      }
-
-      invariant every i in 0..at { is_used[sequence[i]] }
-
-      is_used[symbol] = true
-    }
+    for symbol in sequence { is_used[symbol] = true }
   }
 
   var columns = [u16(0); 256], width = 1
   for symbol in 0..256 {
-    invariant 1 <= width <= symbol + 1
     invariant every a in 0..256 {
       columns[a] < width and (columns[a] != 0) == (a < symbol and is_used[a])
     }
@@ -132,8 +120,8 @@ fn assign_columns(forbidden: [List<u8>]) -> ([u16; 256], Size) {
 // A node whose row isn't built yet. It stands for the first `depth` symbols of these sequences.
 data Prefix { depth: Size, sequences: List<Size> }
 
-// Returns each node's row, and its fallback, which is the node for its next shorter ending. Nodes
-// are numbered shortest first, so a row can start as a copy of its fallback's.
+// Returns each node's row, its fallback, which is the node for its next shorter ending, and its
+// label. Nodes are numbered shortest first, so a row can start as a copy of its fallback's.
 fn build_nodes(
   forbidden: [List<u8>],
   columns: [u16; 256],
@@ -151,23 +139,22 @@ fn build_nodes(
     Prefix { depth: 0, sequences: List.filled_by(forbidden.size, i => i) },
   ]
   spec var labels: List<List<u8>> = [[]]
-
-  // The nodes that wait are `level` deep up to `level_end`, and one deeper after it.
   spec var level = 0
   spec var level_end = 1
   while next.size < fallbacks.size {
     invariant next.size <= fallbacks.size and are_linked(next, fallbacks, width)
     invariant labels.size == fallbacks.size and prefixes.size == fallbacks.size
     invariant are_labels(labels, next, columns) and fall_to_endings(fallbacks, labels)
-    invariant spell_sequences(next, columns, labels, forbidden)
     invariant every waiting in next.size..prefixes.size {
       prefixes[waiting].is_of(labels[waiting], forbidden)
     }
 
-    invariant next.size < level_end <= fallbacks.size or next.size == fallbacks.size
+    // The nodes that wait are `level` deep up to `level_end`, and one deeper after it.
     invariant every waiting in next.size..labels.size {
       labels[waiting].size == level + Int(waiting >= level_end)
     }
+
+    invariant next.size < level_end <= fallbacks.size or next.size == fallbacks.size
 
     decreases ((1 << 56) - level, level_end - next.size)
 
@@ -176,12 +163,6 @@ fn build_nodes(
     first_child = fallbacks.size
     var row = if node == root { List<Size>.filled(width, root) } else { copy next[fallbacks[node]] }
     spec label = labels[node]
-    prove leads_to_endings(row, columns, labels, label) by {
-      if node != root {
-        row_suits_longer_label(row, columns, labels, labels[fallbacks[node]], label)
-      }
-    }
-
     spec known = labels
     sequences = replace(edit prefixes[node].sequences, [])
     for at, index in sequences {
@@ -194,16 +175,12 @@ fn build_nodes(
       }
 
       invariant labels.size == fallbacks.size and prefixes.size == fallbacks.size
-      invariant every older in 0..first_child { labels[older] == known[older] }
       invariant fall_to_endings(fallbacks, labels) and leads_to_endings(row, columns, labels, label)
       invariant every waiting in node + 1..first_child {
         prefixes[waiting].is_of(known[waiting], forbidden)
       }
 
-      invariant every symbol: u8 {
-        if row[columns[symbol]] >= first_child { labels[row[columns[symbol]]] == label + [symbol] }
-      }
-
+      // Each child is one symbol deeper, and only lists sequences that begin with its label.
       invariant every child in first_child..labels.size {
         labels[child].size == depth + 1
           and prefixes[child].depth == depth + 1
@@ -216,6 +193,7 @@ fn build_nodes(
         }
       }
 
+      // Each sequence so far that goes on has been passed to a child.
       invariant every i in 0..at {
         if forbidden[sequences[i]].get(depth) is some(symbol) {
           row[columns[symbol]] >= first_child

@@ -64,7 +64,7 @@ fn Code.write_message(self, edit state: Size, sent: ProofOnly<List<u8>>, data: [
   framed = frame.of(data)
   var symbols = List<u8>(), number = List<u64>()
   for first_bit in 0..8 * framed.size by @bits_per_block {
-    invariant @blocks.is_at(@rules(), sent + symbols, state)
+    // What's written and what's left to write make up the message.
     invariant symbols + @blocks_from(sent + symbols, framed, first_bit) == @message(sent, data)
 
     spec before = symbols
@@ -102,6 +102,8 @@ fn Code.read_message(self, edit progress: Progress, unread: [u8]) -> List<u8>? f
   }
 
   claim old progress.offset <= progress.offset <= old progress.offset + unread.size
+
+  // Symbols that agree with a message are never refused, and give its data once they're all there.
   claim every data: List<u8> {
     if starts_like(old progress.begun + unread, @message(old progress.whole, data)) {
       succeeds

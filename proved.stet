@@ -40,9 +40,7 @@ fn send(code: Code, messages: [List<u8>]) -> List<u8> {
 
   var sender = Sender(code), symbols = List<u8>()
   for at, message in messages {
-    invariant identical(sender.code, code)
     invariant sender.messages == messages[..at] and sender.sent == symbols
-    invariant at == 0 or code.is_clean(symbols)
 
     symbols.append(sender.encode(message))
   }
@@ -81,6 +79,5 @@ fn receive(code: Code, symbols: [u8], steps: [Step]) -> List<List<u8>> fails Dam
   }
 
   receiver.push(symbols[pushed..])
-  prove receiver.received == symbols
   messages + receiver.finish()
 }

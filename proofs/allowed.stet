@@ -61,8 +61,6 @@ proof fn one_more_dead_end(moves: [List<Move>], is_done: [Bool], node: Int) {
   claim are_dead_ends(moves, is_done.with_item_at(node, true))
 
   spec count = is_done.count_of(true)
-  prove is_done.with_item_at(node, true).count_of(true) == count + 1
-  prove ends_within(moves, node, count + 1)
   prove every other in 0..is_done.size {
     if is_done[other] { ends_within(moves, other, count + 1) }
   } by {
@@ -76,9 +74,7 @@ proof fn clean_stream_makes_no_match(rules: Rules, matcher: Matcher, before: [u8
   claim not matcher.is_match(matcher.node_after(root, before + [symbol]))
 
   stream = before + [symbol]
-  prove every sequence in rules.forbidden { not is_ending(sequence, stream) } by {
-    prove not appears_at(stream, sequence, stream.size - sequence.size)
-  }
+  prove every sequence in rules.forbidden { not is_ending(sequence, stream) }
 
   if matcher.is_match(matcher.node_after(root, stream)) {
     match_is_real(matcher, rules.forbidden, stream)
@@ -111,11 +107,6 @@ proof fn allowed_stream_lasts(
   }
 }
 
-proof fn beginning_is_clean(rules: Rules, before: [u8], symbol: u8) {
-  require rules.is_clean(before + [symbol])
-  claim rules.is_clean(before)
-}
-
 proof fn goes_on_by(rules: Rules, stream: [u8], symbol: u8, count: Int) {
   require rules.is_clean(stream), rules.can_go_on(stream + [symbol], count - 1)
   claim rules.can_go_on(stream, count)
@@ -125,9 +116,6 @@ proof fn beginning_is_allowed(rules: Rules, before: [u8], symbol: u8) {
   require rules.allows(before + [symbol])
   claim rules.allows(before)
 
-  prove rules.can_go_on(before + [symbol], 0)
-
-  beginning_is_clean(rules, before, symbol)
   prove every count: Size { rules.can_go_on(before, count) } by {
     if count > 0 { prove rules.can_go_on(before + [symbol], count - 1) }
   }
@@ -162,16 +150,11 @@ proof fn allowed_stream_is_read(
 
   if stream.last() is some(last) {
     before = stream[..stream.size - 1]
-    prove before + [last] == stream
     beginning_is_allowed(rules, before, last)
     allowed_stream_is_read(rules, matcher, safe, is_dead_end, moves, nodes, before)
     walk_follows_matcher(moves, nodes, matcher, rules.alphabet, start, before)
-    prove rules.can_go_on(stream, safe.size)
     clean_stream_makes_no_match(rules, matcher, before, last)
     allowed_stream_lasts(rules, matcher, safe, stream, safe.size)
-    spec state = walk(moves, start, before) else 0
-    prove has_symbol(safe[nodes[state]], last)
-    prove has_symbol(moves[state], last)
   }
 }
 
@@ -183,10 +166,8 @@ proof fn read_stream_goes_on(machine: Machine, rules: Rules, stream: [u8], count
 
   read_stream_is_clean(machine, rules, stream)
   if count > 0 {
-    walk_ends_in_a_state(machine, start, stream)
     spec state = machine.state_after(start, stream) else start
     spec symbol = machine.moves[state][0].first
-    prove machine.state_after(start, stream + [symbol]) is not none
     read_stream_goes_on(machine, rules, stream + [symbol], count - 1)
     goes_on_by(rules, stream, symbol, count)
   }
@@ -206,8 +187,6 @@ pub proof fn reads_just_allowed(machine: Machine, rules: Rules, stream: [u8]) {
   require machine.follows(rules)
   claim rules.allows(stream) == (machine.state_after(start, stream) is not none)
 
-  spec whole = Stream { symbols: stream }
-  prove if rules.allows(whole.symbols) { machine.state_after(start, whole.symbols) is not none }
   if machine.state_after(start, stream) is not none {
     prove every count: Size { rules.can_go_on(stream, count) } by {
       read_stream_goes_on(machine, rules, stream, count)

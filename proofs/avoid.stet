@@ -55,6 +55,5 @@ proof fn block_is_written(
     == before + code.blocks_from(sent + before, framed, first_bit)
 
   block_of_number(code.blocks, code.rules(), sent + before, from, block)
-  prove sent + before + block == sent + after
   machine.walks_join(code.blocks.machine, machine.start, sent + before, block)
 }

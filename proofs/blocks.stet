@@ -99,14 +99,10 @@ proof fn counts_are_right(blocks: Blocks, rules: Rules, stream: [u8], length: In
 
   decreases (length, 257)
 
-  machine.walk_ends_in_a_state(blocks.machine, machine.start, stream)
   if length == 0 {
     machine.reads_just_allowed(blocks.machine, rules, stream)
   } else {
     counts_below_are_right(blocks, rules, stream, length, 256)
-    if blocks.machine.state_after(machine.start, stream) is some(state) {
-      paths_below_ends(blocks.machine.moves[state], blocks.counts[length - 1])
-    }
   }
 }
 
@@ -128,14 +124,12 @@ proof fn counts_below_are_right(
 
   decreases (length, limit)
 
-  machine.walk_ends_in_a_state(blocks.machine, machine.start, stream)
   if limit > 0 {
     counts_below_are_right(blocks, rules, stream, length, limit - 1)
     counts_are_right(blocks, rules, stream + [u8(limit - 1)], length - 1)
   }
 
   if blocks.machine.state_after(machine.start, stream) is some(state) {
-    paths_below_ends(blocks.machine.moves[state], blocks.counts[length - 1])
     if limit > 0 {
       paths_below_next(blocks.machine.moves[state], blocks.counts[length - 1], u8(limit - 1))
     }

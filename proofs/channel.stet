@@ -22,12 +22,7 @@ proof fn what_may_come(code: Code, delivered: [List<u8>], received: [u8]) {
         and (coming.size > 0 or received.size <= code.stream_of(delivered).size)
     }
   } by {
-    if coming.size > 0 {
-      next_message_has_come(code, delivered, coming)
-    } else {
-      more_messages_add_symbols(code, delivered, [[]])
-      prove delivered + coming == delivered
-    }
+    if coming.size > 0 { next_message_has_come(code, delivered, coming) }
   }
 }
 
@@ -36,7 +31,6 @@ proof fn next_message_has_come(code: Code, delivered: [List<u8>], coming: [List<
   claim code.stream_of(delivered + [coming[0]]).is_prefix_of(code.stream_of(delivered + coming))
 
   more_messages_add_symbols(code, delivered + [coming[0]], coming[1..])
-  prove delivered + [coming[0]] + coming[1..] == delivered + coming
 }
 
 proof fn unread_symbols_fit(
@@ -54,18 +48,5 @@ proof fn unread_symbols_fit(
     code.stream_of(delivered + [data]) == whole + code.message(whole, data)
       and starts_like(received, code.stream_of(delivered + [data]))
         == starts_like(begun + unread, code.message(whole, data))
-  } by {
-    same_start_cancels(whole, begun + unread, code.message(whole, data))
-    prove received == whole + (begun + unread)
-  }
-}
-
-proof fn same_start_cancels(start: [u8], a: [u8], b: [u8]) {
-  claim starts_like(start + a, start + b) == starts_like(a, b)
-
-  prove if starts_like(start + a, start + b) { starts_like(a, b) } by {
-    prove every i in 0..min(a.size, b.size) { a[i] == b[i] } by {
-      prove (start + a)[start.size + i] == (start + b)[start.size + i]
-    }
   }
 }

@@ -83,7 +83,6 @@ proof fn byte_leaves_word(bytes: [u8], word: u64, count: Int, frame: [u8]) {
   claim are_first_bits(bytes, word, count, frame)
     == are_first_bits(bytes + [u8.wrap(word)], word >> 8, count - 8, frame)
 
-  low_bits.byte_is_number(frame, bytes.size)
   low_bits.number_splits(frame, 8 * bytes.size, 8, count - 8)
 }
 
@@ -124,9 +123,4 @@ proof fn header_reads_back(header: [u8], size: u64) {
   claim is_header_of(header, size)
 
   varint_shape(size)
-}
-
-pub proof fn empty_begins_all(assembly: Assembly, frame: [u8]) {
-  require assembly.bit_count() == 0
-  claim assembly.begins(frame)
 }

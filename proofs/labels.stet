@@ -97,39 +97,12 @@ spec fn are_real_matches(matches: [Bool], labels: [List<u8>], forbidden: [List<u
   }
 }
 
-proof fn endings_chain(short: [u8], middle: [u8], long: [u8], symbol: u8) {
-  require is_ending(short, middle + [symbol]), is_ending(middle, long)
-  claim is_ending(short, long + [symbol])
-}
-
-proof fn ending_of_ending(forbidden: [List<u8>], ending: [u8], stream: [u8]) {
-  require is_ending(ending, stream)
-  claim if ends_in_any(ending, forbidden) { ends_in_any(stream, forbidden) }
-}
-
-proof fn row_suits_longer_label(
-  row: [Size],
-  columns: [u16; 256],
-  labels: [List<u8>],
-  ending: [u8],
-  label: [u8],
-) {
-  require leads_to_endings(row, columns, labels, ending), is_ending(ending, label)
-  claim leads_to_endings(row, columns, labels, label)
-}
-
 proof fn label_is_ending(matcher: Matcher, stream: [u8]) {
   claim is_ending(matcher.labels[matcher.node_after(root, stream)], stream)
 
   if stream.last() is some(last) {
     before = stream[..stream.size - 1]
     label_is_ending(matcher, before)
-    endings_chain(
-      matcher.labels[matcher.node_after(root, stream)],
-      matcher.labels[matcher.node_after(root, before)],
-      before,
-      last,
-    )
   }
 }
 
@@ -138,5 +111,4 @@ pub proof fn match_is_real(matcher: Matcher, forbidden: [List<u8>], stream: [u8]
   claim ends_in_any(stream, forbidden)
 
   label_is_ending(matcher, stream)
-  ending_of_ending(forbidden, matcher.labels[matcher.node_after(root, stream)], stream)
 }

@@ -112,7 +112,6 @@ proof fn no_higher_bit_is_set(number: [u64], top: Int) {
   big.limb_place_value(top)
   big.exponents_add(2, 64 * top, width)
   big.power_of_two_is_shift(width)
-  prove number[top] + 1 <= power(2, width)
 }
 
 pub proof fn small_number_is_short(number: [u64], size: Int) {

@@ -49,7 +49,6 @@ proof fn first_symbol_is_right(
 
   decreases limit
 
-  paths_below_ends(moves, onward)
   counts_below_are_right(blocks, rules, stream, length, limit)
   if limit > 0 and paths_below(moves, onward, limit) > number {
     first_symbol_is_right(blocks, rules, stream, state, length, number, limit - 1)
@@ -81,7 +80,6 @@ proof fn range_narrows(
 
   paths_below_next(moves, onward, symbol)
   paths_below_ends(moves, onward)
-  paths_below_grow(moves, onward, 0, symbol)
   paths_below_grow(moves, onward, symbol + 1, 256)
 }
 
@@ -123,14 +121,11 @@ proof fn next_symbol(
   spec moves = blocks.machine.moves[state]
   spec onward = blocks.counts[length - 1]
   machine.walks_join(blocks.machine, machine.start, stream, symbols)
-  paths_below_ends(moves, onward)
   first_symbol_is_right(blocks, rules, stream + symbols, state, length, left, 255)
   counts_below_are_right(blocks, rules, stream + symbols, length, symbol)
-  range_narrows(blocks, from, symbols, state, symbol, number)
   range_narrows(blocks, from, symbols, state, other, number)
   if other < symbol { paths_below_grow(moves, onward, other + 1, symbol) }
   if other > symbol { paths_below_grow(moves, onward, symbol + 1, other) }
-  prove stream + symbols + [symbol] == stream + (symbols + [symbol])
 }
 
 proof fn block_begins_so(
@@ -147,7 +142,6 @@ proof fn block_begins_so(
 
   if symbols.last() is some(last) {
     before = symbols[..symbols.size - 1]
-    prove before + [last] == symbols
     range_narrows(
       blocks,
       from,
@@ -158,8 +152,6 @@ proof fn block_begins_so(
     )
     block_begins_so(blocks, rules, stream, from, before, number)
     next_symbol(blocks, rules, stream, from, before, number, last)
-  } else {
-    prove stream + symbols == stream
   }
 }
 
@@ -186,7 +178,6 @@ proof fn block_stays_in_range(
     block_stays_in_range(blocks, rules, stream, from, symbols + [symbol], number)
   } else {
     block_begins_so(blocks, rules, stream, from, symbols, number)
-    prove rules.block(stream, blocks.length, number) == symbols
   }
 }
 
@@ -196,7 +187,6 @@ pub proof fn block_of_number(blocks: Blocks, rules: Rules, stream: [u8], from: I
   require block.size == blocks.length, blocks.machine.state_after(from, block) is not none
   claim rules.block(stream, blocks.length, blocks.number_of(from, block)) == block
 
-  machine.walk_ends_in_a_state(blocks.machine, from, block)
   block_begins_so(blocks, rules, stream, from, block, blocks.number_of(from, block))
 }
 

@@ -51,12 +51,6 @@ spec fn Code.is_next_block(self, progress: Progress, block: [u8], data: [u8]) ->
 proof fn fresh_is_reading(code: Code, progress: Progress) {
   require code.is_in_step(progress), progress.begun.is_empty()
   claim code.is_reading(progress)
-
-  prove progress.whole + progress.begun == progress.whole
-  prove every data: List<u8> { code.keeps_track_of(progress, data) } by {
-    frame.empty_begins_all(progress.assembly, frame.framed(data))
-    unfold code.keeps_track_of(progress, data) 1
-  }
 }
 
 // A message that may still come has at least one more block.
@@ -87,7 +81,6 @@ proof fn block_continues(code: Code, progress: Progress, block: [u8], data: List
   spec next_bit = progress.assembly.bit_count()
   spec stream = progress.whole + progress.begun
   next_block(code, progress, data)
-  prove block == code.block_at(stream, framed, next_bit)
   number_fits(framed, next_bit, code.bits_per_block)
   number_of_block(
     code.blocks,
@@ -114,7 +107,6 @@ proof fn number_continues(code: Code, progress: Progress, block: [u8], data: Lis
 
   prove code.keeps_track_of(progress, data)
 
-  next_block(code, progress, data)
   block_of_number(code.blocks, code.rules(), progress.whole + progress.begun, progress.state, block)
 }
 
@@ -138,8 +130,6 @@ proof fn message_ends(code: Code, was: Progress, block: [u8], now: Progress, dat
 
   number_continues(code, was, block, data)
   machine.walks_join(code.blocks.machine, machine.start, was.whole + was.begun, block)
-  prove now.whole + now.begun == was.whole + was.begun + block
-  fresh_is_reading(code, now)
 }
 
 proof fn message_goes_on(code: Code, was: Progress, block: [u8], now: Progress) {
@@ -156,14 +146,11 @@ proof fn message_goes_on(code: Code, was: Progress, block: [u8], now: Progress) 
   claim code.is_reading(now)
 
   machine.walks_join(code.blocks.machine, machine.start, was.whole + was.begun, block)
-  prove now.whole + now.begun == was.whole + was.begun + block
   prove every data: List<u8> { code.keeps_track_of(now, data) } by {
     if code.is_next_block(was, block, data) { number_continues(code, was, block, data) }
     if starts_like(now.begun, code.message(now.whole, data)) {
       block_continues(code, was, block, data)
     }
-
-    unfold code.keeps_track_of(now, data) 1
   }
 }
 
@@ -171,7 +158,6 @@ proof fn fits_in_bits(number: Int, used: Int, bits: Int) {
   require number < big.power(2, used), used <= bits
   claim number < big.power(2, bits) and number < pow2(bits)
 
-  big.power_of_two_is_monotonic(used, bits)
   powers_agree(bits)
 }
 

@@ -19,7 +19,6 @@ proof fn higher_limbs_fit(number: [u64], bits: Int) {
   require limbs_value(number) < pow2(bits)
   claim limbs_value(number[min(1, number.size)..]) < pow2(bits - 64)
 
-  pow2_is_shift(64)
   if bits > 64 { pow2_of_sum(64, bits - 64) } else { pow2_grows(bits, 64) }
 }
 
@@ -28,7 +27,6 @@ proof fn piece_fits(number: [u64], bits: Int, done: Int) {
   claim piece_of(number, done) < pow2(min(bits - done, 32))
   decreases done
 
-  pow2_is_shift(32)
   if done >= 64 {
     higher_limbs_fit(number, bits)
     piece_fits(number[min(1, number.size)..], bits - 64, done - 64)
@@ -46,18 +44,8 @@ proof fn pieces_make_number(number: [u64], count: Int, frame: [u8], first_bit: I
   if bits > 0 {
     higher = number[min(1, number.size)..]
     higher_limbs_fit(number, bits)
-    prove every i in 0..count - 2 {
-      piece_of(higher, 32 * i)
-        == number_at(frame, first_bit + 64 + 32 * i, min(bits - 64 - 32 * i, 32))
-    } by {
-      prove piece_of(number, 32 * (i + 2))
-        == number_at(frame, first_bit + 32 * (i + 2), min(bits - 32 * (i + 2), 32))
-    }
 
     pieces_make_number(higher, count - 2, frame, first_bit + 64, bits - 64)
-    piece_fits(number, bits, 32)
-    prove piece_of(number, 32 * 0) == number_at(frame, first_bit, min(bits, 32))
-    prove piece_of(number, 32 * 1) == number_at(frame, first_bit + 32, min(bits - 32, 32))
     lowest_limb_splits(frame, first_bit, bits)
     pieces_make_limb(frame, first_bit, bits)
   }
@@ -69,10 +57,7 @@ proof fn joined_word_fits(word: u64, count: Int, piece: u64, bits: Int) {
   claim word | (piece << count) < pow2(count + bits)
 
   pow2_is_shift(count)
-  pow2_is_shift(32)
-  pow2_grows(bits, 32)
   pow2_of_sum(count, bits)
-  prove word | (piece << count) == word + pow2(count) * piece by { cases count }
 }
 
 proof fn piece_was_next(bytes: [u8], word: u64, count: Int, piece: u64, bits: Int, frame: [u8]) {
@@ -83,8 +68,6 @@ proof fn piece_was_next(bytes: [u8], word: u64, count: Int, piece: u64, bits: In
 
   joined_word_fits(word, count, piece, bits)
   low_bits.number_splits(frame, 8 * bytes.size, count, bits)
-  pow2_is_shift(count)
-  prove piece == number_at(frame, 8 * bytes.size + count, bits) by { cases count }
 }
 
 // A varint's value, in the order that `leb128.encoding` writes it.
@@ -107,21 +90,7 @@ proof fn shortest_varint_is_written(varint: [u8], bits: Int) {
   if varint.size > 1 {
     shortest_varint_is_written(varint[1..], bits - 7)
     pow2_of_sum(7, bits - 7)
-    pow2_is_shift(7)
   }
-}
-
-proof fn varint_ends(header: [u8], from: Int) {
-  spec end = leb128.end(header, from)
-
-  require end > 0
-
-  claim 0 <= from < end and every i in from..end - 1 { header[i] >= 0x80 }
-  claim header[end - 1] < 0x80 and (end < 10 or header[9] <= 1)
-
-  decreases 10 - from
-
-  if header[from] >= 0x80 { varint_ends(header, from + 1) }
 }
 
 proof fn header_is_written(header: [u8]) {
@@ -131,23 +100,5 @@ proof fn header_is_written(header: [u8]) {
 
   claim header[..end] == leb128.encoding(leb128.first(header))
 
-  varint_ends(header, 0)
-  if end == 1 {
-    leb128.reads_back(header, header[0])
-  } else {
-    pow2_is_shift(64)
-    pow2_is_shift(7)
-    pow2_is_shift(1)
-    if end < 10 { pow2_grows(7, 64 - 7 * (end - 1)) }
-    shortest_varint_is_written(header[..end], 64)
-    leb128.reads_back(header, u64(varint_value(header[..end])))
-  }
-}
-
-proof fn nothing_follows_frame(frame: [u8], first_bit: Int, bits: Int) {
-  require first_bit >= 8 * frame.size
-  claim number_at(frame, first_bit, bits) == 0
-  decreases bits
-
-  if bits > 0 { nothing_follows_frame(frame, first_bit + 1, bits - 1) }
+  if end > 1 { shortest_varint_is_written(header[..end], 64) }
 }
