@@ -12,7 +12,7 @@
 6. A stream that the encoder couldn't have written is refused, and never crashes my program.
 
 ## Other rules
-- An alphabet that has a symbol twice is refused, as is a block length below 1.
+- An alphabet that has a symbol twice is refused, as is a block length below 1, or of 2^48 or more.
 - A forbidden sequence is refused if it's empty, or has a symbol that isn't in the alphabet, since that's likely a typing mistake that would let the real sequence through.
 - The order of the alphabet and of the forbidden sequences doesn't change the encoding, and nor does repeating a sequence.
 - Empty data takes a byte for its length, and so at least one block.
@@ -20,3 +20,4 @@
 - Once a Receiver has found damage, it keeps failing with it. `next` has delivered the messages before it by then.
 - If `finish` fails, it returns no messages, so call `next` until it returns none first.
 - A Receiver sets no limit on a message's size. Its memory grows only with the symbols that it's given, and not with the length that a message declares.
+- A Receiver panics if it's given more than 2^56 symbols in all, since its offsets couldn't count them.

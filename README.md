@@ -73,14 +73,28 @@ Longer blocks waste less, but the table of counts grows with the number of state
 A message is the data's length in bytes, as a shortest LEB128 varint, and then the data. Its bits, lowest first, are cut into numbers of as many bits as a block carries, and the last is filled up with zeros. The number n is written as block n, counting from 0 in dictionary order by byte value, of the blocks that may follow all the symbols before it.
 
 ## What's proved
-These hold for every code that's made and all data, short of running out of memory.
+These hold for all constraints and all data, short of running out of memory. The claims are stated against rules.stet, which says in terms of plain streams what's allowed and how blocks are counted and numbered, and format.stet, which says what a message is. They rely on the claims of the Stet libraries that are used, such as `big` and `leb128`.
+
+**Making a code**
+- A code is made if the arguments have no mistake, some stream can go on forever, and at least two blocks may follow every such stream. Otherwise it's refused, and the fault that the refusal names is really there.
+- A code has the alphabet, the sequences and the block length that you asked for.
+- The report's fewest blocks is the true count after the symbols that it names, and no stream has fewer. A block carries all the whole bits that this leaves room for, so no capacity is lost and encoding never gets stuck.
+- Making a code ends, and doesn't panic. The proof stops at `big`'s multiplication, which can recurse, so it doesn't rule out running out of stack there.
+
+**Encoding and decoding**
 - The result of `encode` has no forbidden sequence, even across blocks, and has only symbols of the alphabet. The same is true of all that one Sender returns, joined together.
-- `decode` gives back exactly the data that `encode` was given, with its length.
-- No dead end is left, and every state has a block for each number that a block carries, which is at least one bit's worth. So encoding never gets stuck or panics.
-- `decode` ends without a panic on any input.
+- Both write exactly the format above.
+- `decode` gives back exactly the data that `encode` was given, with its length, and refuses all that `encode` couldn't have written.
+- `report`, `encode`, `decode` and a Sender's `encode` never panic.
+
+**Receiving**
+- A Receiver with the same code gives back a Sender's messages, however their symbols are split and whenever `next` is called. `next` returns a message once all its symbols have come, even if damage follows it.
+- It only returns messages whose symbols it was given, in order, just as a Sender writes them. `finish` succeeds only if the whole stream is one that a Sender writes.
+- Once `next` has failed, it keeps failing with the same damage.
+- `next` and `finish` end without a panic on any symbols. `push` only panics if one Receiver is given more than 2^56 symbols in all, which it checks on each call.
 
 ## What's only tested
-- That no safe block is left out, so that the capacity is as high as described, and that constraints are refused only when they should be. Tests compare these, the report and the format with a slow model that lists every block.
-- That making a code doesn't panic.
-- That `decode` refuses all that `encode` couldn't have written.
-- That a Receiver gives back a Sender's messages, however their symbols are split.
+- Which kind of damage a failure names, its offset, and that `next` reports it as soon as the damaged block is whole. Tests compare these with a plain reader, on damaged and made-up streams that arrive in pieces.
+- That stored messages stay readable. The proofs would follow a change to the format's own definition, so tests/format.tests pins messages that a separate program worked out. Slow models that share no code with the package check the format and the capacity too.
+- The report's number of states and bits per symbol, that the stream it names is a shortest one, and the wording of the report and the failures.
+- That a Receiver lets go of the symbols that it has read, and isn't slow on a large stream. Nothing else checks time or memory.
