@@ -55,7 +55,8 @@ proof fn fresh_is_reading(code: Code, progress: Progress) {
 
 // A message that may still come has at least one more block.
 proof fn next_block(code: Code, progress: Progress, data: List<u8>) {
-  require code.is_reading(progress), starts_like(progress.begun, code.message(progress.whole, data))
+  require code.is_in_step(progress), code.keeps_track_of(progress, data)
+  require starts_like(progress.begun, code.message(progress.whole, data))
 
   spec framed = frame.framed(data)
   spec next_bit = progress.assembly.bit_count()
@@ -68,12 +69,12 @@ proof fn next_block(code: Code, progress: Progress, data: List<u8>) {
     == progress.begun
       + block
       + code.blocks_from(stream + block, framed, next_bit + code.bits_per_block)
-
-  prove code.keeps_track_of(progress, data)
 }
 
 proof fn block_continues(code: Code, progress: Progress, block: [u8], data: List<u8>) {
-  require code.is_reading(progress), block.size == code.blocks.length
+  require code.is_in_step(progress),
+    code.keeps_track_of(progress, data),
+    block.size == code.blocks.length
   require starts_like(progress.begun + block, code.message(progress.whole, data))
   claim code.is_next_block(progress, block, data)
 
@@ -93,9 +94,8 @@ proof fn block_continues(code: Code, progress: Progress, block: [u8], data: List
 
 // The other way round, a block with the frame's next number is the message's next.
 proof fn number_continues(code: Code, progress: Progress, block: [u8], data: List<u8>) {
-  require code.is_reading(progress),
-    block.size == code.blocks.length,
-    code.is_next_block(progress, block, data)
+  require code.is_in_step(progress), code.keeps_track_of(progress, data)
+  require block.size == code.blocks.length, code.is_next_block(progress, block, data)
   claim code.message(progress.whole, data)
     == progress.begun
       + block
@@ -104,8 +104,6 @@ proof fn number_continues(code: Code, progress: Progress, block: [u8], data: Lis
         frame.framed(data),
         progress.assembly.bit_count() + code.bits_per_block,
       )
-
-  prove code.keeps_track_of(progress, data)
 
   block_of_number(code.blocks, code.rules(), progress.whole + progress.begun, progress.state, block)
 }
@@ -119,9 +117,8 @@ spec fn Code.steps_over(self, was: Progress, block: [u8], now: Progress) -> Bool
 }
 
 proof fn message_ends(code: Code, was: Progress, block: [u8], now: Progress, data: List<u8>) {
-  require code.is_reading(was),
-    code.steps_over(was, block, now),
-    code.is_next_block(was, block, data)
+  require code.is_in_step(was), code.keeps_track_of(was, data)
+  require code.steps_over(was, block, now), code.is_next_block(was, block, data)
   require was.assembly.bit_count() + code.bits_per_block >= 8 * frame.framed(data).size
   require now.whole == was.whole + was.begun + block,
     now.begun.is_empty(),
