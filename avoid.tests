@@ -87,6 +87,18 @@ test "a Receiver lets go of the symbols that it has read" {
   }
 }
 
+test "a Receiver that has found damage keeps no symbols" {
+  var receiver = Receiver(dna(8))
+  receiver.push("ACGTxCGT")
+  for _ in 0..300 {
+    expect receiver.next() fails :unexpected_symbol(4)
+    receiver.push("ACGTACGT")
+  }
+
+  expect receiver.buffer.size == 0
+  expect receiver.finish() fails :unexpected_symbol(4)
+}
+
 fn expect_capacity_of_model(model: Model, length: Int) {
   counts = model.endings().map(ending => model.blocks_after(ending, length).size)
   fewest = counts.min() else panic("the empty stream is always listed")
