@@ -74,10 +74,18 @@ pub fn Receiver.new(take code: Code) -> Receiver {
   Receiver { code }
 }
 
+// How many of the symbols that it has been given it may still read.
+spec fn Receiver.waiting(self) -> Int {
+  if @damage is none { @received.size - @progress.offset } else { 0 }
+}
+
 pub fn Receiver.push(edit self, symbols: [u8]) {
   claim @received == old @received + symbols
   claim @delivered == old @delivered and @damage == old @damage and identical(@code, old @code)
   claim never panics except [stream_is_too_long]
+
+  // Symbols that are of no more use never pile up.
+  claim @buffer.size <= 2 * @waiting()
 
   if @buffer_offset + @buffer.size + symbols.size > max_stream_size { stream_is_too_long() }
 
@@ -112,6 +120,9 @@ pub fn Receiver.next(edit self) -> List<u8>? fails Damaged {
       succeeds and if result is some(data) { coming.size > 0 and data == coming[0] }
     }
   }
+
+  // Unless it has a message to return, it leaves less than a block waiting.
+  claim (succeeds and result is not none) or @waiting() < @code.block_length()
 
   claim if fails damage { @damage == damage } else { @damage is none }
   claim if old @damage is some(damage) { fails damage }
