@@ -17,7 +17,7 @@
 - The order of the alphabet and of the forbidden sequences doesn't change the encoding, and nor does repeating a sequence.
 - Empty data takes a byte for its length, and so at least one block.
 - `decode` takes exactly one message. Symbols after it are refused.
-- Once a Receiver has found damage, it keeps failing with it. `next` has delivered the messages before it by then.
+- Once a Receiver has found damage, it keeps failing with it, and discards whatever else is pushed. `next` has delivered the messages before it by then.
 - If `finish` fails, it returns no messages, so call `next` until it returns none first.
 - A Receiver sets no limit on a message's size. Its memory grows only with the symbols that it's given, and not with the length that a message declares.
-- A Receiver panics if it's given more than 2^56 symbols in all, since its offsets couldn't count them.
+- A Receiver that has found no damage panics if it's given more than 2^56 symbols in all, since its offsets couldn't count them.

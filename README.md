@@ -91,10 +91,11 @@ These hold for all constraints and all data, short of running out of memory. The
 - A Receiver with the same code gives back a Sender's messages, however their symbols are split and whenever `next` is called. `next` returns a message once all its symbols have come, even if damage follows it.
 - It only returns messages whose symbols it was given, in order, just as a Sender writes them. `finish` succeeds only if the whole stream is one that a Sender writes.
 - Once `next` has failed, it keeps failing with the same damage.
+- After a `push`, it holds at most twice as many symbols as it has yet to read, besides the data of an unfinished message. Once `next` has returned none, less than a block is left to read, and once it has failed, no symbols are kept.
 - `next` and `finish` end without a panic on any symbols. `push` only panics if one Receiver is given more than 2^56 symbols in all, which it checks on each call.
 
 ## What's only tested
 - Which kind of damage a failure names, its offset, and that `next` reports it as soon as the damaged block is whole. Tests compare these with a plain reader, on damaged and made-up streams that arrive in pieces.
 - That stored messages stay readable. The proofs would follow a change to the format's own definition, so tests/format.tests pins messages that a separate program worked out. Slow models that share no code with the package check the format and the capacity too.
 - The report's number of states and bits per symbol, that the stream it names is a shortest one, and the wording of the report and the failures.
-- That a Receiver lets go of the symbols that it has read, and isn't slow on a large stream. Nothing else checks time or memory.
+- That a Receiver isn't slow on a large stream. Nothing else checks time, or how much memory is allocated.

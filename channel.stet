@@ -40,7 +40,8 @@ pub type Receiver {
   pub readonly code: Code,
   progress: Progress = Progress {},
 
-  // The symbols from `buffer_offset` on. Those before `progress.offset` have been read.
+  // The symbols from `buffer_offset` on. Those before `progress.offset` have been read. Nothing can
+  // be read after damage, so then it stays empty.
   buffer: List<u8> = [],
   buffer_offset: Size = 0,
 
@@ -53,8 +54,13 @@ pub type Receiver {
   // It only delivers messages whose symbols it was given, just as a Sender writes them.
   claim @code.stream_of(@delivered).is_prefix_of(@received)
 
-  claim @buffer_offset <= @progress.offset <= @received.size <= max_stream_size
-  claim @buffer == @received[@buffer_offset..]
+  claim if @damage is none {
+    @buffer_offset <= @progress.offset <= @received.size <= max_stream_size
+      and @buffer == @received[@buffer_offset..]
+  } else {
+    @buffer.is_empty()
+  }
+
   claim if @damage is none {
     @code.is_reading(@progress)
       and @progress.whole == @code.stream_of(@delivered)
@@ -87,6 +93,8 @@ pub fn Receiver.push(edit self, symbols: [u8]) {
   // Symbols that are of no more use never pile up.
   claim @buffer.size <= 2 * @waiting()
 
+  @received = proof_only(@received + symbols)
+  if @damage is not none { return }
   if @buffer_offset + @buffer.size + symbols.size > max_stream_size { stream_is_too_long() }
 
   // Waiting until half has been read keeps the time linear, however pushes and reads take turns.
@@ -97,7 +105,6 @@ pub fn Receiver.push(edit self, symbols: [u8]) {
   }
 
   @buffer.extend(symbols)
-  @received = proof_only(@received + symbols)
 }
 
 // Returns the next message, or none if more symbols are needed. After damage there's no telling
@@ -135,6 +142,7 @@ pub fn Receiver.next(edit self) -> List<u8>? fails Damaged {
   proof unread_symbols_fit(@code, @delivered, @received, @progress.begun, unread)
   data = @code.read_message(edit @progress, unread) catch damage {
     @damage = damage
+    @buffer = []
     fail damage
   }
 
