@@ -85,7 +85,7 @@ These hold for all constraints and all data, short of running out of memory. The
 - The result of `encode` has no forbidden sequence, even across blocks, and has only symbols of the alphabet. The same is true of all that one Sender returns, joined together.
 - Both write exactly the format above.
 - `decode` gives back exactly the data that `encode` was given, with its length, and refuses all that `encode` couldn't have written.
-- `report`, `encode`, `decode` and a Sender's `encode` never panic.
+- `report`, `encode`, `decode` and a Sender's `encode` end without a panic, as does making a Sender or a Receiver.
 
 **Receiving**
 - A Receiver with the same code gives back a Sender's messages, however their symbols are split and whenever `next` is called. `next` returns a message once all its symbols have come, even if damage follows it.

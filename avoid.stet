@@ -180,6 +180,7 @@ pub fn Code.report(self) -> Report {
   // A block carries all the whole bits that this leaves room for.
   claim big.power(2, @bits_per_block) <= fewest < big.power(2, @bits_per_block + 1)
   claim never panics
+  claim terminates
 
   tightest = @blocks.tightest_state()
   fewest_after = @blocks.machine.path_to(tightest)

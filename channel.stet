@@ -17,6 +17,8 @@ pub type Sender {
 
 pub fn Sender.new(take code: Code) -> Sender {
   claim result.messages == [] and result.sent == [] and identical(result.code, code)
+  claim never panics
+  claim terminates
 
   Sender { code, state: machine.start, messages: proof_only([]), sent: proof_only([]) }
 }
@@ -27,6 +29,7 @@ pub fn Sender.encode(edit self, data: [u8]) -> List<u8> {
   claim @sent == old @sent + result and identical(@code, old @code)
   claim @code.is_clean(@sent) by { walk_is_clean(@code, @sent) }
   claim never panics
+  claim terminates
 
   symbols = @code.write_message(edit @state, @sent, data)
   proof machine.walks_join(@code.blocks.machine, machine.start, @sent, symbols)
@@ -76,6 +79,8 @@ fn stream_is_too_long() -> never { panic("a Receiver can't count more than 2^56 
 
 pub fn Receiver.new(take code: Code) -> Receiver {
   claim result.received == [] and result.delivered == [] and identical(result.code, code)
+  claim never panics
+  claim terminates
 
   Receiver { code }
 }
@@ -89,6 +94,8 @@ pub fn Receiver.push(edit self, symbols: [u8]) {
   claim @received == old @received + symbols
   claim @delivered == old @delivered and @damage == old @damage and identical(@code, old @code)
   claim never panics except [stream_is_too_long]
+  claim if old @received.size + symbols.size <= 1 << 56 { stream_is_too_long never called }
+  claim terminates
 
   // Symbols that are of no more use never pile up.
   claim @buffer.size <= 2 * @waiting()
