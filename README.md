@@ -79,7 +79,7 @@ These hold for all constraints and all data, short of running out of memory. The
 - A code is made if the arguments have no mistake, some stream can go on forever, and at least two blocks may follow every such stream. Otherwise it's refused, and the fault that the refusal names is really there.
 - A code has the alphabet, the sequences and the block length that you asked for.
 - The report's fewest blocks is the true count after the symbols that it names, and no stream has fewer. A block carries all the whole bits that this leaves room for, so no capacity is lost and encoding never gets stuck.
-- Making a code ends, and doesn't panic. The proof stops at `big`'s multiplication, which can recurse, so it doesn't rule out running out of stack there.
+- Making a code ends, and doesn't panic.
 
 **Encoding and decoding**
 - The result of `encode` has no forbidden sequence, even across blocks, and has only symbols of the alphabet. The same is true of all that one Sender returns, joined together.

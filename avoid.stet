@@ -79,7 +79,7 @@ pub fn Code.new(alphabet: [u8], forbidden: [List<u8>], block_length: Int) -> Cod
 
   // A refusal only names a fault that's there.
   claim if fails refusal { refusal.is_true_of(alphabet, forbidden, block_length) }
-  claim never panics except ["deep recursion"]  // big.Nat.mul has a recursive path.
+  claim never panics
   claim terminates
 
   if block_length < 1 or block_length >= Size.max_items() { fail :bad_block_length(block_length) }

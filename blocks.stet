@@ -36,12 +36,14 @@ fn count_paths(moves: [Move], onward: [Nat]) -> Nat {
   claim result.value() == paths_by(moves, onward)
   claim if moves.size > 0 and are_positive(moves, onward) { result.value() > 0 }
 
-  var total = Nat.zero()
-  for move in moves {
-    total = total.add(onward[move.target].mul(Nat.from_u64(u64(move.width()))))
+  var total = List<u64>()
+  for at, move in moves {
+    invariant limbs_value(total) == paths_by(moves[..at], onward)
+
+    limbs.grow_by_multiple(edit total, onward[move.target].limbs, move.width())
   }
 
-  total
+  Nat.from_limbs(total)
 }
 
 // The number of blocks that may follow a state.

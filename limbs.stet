@@ -40,6 +40,19 @@ pub fn add_multiple(edit number: [u64], unit: [u64], times: Times) {
   }
 }
 
+// Adds `times * unit` to a number, which gets as many limbs as the sum needs.
+pub fn grow_by_multiple(edit number: List<u64>, unit: [u64], times: Times) {
+  claim limbs_value(number) == limbs_value(old number) + times * limbs_value(unit)
+  claim never panics
+
+  size = max(number.size, unit.size) + 1
+  proof one_more_limb_is_enough(number, unit, times)
+  number.grow_to(size, 0)
+  proof zeros_add_nothing(old number, number)
+  add_multiple(edit number, unit, times)
+  trim(edit number)
+}
+
 // Subtracts `unit` as many times as it fits, up to `limit`, and returns how many that was. Neither
 // number may have a zero as its top limb, and `unit` can't be zero.
 pub inline fn take_multiples(edit number: List<u64>, unit: [u64], limit: Times) -> Times {

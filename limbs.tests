@@ -13,6 +13,10 @@ fn expect_like_nat(number: Nat, unit: Nat, limit: Times) {
   expect take_multiples(edit limbs, unit.limbs, limit) == times
   expect number.checked_sub(product(unit, times))?.limbs == limbs
 
+  var grown = copy limbs
+  grow_by_multiple(edit grown, unit.limbs, times)
+  expect grown == number.limbs
+
   limbs.grow_to(max(number.limbs.size, unit.limbs.size), 0)
   add_multiple(edit limbs, unit.limbs, times)
   expect Nat.from_limbs(limbs) == number
