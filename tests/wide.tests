@@ -44,6 +44,18 @@ test "the capacity and the refusals are the model's" (constraints: Constraints, 
   expect shorter.all(stream => counting.count_after(stream) != fewest)
 }
 
+test "there's a state for each allowed beginning of a sequence" (constraints: Constraints) {
+  model = constraints.model()
+  if CountingModel(model, 8).capacity() == 0 { return }
+  var beginnings: List<List<u8>> = [[]]
+  for sequence in model.forbidden {
+    for size in 1..sequence.size { _ = beginnings.push_unique(sequence[..size]) }
+  }
+
+  expect Code(model.alphabet, model.forbidden, 8).report().states
+    == beginnings.count(beginning => model.is_allowed(beginning))
+}
+
 test "messages are the model's" (
   constraints: Constraints,
   length: Length,
