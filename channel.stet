@@ -75,7 +75,12 @@ pub type Receiver {
 // An offset has to fit in a Size. At 100 MB/s, that lasts for over 20 years.
 const max_stream_size = Size.largest()
 
-fn stream_is_too_long() -> never { panic("a Receiver can't count more than 2^56 symbols") }
+fn stream_is_too_long(received: ProofOnly<List<u8>>) -> never {
+  // The limit is written out, so that lowering `max_stream_size` breaks the proof.
+  proved require received.size > 1 << 56
+
+  panic("a Receiver can't count more than 2^56 symbols")
+}
 
 pub fn Receiver.new(take code: Code) -> Receiver {
   claim result.received == [] and result.delivered == [] and identical(result.code, code)
@@ -94,7 +99,6 @@ pub fn Receiver.push(edit self, symbols: [u8]) {
   claim @received == old @received + symbols
   claim @delivered == old @delivered and @damage == old @damage and identical(@code, old @code)
   claim never panics except [stream_is_too_long]
-  claim if old @received.size + symbols.size <= 1 << 56 { stream_is_too_long never called }
   claim terminates
 
   // Symbols that are of no more use never pile up.
@@ -102,7 +106,9 @@ pub fn Receiver.push(edit self, symbols: [u8]) {
 
   @received = proof_only(@received + symbols)
   if @damage is not none { return }
-  if @buffer_offset + @buffer.size + symbols.size > max_stream_size { stream_is_too_long() }
+  if @buffer_offset + @buffer.size + symbols.size > max_stream_size {
+    stream_is_too_long(@received)
+  }
 
   // Waiting until half has been read keeps the time linear, however pushes and reads take turns.
   done = @progress.offset - @buffer_offset
