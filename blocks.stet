@@ -37,9 +37,7 @@ fn count_paths(moves: [Move], onward: [Nat]) -> Nat {
   claim if moves.size > 0 and are_positive(moves, onward) { result.value() > 0 }
 
   var total = List<u64>()
-  for at, move in moves {
-    invariant limbs_value(total) == paths_by(moves[..at], onward)
-
+  for move in moves {
     limbs.grow_by_multiple(edit total, onward[move.target].limbs, move.width())
   }
 

@@ -117,6 +117,7 @@ proof fn beginning_is_allowed(rules: Rules, before: [u8], symbol: u8) {
   claim rules.allows(before)
 
   prove every count: Size { rules.can_go_on(before, count) } by {
+    // It can go on by way of that symbol.
     if count > 0 { prove rules.can_go_on(before + [symbol], count - 1) }
   }
 }

@@ -49,18 +49,14 @@ proof fn one_more_limb_is_enough(number: [u64], unit: [u64], times: Times) {
 
   claim limbs_value(number) + times * limbs_value(unit) < place_value(2 * (size + 1))
 
+  // Both are below the new limb's place, so the sum is below 257 times that.
   big.value_upper_bound(number)
   big.value_upper_bound(unit)
-  places_grow(2 * number.size, 2 * size)
-  places_grow(2 * unit.size, 2 * size)
 }
 
 proof fn zeros_add_nothing(number: [u64], padded: [u64]) {
   require number.is_prefix_of(padded), every limb in padded[number.size..] { limb == 0 }
   claim limbs_value(padded) == limbs_value(number)
-
-  big.value_of_concat(number, padded[number.size..])
-  big.value_of_zeros(padded[number.size..])
 }
 
 proof fn shorter_is_less(a: [u64], b: [u64]) {

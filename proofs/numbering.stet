@@ -80,6 +80,8 @@ proof fn range_narrows(
 
   paths_below_next(moves, onward, symbol)
   paths_below_ends(moves, onward)
+
+  // The paths up to and including this symbol's are no more than all of them.
   paths_below_grow(moves, onward, symbol + 1, 256)
 }
 
