@@ -28,7 +28,7 @@ AGTGATGGCAGAAGGGCCTGTGGCAAGCTTTAAACAAACAAACATTGGCAGGGCGCTACTAGAG
 Hello, world
 ```
 
-A symbol is a byte, so an alphabet has up to 256 of them.
+A symbol is a byte, so an alphabet has up to 256 of them. A character such as `é` counts as its separate bytes, which the output doesn't keep together.
 
 | Call | What it does |
 |-|-|
@@ -53,14 +53,22 @@ fn main() {
   _ = receiver.finish()  // This fails if the symbols ended inside a message.
 }
 ```
-demo/main.stet has both examples. There's no checksum, so damage that turns one valid message into another isn't noticed.
+demo/main.stet has both examples.
+
+A block's meaning depends on the symbols before it, and there's no checksum. So these mistakes can go unnoticed, as can damage that turns one valid message into another:
+- **Mixing the two ways.** Read `code.encode`'s result with `code.decode`, and a Sender's with one Receiver, from its first symbol. Any other pairing can return wrong data without failing. With the modem's code above, that's about one random message in 400.
+- **Sending anything but all of one Sender's symbols, in order.** A forbidden sequence can form where a message was left out, or next to a header of your own. It can too where a new Sender or a copy takes over, so pass a Sender with `edit`.
+
+Call `next` until it returns none before you call `finish`. If `finish` fails, it returns none of the whole messages that were still waiting.
 
 ## Capacity
 A block carries the most whole bits that every reachable state has enough blocks for. If that's less than one bit, the constraints are refused:
 - `only_dead_ends` means that every stream comes to a point where nothing may follow.
 - `no_capacity(symbols)` means that only one block may follow those symbols. A longer block may help, or else forbidding those symbols too.
 
-Longer blocks waste less, but the table of counts grows with the number of states times the square of the block length, and nothing limits it. The DNA code above takes 1.5 GB with blocks of 30,000. A Sender and a Receiver each own their Code, so passing one that you go on using copies that table. These rough times are from test/large.stet, on one core:
+One state with few ways onward lowers the capacity of every block, even if a stream could keep away from it. The report names the symbols that lead there, and forbidding those may raise the capacity.
+
+Longer blocks waste less, but the table of counts grows with the number of states times the square of the block length, and nothing limits it. The DNA code above takes 1.5 GB with blocks of 30,000. Running out of memory stops the program, so set your own limit on a block length that comes from outside. A Sender and a Receiver each own their Code, so passing one that you go on using copies that table. These rough times are from test/large.stet, on one core:
 
 | Constraints | Block length | Making the code | Encoding | Decoding |
 |-|-:|-:|-:|-:|
@@ -78,7 +86,7 @@ These hold for all constraints and all data, short of running out of memory. The
 **Making a code**
 - A code is made if the arguments have no mistake, some stream can go on forever, and at least two blocks may follow every such stream. Otherwise it's refused, and the fault that the refusal names is really there.
 - A code has the alphabet, the sequences and the block length that you asked for.
-- The report's fewest blocks is the true count after the symbols that it names, and no stream has fewer. A block carries all the whole bits that this leaves room for, so no capacity is lost and encoding never gets stuck.
+- The report's fewest blocks is the true count after the symbols that it names, and no stream has fewer. A block carries all the whole bits that this leaves room for, and encoding never gets stuck.
 - Making a code ends, and doesn't panic.
 
 **Encoding and decoding**

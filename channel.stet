@@ -2,7 +2,8 @@
 // that are sent back to back could form a forbidden sequence where they meet.
 part of avoid
 
-// Encodes each message to follow all those before it.
+// Encodes each message to follow all those before it. The channel has to carry all that one Sender
+// returns and nothing else, so don't send from a copy of it too.
 pub type Sender {
   pub readonly code: Code,
   state: Size,
@@ -164,7 +165,7 @@ pub fn Receiver.next(edit self) -> List<u8>? fails Damaged {
 }
 
 // Call this when the channel has closed. It returns the messages that `next` hasn't yet, and fails
-// if the symbols end inside one.
+// if the symbols end inside one. A failure loses those messages, so read them with `next` first.
 pub fn Receiver.finish(take self) -> List<List<u8>> fails Damaged {
   spec code = old @code
 

@@ -36,7 +36,7 @@ pub fn Code.encode(self, data: [u8]) -> List<u8> {
 }
 
 // Returns the data that these symbols encode. There's no checksum, so damage that turns one message
-// into another isn't noticed.
+// into another isn't noticed. A Sender's messages need a Receiver, and may give wrong data here.
 pub fn Code.decode(self, symbols: [u8]) -> List<u8> fails Damaged {
   claim every data: List<u8> {
     if @encodes(symbols, data) { succeeds and result == data }
