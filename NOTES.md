@@ -1,19 +1,17 @@
 # Notes
 
 ## Open questions
-- **Should a state with few ways onward lower the capacity, or be steered around?** SPEC.md asks for a capacity that every reachable state can honor, so here it lowers it, and only true dead ends are removed. With the alphabet `abc` and the forbidden sequences `ca` and `cb`, a `c` can only be followed by more of them, so the constraints are refused, although a code that never used `c` would work. The refusal names the symbols that lead to that state, so that the user can forbid them too. A milder case isn't refused: in `abcdefgh`, if only `g` or `h` may follow either of those two, a block of 32 carries 32 bits, where never using them would carry 82. Steering around such states would change the format.
-- **Should a code that needs too much memory be refused?** SPEC.md gives no limit, so there's none, and running out of memory stops the program with no failure to catch. Bytes without `+++` take 6 GB in blocks of 65,536. Even a refusal for no capacity comes only after the table is built. The alternative is an option for the table's largest size, whose default would refuse some codes that work today.
-- **Should a Receiver have a largest message size?** It has none, so it waits for any declared length below 2^64, and a peer or a damaged length can make it hold all the data that follows. Its memory grows only with the symbols that it's given. The alternative is an option that fails on a longer message.
-- **Should a message have a checksum?** SPEC.md asks for none, so some damage gives wrong data without a failure, as can giving `decode` a Sender's later message, or a Receiver several results of `encode`. One would cost capacity, and change the format.
-- **Should it be an error to copy a Sender?** A copy lets a caller go back after a write that failed. But Stet copies one without a warning if it's stored and then used again, and sending from both can form a forbidden sequence. A `unique type` would stop that, and also stop callers from copying anything that holds a Sender.
+None.
 
 ## Rules that must always hold
 1. No forbidden sequence appears anywhere in the output, even across blocks.
 2. The output has only symbols of my alphabet.
-3. My data comes back exactly, with its length.
+3. My data comes back exactly, with its length, unless it's over the largest size that I gave a Receiver.
 4. Every block carries the reported number of bits, whatever came before it, so the encoder never gets stuck.
 5. Constraints that leave no capacity are refused, and those that leave some get all the whole bits that every reachable state can honor.
 6. A stream that the encoder couldn't have written is refused, and never crashes my program.
+7. A Receiver with a largest size never delivers a longer message, and what it keeps of an unfinished message is bounded by that size and the block length, whatever it's sent.
+8. On a stream where no message declares more than that size, it answers just as a Receiver without one does.
 
 ## Other rules
 - An alphabet that has a symbol twice is refused, as is a block length below 1, or of 2^48 or more.
@@ -23,3 +21,10 @@
 - `decode` takes exactly one message. Symbols after it are refused.
 - Once a Receiver has found damage, it keeps failing with it, and discards whatever else is pushed. `next` has delivered the messages before it by then.
 - A Receiver that has found no damage panics if it's given more than 2^56 symbols in all, since its offsets couldn't count them.
+- A Receiver's largest size can't be negative, which its type rules out. A size of 0 allows only empty messages.
+- A message is too large as soon as the block that completes its length is whole, and not before. The failure has that block's offset.
+- If one block has several kinds of damage, the first of these is named: a symbol that isn't allowed, an unused block, a malformed size, too large, bad padding.
+- A state with few ways onward isn't steered around, since stored data depends on the capacity that it gives.
+- A code isn't refused for the size of its table, since the caller chooses the block length, and can bound it.
+- The messages of `encode` and of a Sender get no checksum, since their format is fixed.
+- A Sender may be copied, so that a caller can go back after a failed write.
