@@ -8,7 +8,7 @@ import big { Nat }
 import codec
 import cursor/low_bits
 import ./blocks { Blocks, block_of_number, count_is_right, number_of_block }
-import ./frame { starts_like }
+import ./frame { is_within, starts_like }
 import ./limbs
 import ./machine { Machine }
 import ./rules { Stream }

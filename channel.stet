@@ -39,9 +39,13 @@ pub fn Sender.encode(edit self, data: [u8]) -> List<u8> {
   symbols
 }
 
+// A number of bytes of data in one message, without its length or padding.
+pub type MessageSize = Int where it >= 0
+
 // Decodes a Sender's messages from symbols that arrive in pieces of any size.
 pub type Receiver {
   pub readonly code: Code,
+  pub readonly max_message_size: MessageSize?,
   progress: Progress = Progress {},
 
   // The symbols from `buffer_offset` on. Those before `progress.offset` have been read. Nothing can
@@ -65,12 +69,12 @@ pub type Receiver {
     @buffer.is_empty()
   }
 
-  claim if @damage is none {
+  claim if @damage is some(damage) {
+    @code.may_refuse(@delivered, @received, @max_message_size, damage)
+  } else {
     @code.is_reading(@progress)
       and @progress.whole == @code.stream_of(@delivered)
       and @progress.whole + @progress.begun == @received[..@progress.offset]
-  } else {
-    @code.fits_no_message(@delivered, @received)
   }
 
 // An offset has to fit in a Size. At 100 MB/s, that lasts for over 20 years.
@@ -83,12 +87,22 @@ fn stream_is_too_long(received: ProofOnly<List<u8>>) -> never {
   panic("a Receiver can't count more than 2^56 symbols")
 }
 
-pub fn Receiver.new(take code: Code) -> Receiver {
+// A message that declares more than `max_message_size` is damage. Without one, the Receiver waits
+// for any length that's declared, and holds all the data that follows.
+pub fn Receiver.new(take code: Code, max_message_size: MessageSize? = none) -> Receiver {
   claim result.received == [] and result.delivered == [] and identical(result.code, code)
+  claim result.max_message_size == max_message_size
   claim never panics
   claim terminates
 
-  Receiver { code }
+  Receiver { code, max_message_size }
+}
+
+// Whether this data is small enough to be delivered.
+pub spec fn Receiver.allows(self, data: [u8]) -> Bool { is_within(data.size, @max_message_size) }
+
+pub spec fn Receiver.allows_all(self, messages: [List<u8>]) -> Bool {
+  every data in messages { @allows(data) }
 }
 
 // How many of the symbols that it has been given it may still read.
@@ -99,6 +113,7 @@ spec fn Receiver.waiting(self) -> Int {
 pub fn Receiver.push(edit self, symbols: [u8]) {
   claim @received == old @received + symbols
   claim @delivered == old @delivered and @damage == old @damage and identical(@code, old @code)
+  claim @max_message_size == old @max_message_size
   claim never panics except [stream_is_too_long]
   claim terminates
 
@@ -125,20 +140,27 @@ pub fn Receiver.push(edit self, symbols: [u8]) {
 // where a message begins, so once it has failed, it always fails.
 pub fn Receiver.next(edit self) -> List<u8>? fails Damaged {
   claim @received == old @received and identical(@code, old @code)
+  claim @max_message_size == old @max_message_size
   claim @delivered
     == if succeeds and result is some(data) { old @delivered + [data] } else { old @delivered }
 
-  // A message is returned as soon as all its symbols have come, whatever follows them.
+  // A message is returned as soon as all its symbols have come, whatever follows them, unless it's
+  // too large.
   claim every data: List<u8> {
     if @code.stream_of(old @delivered + [data]).is_prefix_of(@received) {
-      succeeds and result == some(data)
+      if @allows(data) { succeeds and result == some(data) } else { fails :too_large(_) }
     }
   }
 
-  // It doesn't fail, or return the wrong message, on any beginning of a Sender's symbols.
+  // On any beginning of a Sender's symbols, it never returns the wrong message, and only fails if
+  // the next one is too large.
   claim every coming: List<List<u8>> {
     if @received.is_prefix_of(@code.stream_of(old @delivered + coming)) {
-      succeeds and if result is some(data) { coming.size > 0 and data == coming[0] }
+      if succeeds {
+        if result is some(data) { coming.size > 0 and data == coming[0] }
+      } else {
+        fails :too_large(_) and coming.size > 0 and not @allows(coming[0])
+      }
     }
   }
 
@@ -154,7 +176,7 @@ pub fn Receiver.next(edit self) -> List<u8>? fails Damaged {
   if @damage is some(damage) { fail damage }
   unread = @buffer[@progress.offset - @buffer_offset..]
   proof unread_symbols_fit(@code, @delivered, @received, @progress.begun, unread)
-  data = @code.read_message(edit @progress, unread) catch damage {
+  data = @code.read_message(edit @progress, unread, @max_message_size) catch damage {
     @damage = damage
     @buffer = []
     fail damage
@@ -169,10 +191,12 @@ pub fn Receiver.next(edit self) -> List<u8>? fails Damaged {
 pub fn Receiver.finish(take self) -> List<List<u8>> fails Damaged {
   spec code = old @code
 
-  // It succeeds on just the streams that a Sender can write.
+  // It succeeds on just the streams that a Sender can write, if no message is too large.
   claim if succeeds { code.stream_of(old @delivered + result) == old @received }
   claim every rest: List<List<u8>> {
-    if code.stream_of(old @delivered + rest) == old @received { succeeds and result == rest }
+    if code.stream_of(old @delivered + rest) == old @received {
+      if (old self).allows_all(rest) { succeeds and result == rest } else { fails :too_large(_) }
+    }
   }
 
   claim never panics

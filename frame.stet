@@ -66,22 +66,29 @@ pub spec fn Assembly.begins(self, frame: [u8]) -> Bool {
   are_first_bits(@bytes, @spare, @spare_bits, frame)
 }
 
-// Ways in which numbers can't have come from `of` and `cut`.
-pub type Malformed = bad_size | bad_padding
+// Whether data of this size may be accepted. Without a `max_size`, any may.
+pub spec fn is_within(size: Int, max_size: Int?) -> Bool { size <= (max_size else size) }
+
+// Ways in which numbers can't have come from `of` and `cut`, for data of a size that's accepted.
+pub type Malformed = bad_size | too_large | bad_padding
 
 // Adds the next number, which has to fit in `bits`. Returns the data if that completes the frame,
 // and is then ready for another.
-pub fn Assembly.add(edit self, number: [u64], bits: Size) -> List<u8>? fails Malformed {
+pub fn Assembly.add(edit self, number: [u64], bits: Size, max_size: Int?) -> List<u8>?
+    fails Malformed {
   proved require limbs_value(number) < pow2(bits)
   claim every data: List<u8> {
     if (old self).begins(framed(data))
         and limbs_value(number) == number_at(framed(data), (old self).bit_count(), bits) {
-      succeeds
-        and if (old self).bit_count() + bits >= 8 * framed(data).size {
+      if succeeds {
+        if (old self).bit_count() + bits >= 8 * framed(data).size {
           result == some(data)
         } else {
           result is none and @begins(framed(data)) and @bit_count() == (old self).bit_count() + bits
         }
+      } else {
+        fails :too_large and not is_within(data.size, max_size)
+      }
     }
   }
 
@@ -97,7 +104,7 @@ pub fn Assembly.add(edit self, number: [u64], bits: Size) -> List<u8>? fails Mal
   }
 
   @append(number, bits)
-  (start, end) = try @find_data()
+  (start, end) = try @find_data(max_size)
   var data = replace(edit self, Assembly()).bytes
   data.truncate(end)
   data.remove_range(0, start)
@@ -190,17 +197,20 @@ fn Assembly.append(edit self, number: [u64], bits: Size) {
 }
 
 // Returns where the data starts and ends, or none if the frame isn't complete.
-fn Assembly.find_data(self) -> (Size, Size)? fails Malformed {
+fn Assembly.find_data(self, max_size: Int?) -> (Size, Size)? fails Malformed {
   claim every data: List<u8> {
     if @begins(framed(data)) {
-      succeeds
-        and if @bytes.size < framed(data).size {
+      if succeeds {
+        if @bytes.size < framed(data).size {
           result is none
         } else {
           result is some((start, end))
             and start <= end <= @bytes.size
             and @bytes[start..end] == data
         }
+      } else {
+        fails :too_large and not is_within(data.size, max_size)
+      }
     }
   }
 
@@ -209,6 +219,7 @@ fn Assembly.find_data(self) -> (Size, Size)? fails Malformed {
   }
 
   (start, size) = try read_size(@bytes)
+  if max_size is some(largest) and size > largest { fail :too_large }
   if size > @bytes.size - start { return none }
 
   end = start + Int(size)

@@ -25,14 +25,14 @@ test "the data comes back with the last number, and no sooner" (data: List<u8>, 
   for first_bit in 0..8 * frame.size by bits {
     cut(frame, first_bit, bits, edit number)
     is_last = first_bit + bits >= 8 * frame.size
-    expect assembly.add(number, bits) == if is_last { some(data) } else { none }
+    expect assembly.add(number, bits, none) == if is_last { some(data) } else { none }
     expect assembly.is_empty() == is_last
   }
 }
 
 fn assembled(number: [u64], bits: Size) -> List<u8>? {
   var assembly = Assembly()
-  assembly.add(number, bits)
+  assembly.add(number, bits, none)
 }
 
 test "padding has to be zeros" {

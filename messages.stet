@@ -2,7 +2,7 @@
 // which is what keeps a forbidden sequence from forming across them.
 part of avoid
 
-// Why symbols can't have come from this code's encoder. An offset counts symbols from the start.
+// Why symbols were refused. An offset counts symbols from the start.
 pub type Damaged =
   | unexpected_symbol(Size)  // It's foreign, completes a forbidden sequence or leads to a dead end.
   | unused_block(Size)  // The block is allowed, but its number has more bits than a block carries.
@@ -10,6 +10,7 @@ pub type Damaged =
   | bad_padding(Size)
   | truncated
   | trailing_symbols(Size)
+  | too_large(Size)  // The block completes a size that's over a Receiver's `max_message_size`.
 
 Damaged is Shown {
   fn text(self) -> Text {
@@ -20,6 +21,8 @@ Damaged is Shown {
       :bad_padding(offset) => "the block at offset {offset} isn't padded with zeros"
       :truncated => "the symbols end before the message does"
       :trailing_symbols(offset) => "there's more after the message, at offset {offset}"
+      :too_large(offset) =>
+        "the block at offset {offset} declares a message that's too large for max_message_size"
     }
   }
 }
@@ -49,7 +52,7 @@ pub fn Code.decode(self, symbols: [u8]) -> List<u8> fails Damaged {
 
   var progress = Progress {}
   proof fresh_is_reading(self, progress)
-  data = @read_message(edit progress, symbols) else fail :truncated
+  data = @read_message(edit progress, symbols, none) else fail :truncated
   if progress.offset < symbols.size { fail :trailing_symbols(progress.offset) }
   data
 }
@@ -91,7 +94,8 @@ data Progress {
 }
 
 // Reads on until a message is complete, or returns none when less than a block is left.
-fn Code.read_message(self, edit progress: Progress, unread: [u8]) -> List<u8>? fails Damaged {
+fn Code.read_message(self, edit progress: Progress, unread: [u8], max_size: Int?) -> List<u8>?
+    fails Damaged {
   proved require @is_reading(progress)
   claim if succeeds {
     @is_reading(progress)
@@ -103,15 +107,19 @@ fn Code.read_message(self, edit progress: Progress, unread: [u8]) -> List<u8>? f
 
   claim old progress.offset <= progress.offset <= old progress.offset + unread.size
 
-  // Symbols that agree with a message are never refused, and give its data once they're all there.
+  // Symbols that agree with a message are only refused for its size, and otherwise give its data
+  // once they're all there.
   claim every data: List<u8> {
     if starts_like(old progress.begun + unread, @message(old progress.whole, data)) {
-      succeeds
-        and if old progress.begun.size + unread.size < @message(old progress.whole, data).size {
+      if succeeds {
+        if old progress.begun.size + unread.size < @message(old progress.whole, data).size {
           result is none
         } else {
           result == some(data)
         }
+      } else {
+        fails :too_large(_) and not is_within(data.size, max_size)
+      }
     }
   }
 
@@ -128,7 +136,7 @@ fn Code.read_message(self, edit progress: Progress, unread: [u8]) -> List<u8>? f
       }
     }
 
-    data = @read_block(edit progress, rest[..@blocks.length], edit number)
+    data = @read_block(edit progress, rest[..@blocks.length], max_size, edit number)
     rest = rest[@blocks.length..]
     if data is not none { return data }
   }
@@ -149,6 +157,7 @@ inline fn Code.read_block(
   self,
   edit progress: Progress,
   block: [u8],
+  max_size: Int?,
   edit number: List<u64>,
 ) -> List<u8>? fails Damaged {
   proved require @is_reading(progress) and block.size == @blocks.length
@@ -159,7 +168,11 @@ inline fn Code.read_block(
 
   claim every data: List<u8> {
     if starts_like(old progress.begun + block, @message(old progress.whole, data)) {
-      succeeds and if result is some(found) { found == data }
+      if succeeds {
+        if result is some(found) { found == data }
+      } else {
+        fails :too_large(_) and not is_within(data.size, max_size)
+      }
     }
   }
 
@@ -178,9 +191,10 @@ inline fn Code.read_block(
 
   if limbs.bit_length(number) > @bits_per_block { fail :unused_block(offset) }
   proof fits_in_bits(big.limbs_value(number), limbs.bit_length(number), @bits_per_block)
-  data = progress.assembly.add(number, @bits_per_block) catch problem {
+  data = progress.assembly.add(number, @bits_per_block, max_size) catch problem {
     match problem {
       :bad_size => fail :bad_size(offset)
+      :too_large => fail :too_large(offset)
       :bad_padding => fail :bad_padding(offset)
     }
   }

@@ -1,9 +1,22 @@
 // Ties what a Receiver does with one message to a whole channel's symbols.
 part of avoid
 
-// Whether these symbols can't have come from a Sender that began with these messages.
-spec fn Code.fits_no_message(self, delivered: [List<u8>], received: [u8]) -> Bool {
-  every data: List<u8> { not starts_like(received, @stream_of(delivered + [data])) }
+// Whether these symbols can't have come from a Sender that began with these messages, or else go on
+// into a message that the damage rightly calls too large.
+spec fn Code.may_refuse(
+  self,
+  delivered: [List<u8>],
+  received: [u8],
+  max_size: Int?,
+  damage: Damaged,
+) -> Bool {
+  every data: List<u8> {
+    if starts_like(received, @stream_of(delivered + [data])) {
+      received.size > @stream_of(delivered).size
+        and damage is :too_large(_)
+        and not is_within(data.size, max_size)
+    }
+  }
 }
 
 proof fn more_messages_add_symbols(code: Code, first: [List<u8>], more: [List<u8>]) {

@@ -104,4 +104,6 @@ test "a failure's message gives its offset" {
   expect "{avoid.Damaged.bad_padding(10)}" == "the block at offset 10 isn't padded with zeros"
   expect "{avoid.Damaged.trailing_symbols(11)}" == "there's more after the message, at offset 11"
   expect "{avoid.Damaged.truncated}" == "the symbols end before the message does"
+  expect "{avoid.Damaged.too_large(12)}"
+    == "the block at offset 12 declares a message that's too large for max_message_size"
 }
