@@ -99,6 +99,18 @@ test "a Receiver that has found damage keeps no symbols" {
   expect receiver.finish() fails :unexpected_symbol(4)
 }
 
+test "a Receiver keeps none of what follows a length that's too large" {
+  var receiver = Receiver(Code(every_byte(), [], 4), 1_000)
+  receiver.push([0x7f, 0xff, 0xff, 0xff])  // This declares 2^28 - 1 bytes.
+  for _ in 0..300 {
+    expect receiver.next() fails :too_large(0)
+    receiver.push("more data")
+  }
+
+  expect receiver.buffer.size == 0 and receiver.progress.offset == 0
+  expect receiver.finish() fails :too_large(0)
+}
+
 fn expect_capacity_of_model(model: Model, length: Int) {
   counts = model.endings().map(ending => model.blocks_after(ending, length).size)
   fewest = counts.min() else panic("the empty stream is always listed")

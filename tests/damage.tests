@@ -1,17 +1,27 @@
 // Gives a Receiver, and `decode`, streams that are damaged or made up. Each call has to answer as a
 // plain reader of the format does, down to the kind of damage and its offset.
-import avoid { Code, Damaged, Receiver }
+import avoid { Code, Damaged, MessageSize, Receiver }
 import ../counting_model { CountingModel }
 import ../model { Model }
 import ../samples { Constraints }
 
-// What a stream holds. Each message, and the damage, comes with how many symbols it takes to tell.
-data Reading { messages: List<(Int, List<u8>)> = [], damage: (Int, Damaged)? = none }
+// What a stream holds for a reader with this largest size. Each message, and the damage, comes with
+// how many symbols it takes to tell.
+data Reading {
+  max_size: MessageSize?,
+  messages: List<(Int, List<u8>)> = [],
+  damage: (Int, Damaged)? = none,
+}
 
-fn read_plainly(model: CountingModel, length: Int, stream: [u8]) -> Reading {
-  var reading = Reading {}, bits = List<Bool>()
+fn read_plainly(
+  model: CountingModel,
+  length: Int,
+  stream: [u8],
+  max_size: MessageSize? = none,
+) -> Reading {
+  var reading = Reading { max_size }, bits = List<Bool>()
   for end in length..=stream.size by length {
-    data = read_last_block(model, stream[..end], end - length, edit bits) catch damage {
+    data = read_last_block(model, stream[..end], end - length, max_size, edit bits) catch damage {
       return Reading { ..reading, damage: (end, damage) }
     }
 
@@ -29,6 +39,7 @@ fn read_last_block(
   model: CountingModel,
   stream: [u8],
   offset: Size,
+  max_size: MessageSize?,
   edit bits: List<Bool>,
 ) -> List<u8>? fails Damaged {
   for at in offset..stream.size {
@@ -46,6 +57,7 @@ fn read_last_block(
   if (last > 0 and bytes[last] == 0) or (last == 9 and bytes[last] > 1) { fail :bad_size(offset) }
   var size = i128(0)
   for byte in reverse bytes[..last + 1] { size = 128 * size + byte % 128 }
+  if max_size is some(allowed) and allowed < size { fail :too_large(offset) }
   if size >= bytes.size - last { return none }
 
   end = last + 1 + Int(size)
@@ -61,6 +73,7 @@ fn byte_of(bits: [Bool]) -> u8 {
 
 type Length = Int where 1 <= it <= 60
 type Few = List<u8> where it.size <= 12
+type SmallSize = Int where 0 <= it <= 13
 type Run = Int where 0 <= it <= 11
 
 // Sound blocks that carry arbitrary bytes get past the first checks, as arbitrary symbols seldom
@@ -102,7 +115,7 @@ fn damage(edit stream: List<u8>, alphabet: [u8], fault: Fault) {
 type Step = push(u8) | next
 
 fn expect_receiver_to_read(code: Code, stream: [u8], reading: Reading, steps: [Step]) {
-  var receiver = Receiver(code), pushed = 0, delivered = 0
+  var receiver = Receiver(code, reading.max_size), pushed = 0, delivered = 0
   for step in steps {
     if step is :push(size) {
       piece = stream[pushed..].first_items(size)
@@ -148,6 +161,8 @@ test "any stream, in any pieces, is read as the plain reader does" (
   parts: Parts,
   faults: Faults,
   steps: List<Step>,
+  small_size: SmallSize,
+  any_size: MessageSize,
 ) {
   model = constraints.model()
   counting = CountingModel(model, length)
@@ -159,11 +174,15 @@ test "any stream, in any pieces, is read as the plain reader does" (
   reading = read_plainly(counting, length, stream)
   expect_receiver_to_read(code, stream, reading, steps)
   expect_decode_to_read(code, stream, reading)
+  for max_size in [small_size, any_size] {
+    expect_receiver_to_read(code, stream, read_plainly(counting, length, stream, max_size), steps)
+  }
 }
 
 test "every change to one symbol, when they arrive one at a time" {
   model = Model { alphabet: "abc", forbidden: ["aaa", "cb"] }
   length = each(3, 7, 20)
+  max_size: MessageSize? = each(none, 2, 200)
   counting = CountingModel(model, length)
   code = Code(model.alphabet, model.forbidden, length)
   sound = stream_of(counting, model.alphabet, [:message("hi"), :message(""), :message([0])])
@@ -172,7 +191,7 @@ test "every change to one symbol, when they arrive one at a time" {
     for symbol in "abcx".bytes {
       var stream = copy sound
       stream[at] = symbol
-      expect_receiver_to_read(code, stream, read_plainly(counting, length, stream), steps)
+      expect_receiver_to_read(code, stream, read_plainly(counting, length, stream, max_size), steps)
     }
   }
 }
@@ -180,12 +199,13 @@ test "every change to one symbol, when they arrive one at a time" {
 test "a size at each side of its limits, in blocks that carry one bit or many" {
   model = Model { alphabet: "01", forbidden: [] }
   length = each(1, 8, 13, 100)
+  max_size: MessageSize? = each(none, 1, 127, 128, 1 << 56, Int.max_value())
   counting = CountingModel(model, length)
   code = Code(model.alphabet, model.forbidden, length)
   for run in 0..=11 {
     for last in [u8(0), 1, 2, 127, 128] {
       stream = stream_of(counting, model.alphabet, [:message("a"), :long_size(run, last)])
-      expect_receiver_to_read(code, stream, read_plainly(counting, length, stream), [])
+      expect_receiver_to_read(code, stream, read_plainly(counting, length, stream, max_size), [])
     }
   }
 }

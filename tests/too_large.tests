@@ -1,5 +1,5 @@
-// A Receiver with a largest message size, on streams that were worked out by hand.
-import avoid { Code, MessageSize, Receiver }
+// A Receiver with a largest message size, on chosen streams. damage.tests has generated ones.
+import avoid { Code, MessageSize, Receiver, Sender }
 
 fn hex(block_length: Int = 2) -> Code { Code("0123456789abcdef", [], block_length) }
 
@@ -84,4 +84,28 @@ test "a damaged length fails, where a Receiver without a size waits" {
   var limited = receiver_after(dna(), 1_000, block), unlimited = receiver_after(dna(), none, block)
   expect limited.next() fails :too_large(0)
   expect unlimited.next() is none
+}
+
+// Counts the changes to one symbol of the first block after which `next` has nothing to say.
+fn count_silencing_changes(code: Code, max_size: MessageSize?, sound: [u8]) -> Int {
+  var count = 0
+  for at in 0..32 {
+    for symbol in code.alphabet {
+      var stream = copy sound
+      stream[at] = symbol
+      var receiver = receiver_after(code, max_size, stream)
+      message = receiver.next() catch _ { continue }
+      if message is none { count += 1 }
+    }
+  }
+
+  count
+}
+
+test "one damaged symbol can't silence a Receiver that has a size" {
+  code = dna()
+  var sender = Sender(code), sound = List<u8>()
+  for _ in 0..1_000 { sound.append(sender.encode("Hello, world")) }
+  expect count_silencing_changes(code, none, sound) == 23
+  expect count_silencing_changes(code, 1_000, sound) == 0
 }
