@@ -62,6 +62,11 @@ pub type Receiver {
   // It only delivers messages whose symbols it was given, just as a Sender writes them.
   claim @code.stream_of(@delivered).is_prefix_of(@received)
 
+  // None of them is over the largest size.
+  claim if @max_message_size is some(largest) {
+    every data in @delivered { data.size <= largest }
+  }
+
   claim if @damage is none {
     @buffer_offset <= @progress.offset <= @received.size <= max_stream_size
       and @buffer == @received[@buffer_offset..]
@@ -205,6 +210,7 @@ pub fn Receiver.finish(take self) -> List<List<u8>> fails Damaged {
   var messages = List<List<u8>>()
   while @next() is some(message) {
     invariant @delivered == old @delivered + messages
+    invariant @max_message_size == old @max_message_size and @allows_all(messages)
     invariant every rest: List<List<u8>> {
       if code.stream_of(old @delivered + rest) == @received {
         messages.is_prefix_of(rest) and @delivered + rest[messages.size..] == old @delivered + rest

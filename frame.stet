@@ -77,6 +77,7 @@ pub type Malformed = bad_size | too_large | bad_padding
 pub fn Assembly.add(edit self, number: [u64], bits: Size, max_size: Int?) -> List<u8>?
     fails Malformed {
   proved require limbs_value(number) < pow2(bits)
+  claim if succeeds and result is some(data) { is_within(data.size, max_size) }
   claim every data: List<u8> {
     if (old self).begins(framed(data))
         and limbs_value(number) == number_at(framed(data), (old self).bit_count(), bits) {

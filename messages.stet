@@ -106,6 +106,7 @@ fn Code.read_message(self, edit progress: Progress, unread: [u8], max_size: Int?
   }
 
   claim old progress.offset <= progress.offset <= old progress.offset + unread.size
+  claim if succeeds and result is some(data) { is_within(data.size, max_size) }
 
   // Symbols that agree with a message are only refused for its size, and otherwise give its data
   // once they're all there.
@@ -162,6 +163,7 @@ inline fn Code.read_block(
 ) -> List<u8>? fails Damaged {
   proved require @is_reading(progress) and block.size == @blocks.length
   claim progress.offset == old progress.offset + if succeeds { block.size } else { 0 }
+  claim if succeeds and result is some(data) { is_within(data.size, max_size) }
   claim if succeeds {
     @is_reading(progress) and @has_read(old progress, block, progress, result)
   }
