@@ -39,8 +39,8 @@ pub fn Sender.encode(edit self, data: [u8]) -> List<u8> {
   symbols
 }
 
-// A number of bytes of data in one message, without its length or padding.
-pub type MessageSize = Int where it >= 0
+// A number of bytes of data in one message, without its length or padding. It's any Int from 0 up.
+pub type MessageSize = frame.DataSize
 
 // Decodes a Sender's messages from symbols that arrive in pieces of any size.
 pub type Receiver {
@@ -65,6 +65,13 @@ pub type Receiver {
   // None of them is over the largest size.
   claim if @max_message_size is some(largest) {
     every data in @delivered { data.size <= largest }
+  }
+
+  // Of an unfinished message, it keeps less than that size and ten bytes of length, besides the
+  // block in which it found damage.
+  claim if @max_message_size is some(largest) {
+    @progress.assembly.bit_count()
+      < 8 * (largest + 10) + if @damage is none { 0 } else { @code.bits_per_block }
   }
 
   claim if @damage is none {

@@ -66,18 +66,33 @@ pub spec fn Assembly.begins(self, frame: [u8]) -> Bool {
   are_first_bits(@bytes, @spare, @spare_bits, frame)
 }
 
+// A number of bytes of data in one frame.
+pub type DataSize = Int where it >= 0
+
 // Whether data of this size may be accepted. Without a `max_size`, any may.
 pub spec fn is_within(size: Int, max_size: Int?) -> Bool { size <= (max_size else size) }
+
+// Whether, apart from `extra_bits`, it holds less than the longest varint and `max_size` bytes.
+pub spec fn Assembly.is_bounded_by(self, max_size: Int?, extra_bits: Int) -> Bool {
+  largest = max_size else return true
+  @bit_count() < 8 * (leb128.max_size + largest) + extra_bits
+}
 
 // Ways in which numbers can't have come from `of` and `cut`, for data of a size that's accepted.
 pub type Malformed = bad_size | too_large | bad_padding
 
 // Adds the next number, which has to fit in `bits`. Returns the data if that completes the frame,
 // and is then ready for another.
-pub fn Assembly.add(edit self, number: [u64], bits: Size, max_size: Int?) -> List<u8>?
+pub fn Assembly.add(edit self, number: [u64], bits: Size, max_size: DataSize?) -> List<u8>?
     fails Malformed {
   proved require limbs_value(number) < pow2(bits)
   claim if succeeds and result is some(data) { is_within(data.size, max_size) }
+  claim if succeeds {
+    @is_bounded_by(max_size, 0)
+  } else {
+    @bit_count() == (old self).bit_count() + bits
+  }
+
   claim every data: List<u8> {
     if (old self).begins(framed(data))
         and limbs_value(number) == number_at(framed(data), (old self).bit_count(), bits) {
@@ -198,7 +213,7 @@ fn Assembly.append(edit self, number: [u64], bits: Size) {
 }
 
 // Returns where the data starts and ends, or none if the frame isn't complete.
-fn Assembly.find_data(self, max_size: Int?) -> (Size, Size)? fails Malformed {
+fn Assembly.find_data(self, max_size: DataSize?) -> (Size, Size)? fails Malformed {
   claim every data: List<u8> {
     if @begins(framed(data)) {
       if succeeds {

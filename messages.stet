@@ -94,8 +94,12 @@ data Progress {
 }
 
 // Reads on until a message is complete, or returns none when less than a block is left.
-fn Code.read_message(self, edit progress: Progress, unread: [u8], max_size: Int?) -> List<u8>?
-    fails Damaged {
+fn Code.read_message(
+  self,
+  edit progress: Progress,
+  unread: [u8],
+  max_size: MessageSize?,
+) -> List<u8>? fails Damaged {
   proved require @is_reading(progress)
   claim if succeeds {
     @is_reading(progress)
@@ -107,6 +111,9 @@ fn Code.read_message(self, edit progress: Progress, unread: [u8], max_size: Int?
 
   claim old progress.offset <= progress.offset <= old progress.offset + unread.size
   claim if succeeds and result is some(data) { is_within(data.size, max_size) }
+  claim if (old progress).assembly.is_bounded_by(max_size, 0) {
+    progress.assembly.is_bounded_by(max_size, if succeeds { 0 } else { @bits_per_block })
+  }
 
   // Symbols that agree with a message are only refused for its size, and otherwise give its data
   // once they're all there.
@@ -158,12 +165,16 @@ inline fn Code.read_block(
   self,
   edit progress: Progress,
   block: [u8],
-  max_size: Int?,
+  max_size: MessageSize?,
   edit number: List<u64>,
 ) -> List<u8>? fails Damaged {
   proved require @is_reading(progress) and block.size == @blocks.length
   claim progress.offset == old progress.offset + if succeeds { block.size } else { 0 }
   claim if succeeds and result is some(data) { is_within(data.size, max_size) }
+  claim if (old progress).assembly.is_bounded_by(max_size, 0) {
+    progress.assembly.is_bounded_by(max_size, if succeeds { 0 } else { @bits_per_block })
+  }
+
   claim if succeeds {
     @is_reading(progress) and @has_read(old progress, block, progress, result)
   }
