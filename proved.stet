@@ -1,6 +1,6 @@
 // Laws that involve both directions. This file has no "pub module" line, so the package's users
 // can't import it.
-import ./avoid { Code, Damaged, Receiver, Sender }
+import ./avoid { Code, Damaged, MessageSize, Receiver, Sender }
 
 // Data comes back exactly, with its length.
 pub fn decoding_undoes_encoding(code: Code, data: [u8]) -> Bool {
@@ -32,6 +32,29 @@ pub fn sending_undoes_receiving(code: Code, symbols: [u8], steps: [Step]) -> Boo
   send(code, messages) == symbols
 }
 
+// A Receiver with a largest size accepts the same streams as one without, with the same messages,
+// except that it refuses those with a longer message as too large.
+pub fn a_size_only_refuses_longer_messages(
+  code: Code,
+  max_size: MessageSize,
+  symbols: [u8],
+  steps: [Step],
+) -> Bool {
+  claim result
+
+  messages = receive(code, symbols, steps) catch _ {
+    _ = receive(code, symbols, steps, max_size) catch _ { return true }
+    return false
+  }
+
+  all_fit = messages.all(data => data.size <= max_size)
+  limited = receive(code, symbols, steps, max_size) catch damage {
+    return damage is :too_large(_) and not all_fit
+  }
+
+  all_fit and limited == messages
+}
+
 fn send(code: Code, messages: [List<u8>]) -> List<u8> {
   claim result == code.stream_of(messages)
 
@@ -52,15 +75,27 @@ fn send(code: Code, messages: [List<u8>]) -> List<u8> {
 pub type Step = push(Size) | next
 
 // Takes the steps, pushes whatever is left, and closes the channel.
-fn receive(code: Code, symbols: [u8], steps: [Step]) -> List<List<u8>> fails Damaged {
+fn receive(
+  code: Code,
+  symbols: [u8],
+  steps: [Step],
+  max_size: MessageSize? = none,
+) -> List<List<u8>> fails Damaged {
   claim if succeeds { code.stream_of(result) == symbols }
   claim every sent: List<List<u8>> {
-    if code.stream_of(sent) == symbols { succeeds and result == sent }
+    if code.stream_of(sent) == symbols {
+      if max_size is some(largest) and any data in sent { data.size > largest } {
+        fails :too_large(_)
+      } else {
+        succeeds and result == sent
+      }
+    }
   }
 
-  var receiver = Receiver(code), pushed = 0, messages = List<List<u8>>()
+  var receiver = Receiver(code, max_size), pushed = 0, messages = List<List<u8>>()
   for step in steps {
     invariant identical(receiver.code, code) and receiver.delivered == messages
+    invariant receiver.max_message_size == max_size
     invariant 0 <= pushed <= symbols.size and receiver.received == symbols[..pushed]
     invariant every sent: List<List<u8>> {
       if code.stream_of(sent) == symbols {
