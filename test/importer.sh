@@ -23,7 +23,7 @@ fn round_trip(code: Code, data: [u8]) -> List<u8> {
 
 fn main() {
   code = Code("ACGT", ["AAAA", "CCCC", "GGGG", "TTTT"], 32)
-  var sender = Sender(code), receiver = Receiver(code)
+  var sender = Sender(code), receiver = Receiver(code, max_message_size: 12)
   receiver.push(sender.encode(round_trip(code, "Hello, world")))
   for message in receiver.finish() { Console.print(message.utf8_lossy()) }
 }

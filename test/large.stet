@@ -1,6 +1,6 @@
 // Runs large data, long blocks and long lists of sequences through the built package, and prints
 // how long each takes.
-import avoid { Code, Receiver, Sender }
+import avoid { Code, MessageSize, Receiver, Sender }
 import random
 import extra/multi_search
 
@@ -25,8 +25,13 @@ fn check(channel: Channel, block_length: Int, data: [u8]) {
 
 // A Receiver that moved or reread its buffer on each call would miss the deadline, where
 // this one takes under a second.
-fn check_receiver(code: Code, messages: [List<u8>], piece_size: Int) {
-  var sender = Sender(code), receiver = Receiver(code), received = List<List<u8>>()
+fn check_receiver(
+  code: Code,
+  messages: [List<u8>],
+  piece_size: Int,
+  max_size: MessageSize? = none,
+) {
+  var sender = Sender(code), receiver = Receiver(code, max_size), received = List<List<u8>>()
   var symbols = List<u8>()
   for message in messages { symbols.append(sender.encode(message)) }
 
@@ -77,6 +82,7 @@ fn main() {
 
   line = Code(modem.alphabet, modem.forbidden, 8)
   check_receiver(line, [data], 1)
+  check_receiver(line, [data, data], 1_000, max_size: data.size)
   check_receiver(line, List.filled_by(2_000_000, i => copy data[i..i + 3]), 16_000_000)
 
   letters = List.filled_by(26, i => 'a' + u8(i))
