@@ -40,7 +40,7 @@ pub fn Sender.encode(edit self, data: [u8]) -> List<u8> {
 }
 
 // A number of bytes of data in one message, without its length or padding. It's any Int from 0 up.
-pub type MessageSize = frame.DataSize
+pub type MessageSize = frame.MessageSize
 
 // Decodes a Sender's messages from symbols that arrive in pieces of any size.
 pub type Receiver {

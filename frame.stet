@@ -67,7 +67,7 @@ pub spec fn Assembly.begins(self, frame: [u8]) -> Bool {
 }
 
 // A number of bytes of data in one frame.
-pub type DataSize = Int where it >= 0
+pub type MessageSize = Int where it >= 0
 
 // Whether data of this size may be accepted. Without a `max_size`, any may.
 pub spec fn is_within(size: Int, max_size: Int?) -> Bool { size <= (max_size else size) }
@@ -83,7 +83,7 @@ pub type Malformed = bad_size | too_large | bad_padding
 
 // Adds the next number, which has to fit in `bits`. Returns the data if that completes the frame,
 // and is then ready for another.
-pub fn Assembly.add(edit self, number: [u64], bits: Size, max_size: DataSize?) -> List<u8>?
+pub fn Assembly.add(edit self, number: [u64], bits: Size, max_size: MessageSize?) -> List<u8>?
     fails Malformed {
   proved require limbs_value(number) < pow2(bits)
   claim if succeeds and result is some(data) { is_within(data.size, max_size) }
@@ -213,7 +213,7 @@ fn Assembly.append(edit self, number: [u64], bits: Size) {
 }
 
 // Returns where the data starts and ends, or none if the frame isn't complete.
-fn Assembly.find_data(self, max_size: DataSize?) -> (Size, Size)? fails Malformed {
+fn Assembly.find_data(self, max_size: MessageSize?) -> (Size, Size)? fails Malformed {
   claim every data: List<u8> {
     if @begins(framed(data)) {
       if succeeds {
