@@ -23,6 +23,7 @@ None.
 - A Receiver that has found no damage panics if it's given more than 2^56 symbols in all, since its offsets couldn't count them.
 - A Receiver's largest size can't be negative, which its type rules out. A size of 0 allows only empty messages.
 - A message is too large as soon as the block that completes its length is whole, and not before. The failure has that block's offset.
+- `push` only stores symbols, and `next` and `finish` read them. So a largest size doesn't bound symbols that haven't been read yet, which may hold any number of whole messages.
 - If one block has several kinds of damage, the first of these is named: a symbol that isn't allowed, an unused block, a malformed size, too large, bad padding.
 - A state with few ways onward isn't steered around, since stored data depends on the capacity that it gives.
 - A code isn't refused for the size of its table, since the caller chooses the block length, and can bound it.

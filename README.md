@@ -44,7 +44,10 @@ import local/avoid { Code, Receiver, Sender }
 
 fn main() {
   code = Code(List.filled_by(256, byte => u8(byte)), ["+++"], 8)
-  var sender = Sender(code), receiver = Receiver(code)
+  var sender = Sender(code)
+
+  // Without a size, a peer or a damaged length could make it wait for, and hold, data without end.
+  var receiver = Receiver(code, max_message_size: 1_000)
   for text in ["+++ATH0", "still connected"] {
     receiver.push(sender.encode(text))
     while receiver.next() is some(message) { Console.print(message.utf8_lossy()) }
@@ -54,6 +57,8 @@ fn main() {
 }
 ```
 demo/main.stet has both examples.
+
+**Give a Receiver a largest message size.** Without one, it waits for any length that a message declares, so a peer can use up your memory, and one damaged symbol can silence it. `max_message_size` counts the bytes of data in one message, without its length or padding, and a message of exactly that size is delivered. If one declares more, `next` delivers the messages before it, and fails with `too_large` as soon as the block that completes its length is whole. As after other damage, it then keeps failing, and discards what's pushed. `push` only stores symbols, so call `next` until it returns none after each one, or they pile up whatever the size. A negative size doesn't compile, or panics if it's worked out as the program runs, so check one from outside with `MessageSize.of(n)`.
 
 A block's meaning depends on the symbols before it, and there's no checksum. So these mistakes can go unnoticed, as can damage that turns one valid message into another:
 - **Mixing the two ways.** Read `code.encode`'s result with `code.decode`, and a Sender's with one Receiver, from its first symbol. Any other pairing can return wrong data without failing. With the modem's code above, that's about one random message in 400.
@@ -96,14 +101,16 @@ These hold for all constraints and all data, short of running out of memory. The
 - `report`, `encode`, `decode` and a Sender's `encode` end without a panic, as does making a Sender or a Receiver.
 
 **Receiving**
-- A Receiver with the same code gives back a Sender's messages, however their symbols are split and whenever `next` is called. `next` returns a message once all its symbols have come, even if damage follows it.
+- A Receiver with the same code gives back a Sender's messages, however their symbols are split and whenever `next` is called. `next` returns a message once all its symbols have come, even if damage follows it. The exception is a message over its largest size, where it fails as too large.
+- A Receiver with a largest size never delivers a longer message. Whatever it's sent, what it has decoded of an unfinished message is less than that size plus ten bytes, and one block's bits more once it has found damage.
+- It accepts the same streams as a Receiver without a size, with the same messages, except that it refuses those with a longer message as too large.
 - It only returns messages whose symbols it was given, in order, just as a Sender writes them. `finish` succeeds only if the whole stream is one that a Sender writes.
 - Once `next` has failed, it keeps failing with the same damage.
 - After a `push`, it holds at most twice as many symbols as it has yet to read, besides the data of an unfinished message. Once `next` has returned none, less than a block is left to read, and once it has failed, no symbols are kept.
 - `next` and `finish` end without a panic on any symbols. `push` only panics if one Receiver is given more than 2^56 symbols in all, which it checks on each call.
 
 ## What's only tested
-- Which kind of damage a failure names, its offset, and that `next` reports it as soon as the damaged block is whole. Tests compare these with a plain reader, on damaged and made-up streams that arrive in pieces.
+- Which kind of damage a failure names, its offset, and that `next` reports it as soon as the damaged block is whole. That includes how soon a message is found to be too large, and that a largest size changes none of these for other damage. Tests compare them with a plain reader, with and without a size, on damaged and made-up streams that arrive in pieces.
 - That stored messages stay readable. The proofs would follow a change to the format's own definition, so tests/format.tests pins messages that a separate program worked out. Slow models that share no code with the package check the format and the capacity too.
 - The report's number of states and bits per symbol, that the stream it names is a shortest one, and the wording of the report and the failures.
 - That a Receiver isn't slow on a large stream. Nothing else checks time, or how much memory is allocated.

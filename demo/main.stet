@@ -21,7 +21,8 @@ fn talk_through_a_modem() {
   line.append(sender.encode("still connected"))
   Console.print("{line.size} bytes sent, and \"+++\" among them: {line.contains("+++")}")
 
-  var receiver = Receiver(code)
+  // Without a size, a peer or a damaged length could make it wait for, and hold, data without end.
+  var receiver = Receiver(code, max_message_size: 1_000)
   for piece in line.chunks(5) {
     receiver.push(piece)
     while receiver.next() is some(message) { Console.print(message.utf8_lossy()) }
