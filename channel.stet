@@ -217,7 +217,6 @@ pub fn Receiver.finish(take self) -> List<List<u8>> fails Damaged {
   var messages = List<List<u8>>()
   while @next() is some(message) {
     invariant @delivered == old @delivered + messages
-    invariant @max_message_size == old @max_message_size and @allows_all(messages)
     invariant every rest: List<List<u8>> {
       if code.stream_of(old @delivered + rest) == @received {
         messages.is_prefix_of(rest) and @delivered + rest[messages.size..] == old @delivered + rest

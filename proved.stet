@@ -95,7 +95,6 @@ fn receive(
   var receiver = Receiver(code, max_size), pushed = 0, messages = List<List<u8>>()
   for step in steps {
     invariant identical(receiver.code, code) and receiver.delivered == messages
-    invariant receiver.max_message_size == max_size
     invariant 0 <= pushed <= symbols.size and receiver.received == symbols[..pushed]
     invariant every sent: List<List<u8>> {
       if code.stream_of(sent) == symbols {
