@@ -12,6 +12,11 @@ None.
 6. A stream that the encoder couldn't have written is refused, and never crashes my program.
 7. A Receiver with a largest size never delivers a longer message, and what it keeps of an unfinished message is bounded by that size and the block length, whatever it's sent.
 8. On a stream where no message declares more than that size, it answers just as a Receiver without one does.
+9. Every packet has only symbols of my alphabet, and no forbidden sequence.
+10. My data, unless too large, comes back exactly from its packets whenever no group lacks more packets than it has spares, whatever their order, and whatever repeats and refused packets come between.
+11. A Collector never returns data that fails the check of the whole, or that's over its largest size, and nothing that it's given crashes my program.
+12. A packet that's refused or repeated changes nothing, and a Collector's memory is in proportion to the packets that it holds, whatever they declare.
+13. The same data and settings always give the same packets, and stored packets stay readable.
 
 ## Other rules
 - An alphabet that has a symbol twice is refused, as is a block length below 1, or of 2^48 or more.
@@ -29,3 +34,12 @@ None.
 - A code isn't refused for the size of its table, since the caller chooses the block length, and can bound it.
 - The messages of `encode` and of a Sender get no checksum, since their format is fixed.
 - A Sender may be copied, so that a caller can go back after a failed write.
+- Packet settings are also refused if a packet would have 2^48 symbols or bits, or more, since no list could hold it.
+- If settings have several faults, the first of these is named: no room, a packet that's too long, the group size, negative spares, too many in a group.
+- The limit of 2^24 packets counts the spares. Asking how many packets too much data takes fails just as splitting it does.
+- If a packet has several faults, the first of these is named: the wrong length, damage, too large, a conflict.
+- A packet that was made with another group size or number of spares is refused as damaged, like one with another label.
+- A Collector fails as too large as soon as it knows the length, without waiting for packets that it might refuse. If there are enough packets and they fail the check, it fails as mixed instead, since the length may be wrong too.
+- Packets of other data with the same label and settings are taken, if their numbers are free. A group is rebuilt from its lowest numbers, and no other choice is tried. So such a packet does no harm past the data's end, or as a spare that isn't needed.
+- If mixed packets disagree about where the data ends, the earliest end decides which are missing, and when there are enough.
+- Asking for the data changes nothing, so a Collector that failed as mixed may return data after more packets.
