@@ -2,13 +2,14 @@
 
 pub module
 
-part channel, format, messages, proofs/avoid, proofs/channel, proofs/reading
+part channel, format, messages, packets, proofs/avoid, proofs/channel, proofs/reading
 
 import big { Nat }
 import codec
 import cursor/low_bits
 import ./blocks { Blocks, block_of_number, count_is_right, number_of_block }
 import ./frame { is_within, starts_like }
+import ./layout { Layout }
 import ./limbs
 import ./machine { Machine }
 import ./rules { Stream }

@@ -1,0 +1,29 @@
+// How many packets some data takes. Its length, the data and the check of the whole are cut into
+// pieces, one for each packet that isn't a spare.
+
+// A packet's number has three bytes.
+pub const max_packets = 1 << 24
+
+// The most packets in a group, with its spares.
+pub const max_group = 255
+
+pub const check_size = 4
+
+// `room` is the bytes in a piece, and `group_size` is the pieces in every group but the last.
+pub data Layout { room: Int, group_size: Int, spares: Int }
+  where 1 <= room < 1 << 48, 1 <= group_size <= max_group, 0 <= spares <= max_group - group_size
+
+// Returns none if data of this size needs too many packets.
+pub fn Layout.piece_count(self, size: u64) -> Int? {
+  pieces = (i128(length_size(size)) + size + check_size + @room - 1) / @room
+  if pieces > max_packets or @packet_count(Int(pieces)) > max_packets { return none }
+  Int(pieces)
+}
+
+// How many packets these pieces take, with their spares.
+pub fn Layout.packet_count(self, pieces: Int) -> Int {
+  pieces + pieces.ceil_div(@group_size) * @spares
+}
+
+// How many bytes a size takes as a varint.
+fn length_size(size: u64) -> Int { max(size.bit_width(), 1).ceil_div(7) }
