@@ -8,11 +8,13 @@ import big { Nat }
 import codec
 import cursor/low_bits
 import ./blocks { Blocks, block_of_number, count_is_right, number_of_block }
+import ./erasure
 import ./frame { is_within, starts_like }
 import ./layout { Layout }
 import ./limbs
 import ./machine { Machine }
 import ./rules { Stream }
+import ./seal { Contents, overhead }
 
 pub type Rules = rules.Rules
 

@@ -21,8 +21,17 @@ pub fn Layout.piece_count(self, size: u64) -> Int? {
 }
 
 // How many packets these pieces take, with their spares.
-pub fn Layout.packet_count(self, pieces: Int) -> Int {
-  pieces + pieces.ceil_div(@group_size) * @spares
+pub fn Layout.packet_count(self, pieces: Int) -> Int { pieces + @group_count(pieces) * @spares }
+
+pub fn Layout.group_count(self, pieces: Int) -> Int { pieces.ceil_div(@group_size) }
+
+// How many of these pieces are in a group.
+pub fn Layout.size_of(self, group: Int, pieces: Int) -> Int {
+  min(pieces - group * @group_size, @group_size)
+}
+
+pub fn Layout.piece(self, whole: [u8], index: Int) -> [u8] {
+  whole[index * @room..(index + 1) * @room]
 }
 
 // How many bytes a size takes as a varint.

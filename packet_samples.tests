@@ -2,11 +2,14 @@
 import ./avoid { Code, PacketSettings }
 
 // A packet has 192 symbols, and room for 39 bytes.
-pub fn dna_packets(group_size: Int = 10, spares: Int = 2) -> PacketSettings {
-  PacketSettings(Code("ACGT", ["AAAA", "CCCC", "GGGG", "TTTT"], 32), 6, group_size, spares)
+pub fn dna_packets(group_size: Int = 10, spares: Int = 2, label: Str = "") -> PacketSettings {
+  PacketSettings(Code("ACGT", ["AAAA", "CCCC", "GGGG", "TTTT"], 32), 6, group_size, spares, label)
 }
 
 // A block carries one byte.
 pub fn hex_packets(blocks_per_packet: Int, group_size: Int, spares: Int) -> PacketSettings {
   PacketSettings(Code("0123456789abcdef", [], 2), blocks_per_packet, group_size, spares)
 }
+
+// 1,000 bytes of one letter.
+pub fn thousand(letter: u8) -> List<u8> { List.filled(1_000, letter) }

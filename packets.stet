@@ -6,6 +6,7 @@ pub type PacketSettings {
   pub readonly code: Code,
   pub readonly blocks_per_packet: Size,
   layout: Layout,
+  key: u64,
 }
 
 // Why no settings were made.
@@ -38,15 +39,14 @@ TooManyPackets is Shown {
   }
 }
 
-// The bytes that a packet uses itself.
-const overhead = 8
-
-// Each group of `group_size` packets is followed by `spares` more, and may lose that many.
+// Each group of `group_size` packets is followed by `spares` more, and may lose that many. Give
+// each lot of data its own `label`, and a Collector refuses the packets of the others.
 pub fn PacketSettings.new(
   take code: Code,
   blocks_per_packet: Int,
   group_size: Int,
   spares: Int,
+  label: [u8] = [],
 ) -> PacketSettings fails BadSettings {
   bits = i128(blocks_per_packet) * code.bits_per_block
   symbols = i128(blocks_per_packet) * code.blocks.length
@@ -56,12 +56,52 @@ pub fn PacketSettings.new(
   if spares < 0 { fail :negative_spares(spares) }
   if spares > layout.max_group - group_size { fail :group_too_large }
 
-  room = Int(bits / 8) - overhead
-  PacketSettings { code, blocks_per_packet, layout: Layout { room, group_size, spares } }
+  shape = Layout { room: Int(bits / 8) - overhead, group_size, spares }
+  PacketSettings { code, blocks_per_packet, layout: shape, key: seal.key_of(label, shape) }
 }
 
 // How many packets `split` returns for this many bytes of data, with the spares.
 pub fn PacketSettings.packet_count(self, size: MessageSize) -> Int fails TooManyPackets {
   pieces = @layout.piece_count(u64(size)) else fail TooManyPackets {}
   @layout.packet_count(pieces)
+}
+
+// Returns the packets, in the order of their numbers. Each starts afresh, so two that are joined
+// could form a forbidden sequence where they meet.
+pub fn PacketSettings.split(self, data: [u8]) -> List<List<u8>> fails TooManyPackets {
+  piece_count = @layout.piece_count(u64(data.size)) else fail TooManyPackets {}
+  var whole = seal.wrap(data, @key)
+  whole.grow_to(piece_count * @layout.room, 0)
+
+  var packets = List<List<u8>>()
+  for group in 0..@layout.group_count(piece_count) {
+    size = @layout.size_of(group, piece_count)
+    last_size = if group == @layout.group_count(piece_count) - 1 { u8(size) } else { 0 }
+    pieces = List.filled_by(size, at => copy @layout.piece(whole, group * @layout.group_size + at))
+    places = List.filled_by(size, at => u8(at))
+    for piece in take erasure.rows_below(size + @layout.spares, places, pieces, @layout.room) {
+      packets.push(@write(Contents { number: packets.size, last_size, piece }))
+    }
+  }
+
+  packets
+}
+
+fn PacketSettings.write(self, contents: Contents) -> List<u8> {
+  @code.write_blocks(seal.close(contents, @key, @odd_bits()), @blocks_per_packet)
+}
+
+// How many bits a packet's blocks carry beyond their whole bytes.
+fn PacketSettings.odd_bits(self) -> Int { @blocks_per_packet * @code.bits_per_block % 8 }
+
+// Returns this many blocks, which carry the first bits of these bytes.
+fn Code.write_blocks(self, bytes: [u8], count: Size) -> List<u8> {
+  var symbols = List<u8>(), number = List<u64>(), state: Size = machine.start
+  for block in 0..count {
+    proof number_fits(bytes, block * @bits_per_block, @bits_per_block)
+    frame.cut(bytes, block * @bits_per_block, @bits_per_block, edit number)
+    state = @blocks.write(state, edit number, edit symbols)
+  }
+
+  symbols
 }

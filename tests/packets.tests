@@ -1,6 +1,7 @@
 // Packet settings, and splitting data.
 import avoid { Code, PacketSettings, TooManyPackets }
-import ../packet_samples { dna_packets, hex_packets }
+import ../packet_samples { dna_packets, hex_packets, thousand }
+import ../model { Model }
 
 test "data fills as few packets as it can, with its length and its check" {
   settings = dna_packets()
@@ -45,6 +46,7 @@ test "a group has 1 to 255 packets, with its spares" {
 test "data may take 2^24 packets, with its spares" {
   expect hex_packets(9, 10, 0).packet_count(16_777_208) == 16_777_216
   expect hex_packets(9, 10, 0).packet_count(16_777_209) fails TooManyPackets {}
+  expect hex_packets(9, 10, 0).split(List.filled(16_777_209, u8(0))) fails TooManyPackets {}
   expect hex_packets(9, 1, 1).packet_count(8_388_600) == 16_777_216
   expect hex_packets(9, 1, 1).packet_count(8_388_601) fails TooManyPackets {}
   expect hex_packets(9, 1, 254).packet_count(Int.max_value()) fails TooManyPackets {}
@@ -64,3 +66,38 @@ test refusal {
 }
 
 expect "{TooManyPackets {}}" == "the data needs more than 16,777,216 packets"
+
+test "packets are as many as were counted, of one length, and clean" (data: List<u8>) {
+  settings = dna_packets(3, 2)
+  model = Model { alphabet: settings.code.alphabet, forbidden: settings.code.forbidden }
+  packets = settings.split(data)
+  expect packets.size == settings.packet_count(data.size)
+  expect packets.all(packet => packet.size == 192 and model.is_clean(packet))
+}
+
+test "empty data takes five of the smallest packets" {
+  expect hex_packets(9, 10, 0).split("").map(packet => packet.size) == [18, 18, 18, 18, 18]
+}
+
+test "the same data and settings give the same packets" {
+  expect dna_packets().split(thousand('a')) == dna_packets().split(thousand('a'))
+}
+
+fn gc_percent(symbols: [u8]) -> F64 {
+  100.0 * F64(symbols.count(symbol => symbol is 'G' | 'C')) / F64(symbols.size)
+}
+
+test "zeros give varied symbols" {
+  packets = dna_packets(spares: 0).split(List.filled(10_000, u8(0)))
+  expect packets.size == 257
+  expect 45.0 <= gc_percent(packets.flat_map(packet => packet)) <= 55.0
+  for packet in packets { expect 30.0 <= gc_percent(packet) <= 70.0 }
+}
+
+test "zeros vary at every position, even in a packet's number and its odd bits" {
+  // Each symbol is one bit, and the last seven don't make a byte.
+  packets = PacketSettings(Code("01", [], 1), 79, 10, 2).split(List.filled(1_000, u8(0)))
+  for at in 0..79 {
+    expect 40 <= 100 * packets.count(packet => packet[at] == '1') / packets.size < 60
+  }
+}

@@ -1,0 +1,55 @@
+// The bytes of one packet, and the checks on a packet and on the whole data.
+
+import splitmix
+import xxh
+import ./frame
+import ./layout { Layout, check_size, max_packets }
+
+// The bytes that a packet uses itself: its check, its number and its `last_size`.
+pub const overhead = 8
+
+// What a packet says. In the last group, `last_size` is how many packets the group has besides its
+// spares, so that any one of them tells where the data ends. In the others it's 0.
+pub data Contents { number: Int, last_size: u8, piece: List<u8> } where 0 <= number < max_packets
+
+// Returns the seed of every check. Packets would be misread in groups of another shape, so that
+// counts as part of the label.
+pub fn key_of(label: [u8], layout: Layout) -> u64 {
+  xxh.xxh64(label, u64(256 * layout.group_size + layout.spares))
+}
+
+// With a CRC, any two files that end in their own CRC would have the same check.
+fn check_of(bytes: [u8], key: u64) -> u32 { u32.wrap(xxh.xxh64(bytes, key)) }
+
+// Returns what's cut into pieces, which is the data's length, the data and the check of the whole.
+pub fn wrap(data: [u8], key: u64) -> List<u8> {
+  var bytes = frame.of(data)
+  bytes.put_le32(check_of(bytes, key))
+  bytes
+}
+
+// Returns what a packet's blocks carry. The last byte holds the `odd_bits` that they carry beyond
+// their whole bytes, which are masked too, or they would give the same symbols in every packet.
+pub fn close(contents: Contents, key: u64, odd_bits: Int) -> List<u8> {
+  require 0 <= odd_bits < 8
+
+  var body = List<u8>()
+  body.put_le32(u32(contents.number) | (u32(contents.last_size) << 24))
+  body.extend(contents.piece)
+  check = check_of(body, key)
+  body.push(0)
+  mask(edit body, check)
+  body[body.size - 1] &= (u8(1) << odd_bits) - 1
+  concat([check.le_bytes(), body])
+}
+
+// Makes regular bytes look random. Doing it again undoes it.
+fn mask(edit bytes: [u8], check: u32) {
+  for at in 0..bytes.size { bytes[at] ^= mask_byte(check, at) }
+}
+
+// One byte of SplitMix64's output.
+inline fn mask_byte(check: u32, at: Size) -> u8 {
+  word = splitmix.mix(u64(check) +% u64(at / 8 + 1) *% splitmix.increment)
+  u8.wrap(word >> (8 * (at % 8)))
+}
