@@ -85,6 +85,15 @@ Longer blocks waste less, but the table of counts grows with the number of state
 ## The format
 A message is the data's length in bytes, as a shortest LEB128 varint, and then the data. Its bits, lowest first, are cut into numbers of as many bits as a block carries, and the last is filled up with zeros. The number n is written as block n, counting from 0 in dictionary order by byte value, of the blocks that may follow all the symbols before it.
 
+### The format of packets
+All numbers are little-endian. The *room* is the whole bytes that a packet's blocks carry, less 8.
+1. The *key* is the XXH64 of the label, with the seed 256 × group size + spares. The *check* of some bytes is the low 32 bits of their XXH64, with the key as the seed.
+2. The *whole* is the data's length as a shortest LEB128 varint, the data, and the check of those two, in 4 bytes. It's cut into *pieces* of the room's size, and the last is filled up with zeros.
+3. The pieces form groups of the group size, in order, and the last may be short. A group of k pieces has them at the places 0 to k - 1, and its spare pieces at the places from k on. Byte i of the piece at place x is P(x), where P is the polynomial of degree below k that gives byte i of each of the first k. The arithmetic is in GF(256), modulo x^8 + x^4 + x^3 + x^2 + 1, where a byte's bit n is the coefficient of x^n.
+4. Each piece gets a packet, whose number is its group's index × (group size + spares) + its place. The packet's *body* is that number in 3 bytes, a byte that's k in the last group and 0 in the others, and the piece.
+5. The packet's bytes are the check of its body, in 4 bytes, and then the body and one zero byte, XORed with a mask. The mask is the output of SplitMix64, at 8 bytes for each number, with that check as its starting state.
+6. The bits of those bytes, lowest first, are cut into one number for each block, and the 1 to 8 bits that are left over are dropped. The numbers are written as a message's are, with no symbols before the packet.
+
 ## What's proved
 These hold for all constraints and all data, short of running out of memory. The claims are stated against rules.stet, which says in terms of plain streams what's allowed and how blocks are counted and numbered, and format.stet, which says what a message is. They rely on the claims of the Stet libraries that are used, such as `big` and `leb128`.
 

@@ -1,0 +1,78 @@
+// Stored packets have to be readable in every later version, so never change what these tests
+// expect. They were worked out by a separate program, from the format in README.md.
+import avoid { Code, PacketSettings }
+import codec
+import sha256
+
+fn dna() -> Code { Code("ACGT", ["AAAA", "CCCC", "GGGG", "TTTT"], 32) }
+
+fn hex() -> Code { Code("0123456789abcdef", [], 2) }
+
+fn pattern(size: Size) -> List<u8> { List.filled_by(size, i => u8((i * i + 7 * i + 3) % 251)) }
+
+fn expect_packets(settings: PacketSettings, data: [u8], packets: [List<u8>]) {
+  expect settings.split(data) == packets
+}
+
+fn expect_digest(settings: PacketSettings, size: Size, digest: Str) {
+  packets = settings.split(pattern(size))
+  expect codec.hex(sha256.sha256(packets.flat_map(packet => packet))) == digest
+}
+
+const hello: List<List<u8>> = [
+  concat([
+    "ATGTGTGAGATAAGCCATCGAACGTATTAGATGTAGCACTTGGTTAATGATGACGGATGGAGTT",
+    "CCTCGTACACGAGATAGCAAGTCCCGTCCAACCATCCATTCAGTCTGCGAGTGGACCTACGCGA",
+    "GCCTATCCGTGGCGTTTGGATGCCCACGGGTCAACCTGACCTTATTATCTAATGTCTCGTTATC",
+  ]),
+  concat([
+    "CAGAATGAAAGACTGTATTGAAGCTCTGTTCTCATGAAAGCGCTTGCCAATCCATGGTCCCTCC",
+    "CGCCGGTAGGAGCTGCCCGCGCGCGTGTATTTCGTCAGCTCGTCTACATGTGCTGGTCACTGTT",
+    "ACAACTGTTAGGAGGGTGAATAATACCGTTCAGGCGCAACGTGTGTGTCGTCGTCAATGTTCCT",
+  ]),
+  concat([
+    "CCTGATATTCCATTTGGCACATTGGGAACTGAATCAGTGGAGGTCAAACGCACTGTATTCTGAG",
+    "CCAAGTTCTCTAACAGAACAACAAGACCCACGACATCACGGTCGCTTACTGTCGATTCCACTTC",
+    "AGGCGTTTCGTCGGTCACATTCGGGCCCTCGGCGGTCACAGAGTGTGCCGGGTCTCAAGTATTG",
+  ]),
+]
+
+test "a piece and its two spares, whose blocks carry two odd bits" {
+  expect_packets(PacketSettings(dna(), 6, 10, 2), "Hello, world", hello)
+}
+
+test "a full group and a short one, with a label" {
+  expect_packets(PacketSettings(hex(), 11, 2, 1, "one"), "hi!", [
+    "c7b0b9034273192d0811e0",
+    "7d52ef8125d1aee446c335",
+    "05bcf5ecfe2fe8b4010f7c",
+    "ffe3c41557b031015f8ec3",
+    "947160323b6a3119a30963",
+  ])
+}
+
+test "several groups" {
+  digest = "96060cb0b4fbefc559d8e4f3e47a3041feda503791b1944cb3331338aa2f5908"
+  expect_digest(PacketSettings(dna(), 6, 10, 2), 1_000, digest)
+}
+
+test "the largest groups, and a long label" {
+  digest = "64d55c9a28780807cb591768846063575eaf17aafa53224dcf76d6b63e06eee9"
+  label = "a label that is longer than 32 bytes"
+  expect_digest(PacketSettings(dna(), 6, 200, 55, label), 16_384, digest)
+}
+
+test "one group that's exactly full, with seven odd bits" {
+  digest = "1c29bcef04db09a1278236d2051f2577af8f5cb469b57f87039c2e7e06dadcd2"
+  expect_digest(PacketSettings(dna(), 17, 5, 3, "two"), 619, digest)
+}
+
+test "groups of one, with no spares and no odd bits" {
+  digest = "91c73e14e780ad216f43640796cc8567a9c13ccf601b6c910a860aae0f8ac4d4"
+  expect_digest(PacketSettings(dna(), 8, 1, 0), 128, digest)
+}
+
+test "numbers that take all three bytes" {
+  digest = "01e525cf67b06672c0b84ce6db0dffa46ecb5c5a51dab0180c21c4b3edc4615a"
+  expect_digest(PacketSettings(hex(), 9, 3, 1), 50_000, digest)
+}
