@@ -2,7 +2,7 @@
 
 pub module
 
-part channel, format, messages, packets, proofs/avoid, proofs/channel, proofs/reading
+part channel, collector, format, messages, packets, proofs/avoid, proofs/channel, proofs/reading
 
 import big { Nat }
 import codec
@@ -10,6 +10,7 @@ import cursor/low_bits
 import ./blocks { Blocks, block_of_number, count_is_right, number_of_block }
 import ./erasure
 import ./frame { is_within, starts_like }
+import ./group { Group, Member }
 import ./layout { Layout }
 import ./limbs
 import ./machine { Machine }

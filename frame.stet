@@ -129,7 +129,14 @@ pub fn Assembly.add(edit self, number: [u64], bits: Size, max_size: MessageSize?
 
 pub fn Assembly.is_empty(self) -> Bool { @bytes.is_empty() and @spare_bits == 0 }
 
-fn Assembly.append(edit self, number: [u64], bits: Size) {
+// Returns the whole bytes, and then one with the bits that are left over, even if there are none.
+pub fn Assembly.into_bytes(take self) -> List<u8> {
+  @bytes.push(u8(@spare))
+  take @bytes
+}
+
+// Adds the next number, and doesn't look for a frame.
+pub fn Assembly.append(edit self, number: [u64], bits: Size) {
   proved require limbs_value(number) < pow2(bits)
   claim @bit_count() == (old self).bit_count() + bits
   claim every data: List<u8> {

@@ -30,9 +30,20 @@ pub fn Layout.size_of(self, group: Int, pieces: Int) -> Int {
   min(pieces - group * @group_size, @group_size)
 }
 
+// How many pieces a group has, according to one of its packets.
+pub fn Layout.declared_size(self, last_size: u8) -> Int {
+  if last_size == 0 { @group_size } else { last_size }
+}
+
 pub fn Layout.piece(self, whole: [u8], index: Int) -> [u8] {
   whole[index * @room..(index + 1) * @room]
 }
+
+// Returns the group that has the packet with this number, and the packet's place in it.
+pub fn Layout.locate(self, number: Int) -> (Int, u8) { (number / @span(), u8(number % @span())) }
+
+// How many packets a full group has, with its spares.
+pub fn Layout.span(self) -> Int { @group_size + @spares }
 
 // How many bytes a size takes as a varint.
 fn length_size(size: u64) -> Int { max(size.bit_width(), 1).ceil_div(7) }

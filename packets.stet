@@ -91,6 +91,18 @@ fn PacketSettings.write(self, contents: Contents) -> List<u8> {
   @code.write_blocks(seal.close(contents, @key, @odd_bits()), @blocks_per_packet)
 }
 
+fn PacketSettings.read(self, packet: [u8]) -> Contents fails BadPacket {
+  if packet.size != @blocks_per_packet * @code.blocks.length { fail :wrong_length(packet.size) }
+  bytes = @code.read_blocks(packet, @blocks_per_packet) else fail :damaged
+  contents = seal.open(bytes, @key, @odd_bits()) else fail :damaged
+
+  // A packet can pass its check by chance or by design, and still say what `split` never would.
+  (_, place) = @layout.locate(contents.number)
+  size = @layout.declared_size(contents.last_size)
+  if size > @layout.group_size or place >= size + @layout.spares { fail :damaged }
+  contents
+}
+
 // How many bits a packet's blocks carry beyond their whole bytes.
 fn PacketSettings.odd_bits(self) -> Int { @blocks_per_packet * @code.bits_per_block % 8 }
 
@@ -104,4 +116,21 @@ fn Code.write_blocks(self, bytes: [u8], count: Size) -> List<u8> {
   }
 
   symbols
+}
+
+// Returns the bits that this many blocks carry, or none if `write_blocks` couldn't have given them.
+fn Code.read_blocks(self, symbols: [u8], count: Size) -> List<u8>? {
+  var assembly = frame.Assembly(), number = List<u64>(), state: Size = machine.start
+  for block in 0..count {
+    start = block * @blocks.length
+    state = @blocks.read(state, symbols[start..start + @blocks.length], edit number) catch _ {
+      return none
+    }
+
+    if limbs.bit_length(number) > @bits_per_block { return none }
+    proof fits_in_bits(big.limbs_value(number), limbs.bit_length(number), @bits_per_block)
+    assembly.append(number, @bits_per_block)
+  }
+
+  assembly.into_bytes()
 }

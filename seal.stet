@@ -43,6 +43,17 @@ pub fn close(contents: Contents, key: u64, odd_bits: Int) -> List<u8> {
   concat([check.le_bytes(), body])
 }
 
+// Returns none unless these are just the bytes that `close` gives for some contents.
+pub fn open(bytes: [u8], key: u64, odd_bits: Int) -> Contents? {
+  require bytes.size > overhead, 0 <= odd_bits < 8
+
+  var body = copy bytes[check_size..bytes.size - 1]
+  mask(edit body, try bytes.le32(0))
+  header = try body.le32(0)
+  contents = Contents { number: header & 0xff_ffff, last_size: u8(header >> 24), piece: body[4..] }
+  if close(contents, key, odd_bits) == bytes { contents } else { none }
+}
+
 // Makes regular bytes look random. Doing it again undoes it.
 fn mask(edit bytes: [u8], check: u32) {
   for at in 0..bytes.size { bytes[at] ^= mask_byte(check, at) }
