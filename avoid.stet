@@ -6,6 +6,7 @@ part channel, collector, format, messages, packets, proofs/avoid, proofs/channel
 
 import big { Nat }
 import codec
+import leb128
 import cursor/low_bits
 import ./blocks { Blocks, block_of_number, count_is_right, number_of_block }
 import ./erasure

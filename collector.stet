@@ -7,6 +7,16 @@ pub type Collector {
 
   // Only a group with a packet has an entry, so a high number takes no more memory than a low one.
   groups: Map<Int, Group> = Map(),
+
+  // The rest save `data` from looking at every packet, so that it can be asked after each one.
+  // All the groups before this one have at least as many packets as a full group has pieces.
+  first_short_group: Int = 0,
+
+  // The data's length, once the pieces that have it are held or can be worked out.
+  size: u64? = none,
+
+  // The fewest pieces that a packet of a last group has said there are.
+  marked_end: Int? = none,
 }
 
 // A packet that was taken. If it isn't new, it's a repeat.
@@ -28,12 +38,24 @@ BadPacket is Shown {
   }
 }
 
+// Why no data was returned, though no more packets are awaited.
+pub type BadData = mixed
+
+BadData is Shown {
+  fn text(self) -> Text {
+    match self {
+      :mixed => "the packets fail the check of the whole, so they aren't all from the same data"
+    }
+  }
+}
+
 pub fn Collector.new(take settings: PacketSettings) -> Collector { Collector { settings } }
 
 // A refusal or a repeat changes nothing.
 pub fn Collector.add(edit self, packet: [u8]) -> Receipt fails BadPacket {
   Contents { number, last_size, piece } = take @settings.read(packet)
-  (index, place) = @settings.layout.locate(number)
+  shape = @settings.layout
+  (index, place) = shape.locate(number)
   member = Member { place, last_size, piece }
   if @groups.get(index) is some(group) and group.get(place) is some(held) {
     if held != member { fail :conflict(number) }
@@ -41,5 +63,63 @@ pub fn Collector.add(edit self, packet: [u8]) -> Receipt fails BadPacket {
   }
 
   @groups.get_or_insert(index, Group()).add(member)
+  while @groups.get(@first_short_group) is some(group) and group.members.size >= shape.group_size {
+    @first_short_group += 1
+  }
+
+  first_piece = index * shape.group_size
+  if first_piece < leb128.max_size { @size = find_size(@groups, shape) }
+  if last_size > 0 {
+    end = first_piece + last_size
+    @marked_end = min(@marked_end else end, end)
+  }
+
   Receipt { number, is_new: true }
+}
+
+// Returns the data, or none if some group lacks more packets than it has spares.
+pub fn Collector.data(self) -> List<u8>? fails BadData {
+  if @end_by_size() is some(end) and @has_enough(end) {
+    return seal.unwrap(@join_pieces(end), @settings.key) else fail :mixed
+  }
+
+  // A length that's worked out from mixed packets can be anything, so don't wait for what it says.
+  if @marked_end is some(end) and @has_enough(end) { fail :mixed }
+  none
+}
+
+// How many pieces there are, according to the data's length.
+fn Collector.end_by_size(self) -> Int? { @settings.layout.piece_count(try @size) }
+
+// Whether no group of data with this many pieces lacks more packets than it has spares.
+fn Collector.has_enough(self, end: Int) -> Bool {
+  shape = @settings.layout
+  last = shape.group_count(end) - 1
+  last <= @first_short_group
+    and @groups.get(last) is some(group)
+    and group.has_enough(shape.size_of(last, end), shape.spares)
+}
+
+fn Collector.join_pieces(self, end: Int) -> List<u8> {
+  shape = @settings.layout
+  var whole = List<u8>()
+  for index in 0..shape.group_count(end) {
+    size = shape.size_of(index, end)
+    for piece in @groups[index].pieces(size, size, shape.room) { whole.extend(piece) }
+  }
+
+  whole
+}
+
+// Returns none if a piece of the length can't be had yet, or the length is malformed.
+fn find_size(groups: Map<Int, Group>, shape: Layout) -> u64? {
+  var start = List<u8>()
+  for at in 0..leb128.max_size {
+    group = try groups.get(at / shape.group_size)
+    start.extend(try group.piece(u8(at % shape.group_size), shape))
+    found = frame.read_size(start) catch _ { return none }
+    if found is some((_, size)) { return size }
+  }
+
+  none
 }

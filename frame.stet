@@ -251,7 +251,7 @@ fn Assembly.find_data(self, max_size: MessageSize?) -> (Size, Size)? fails Malfo
 }
 
 // Returns where the data starts and its size, or none if more bytes are needed to tell.
-fn read_size(bytes: [u8]) -> (Size, u64)? fails Malformed {
+pub fn read_size(bytes: [u8]) -> (Size, u64)? fails Malformed {
   claim every size: u64 {
     if starts_like(bytes, leb128.encoding(size)) {
       succeeds

@@ -1,5 +1,5 @@
 // Settings for the tests of packets.
-import ./avoid { Code, PacketSettings }
+import ./avoid { Code, Collector, PacketSettings }
 
 // A packet has 192 symbols, and room for 39 bytes.
 pub fn dna_packets(group_size: Int = 10, spares: Int = 2, label: Str = "") -> PacketSettings {
@@ -13,3 +13,13 @@ pub fn hex_packets(blocks_per_packet: Int, group_size: Int, spares: Int) -> Pack
 
 // 1,000 bytes of one letter.
 pub fn thousand(letter: u8) -> List<u8> { List.filled(1_000, letter) }
+
+// Returns a Collector that has taken the packets whose numbers aren't among those that are lost.
+pub fn collect(settings: PacketSettings, packets: [List<u8>], lost: [Int] = []) -> Collector {
+  var collector = Collector(settings)
+  for number, packet in packets {
+    if not lost.has(number) { _ = collector.add(packet) }
+  }
+
+  collector
+}

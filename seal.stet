@@ -28,6 +28,17 @@ pub fn wrap(data: [u8], key: u64) -> List<u8> {
   bytes
 }
 
+// Returns the data, if these bytes begin with what `wrap` gives for it.
+pub fn unwrap(take bytes: List<u8>, key: u64) -> List<u8>? {
+  (start, size) = try (frame.read_size(bytes) catch _ { none })
+  if size > bytes.size - start { return none }
+  end = start + Int(size)
+  if bytes.le32(end) != check_of(bytes[..end], key) { return none }
+  bytes.truncate(end)
+  bytes.remove_range(0, start)
+  bytes
+}
+
 // Returns what a packet's blocks carry. The last byte holds the `odd_bits` that they carry beyond
 // their whole bytes, which are masked too, or they would give the same symbols in every packet.
 pub fn close(contents: Contents, key: u64, odd_bits: Int) -> List<u8> {

@@ -3,6 +3,7 @@
 import avoid { Code, PacketSettings }
 import codec
 import sha256
+import ../packet_samples { collect }
 
 fn dna() -> Code { Code("ACGT", ["AAAA", "CCCC", "GGGG", "TTTT"], 32) }
 
@@ -12,11 +13,13 @@ fn pattern(size: Size) -> List<u8> { List.filled_by(size, i => u8((i * i + 7 * i
 
 fn expect_packets(settings: PacketSettings, data: [u8], packets: [List<u8>]) {
   expect settings.split(data) == packets
+  expect collect(settings, packets, lost: [0]).data() == some(data)
 }
 
 fn expect_digest(settings: PacketSettings, size: Size, digest: Str) {
   packets = settings.split(pattern(size))
   expect codec.hex(sha256.sha256(packets.flat_map(packet => packet))) == digest
+  expect collect(settings, packets).data() == some(pattern(size))
 }
 
 const hello: List<List<u8>> = [
