@@ -49,6 +49,13 @@ BadData is Shown {
   }
 }
 
+// The packets that are lacking from the groups that lack too many. `may_be_more` says that it isn't
+// known yet where the data ends, so the groups after the highest that has a packet are left out.
+pub data Missing { ranges: List<NumberRange>, may_be_more: Bool }
+
+// The packet numbers from `first` to `last`, including both.
+pub data NumberRange { first: Int, last: Int }
+
 pub fn Collector.new(take settings: PacketSettings) -> Collector { Collector { settings } }
 
 // A refusal or a repeat changes nothing.
@@ -69,11 +76,7 @@ pub fn Collector.add(edit self, packet: [u8]) -> Receipt fails BadPacket {
 
   first_piece = index * shape.group_size
   if first_piece < leb128.max_size { @size = find_size(@groups, shape) }
-  if last_size > 0 {
-    end = first_piece + last_size
-    @marked_end = min(@marked_end else end, end)
-  }
-
+  if last_size > 0 { @marked_end = earlier(@marked_end, first_piece + last_size) }
   Receipt { number, is_new: true }
 }
 
@@ -86,6 +89,45 @@ pub fn Collector.data(self) -> List<u8>? fails BadData {
   // A length that's worked out from mixed packets can be anything, so don't wait for what it says.
   if @marked_end is some(end) and @has_enough(end) { fail :mixed }
   none
+}
+
+// The ranges are in order, and no two of them touch.
+pub fn Collector.missing(self) -> Missing {
+  shape = @settings.layout
+  indexes = @groups.keys().sorted()
+  known_end = earlier(@end_by_size(), @marked_end)
+  end = known_end else ((indexes.last() else -1) + 1) * shape.group_size
+
+  // A range is what lies between the packets that are held or aren't needed.
+  var ranges = List<NumberRange>(), next = 0
+  for index in indexes {
+    if index >= shape.group_count(end) { break }
+    group = @groups[index]
+    first = index * shape.span()
+    size = shape.size_of(index, end)
+    if group.has_enough(size, shape.spares) {
+      add_range(edit ranges, next, first)
+      next = first + size + shape.spares
+    } else {
+      for member in group.members {
+        if member.place >= size + shape.spares { break }
+        add_range(edit ranges, next, first + member.place)
+        next = first + member.place + 1
+      }
+    }
+  }
+
+  add_range(edit ranges, next, shape.packet_count(end))
+  Missing { ranges, may_be_more: known_end is none }
+}
+
+fn add_range(edit ranges: List<NumberRange>, first: Int, end: Int) {
+  if first < end { ranges.push(NumberRange { first, last: end - 1 }) }
+}
+
+// Of two ends that may be known, the one that comes first.
+fn earlier(a: Int?, b: Int?) -> Int? {
+  if (a, b) is (some(first), some(second)) { min(first, second) } else { a else b }
 }
 
 // How many pieces there are, according to the data's length.

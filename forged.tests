@@ -2,7 +2,7 @@
 import codec
 import ./avoid { Collector, Receipt }
 import ./layout { Layout }
-import ./packet_samples { hex_packets }
+import ./packet_samples { hex_packets, missing }
 import ./seal { Contents }
 
 // The groups are of 3, with 2 spares.
@@ -26,4 +26,44 @@ test "packets conflict even if they only disagree about where the data ends" {
   var collector = new_collector(1)
   _ = collector.add(forge(0, 0, "x"))
   expect collector.add(forge(0, 3, "x")) fails :conflict(0)
+}
+
+test "the highest number takes one range, and no more memory than any other" {
+  var collector = new_collector(1)
+  expect collector.add(forge(16_777_214, 0, "x")).is_new
+  expect collector.data() is none
+  expect collector.missing() == missing([(0, 16_777_213)], may_be_more: true)
+}
+
+test "a length that takes nearly all the packets is waited for" {
+  var collector = new_collector(4)
+  _ = collector.add(forge(0, 0, [0x80, 0xb4, 0x89, 0x13]))  // 40,000,000
+  expect collector.data() is none
+  expect collector.missing() == missing([(1, 16_666_669)])
+}
+
+test "a length that's malformed, or that no packets could hold, isn't believed" {
+  endless = List.filled(10, u8(0xff))
+  length = each(endless, endless[..9] + [1], [0x81] + List.filled(9, u8(0)))
+  var collector = new_collector(10)
+  _ = collector.add(forge(0, 0, length))
+  expect collector.data() is none
+  expect collector.missing() == missing([(1, 4)], may_be_more: true)
+
+  for number in 1..6 { _ = collector.add(forge(number, u8(number / 5), endless)) }
+  expect collector.data() fails :mixed
+}
+
+type Number = Int where 0 <= it < 15
+type Small = u8 where it <= 3
+
+test "whatever packets say, some are missing just when there's no answer" (
+  packets: List<(Number, Small, Small, u8)>,
+) {
+  var collector = new_collector(2)
+  for (number, last_size, first, second) in packets {
+    _ = collector.add(forge(number, last_size, [first * 85, second])) catch _ { continue }
+    is_waiting = (collector.data() is none) catch :mixed { false }
+    expect is_waiting == (collector.missing() != missing([]))
+  }
 }

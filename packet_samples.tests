@@ -1,5 +1,5 @@
 // Settings for the tests of packets.
-import ./avoid { Code, Collector, PacketSettings }
+import ./avoid { Code, Collector, Missing, NumberRange, PacketSettings }
 
 // A packet has 192 symbols, and room for 39 bytes.
 pub fn dna_packets(group_size: Int = 10, spares: Int = 2, label: Str = "") -> PacketSettings {
@@ -22,4 +22,8 @@ pub fn collect(settings: PacketSettings, packets: [List<u8>], lost: [Int] = []) 
   }
 
   collector
+}
+
+pub fn missing(ranges: [(Int, Int)], may_be_more: Bool = false) -> Missing {
+  Missing { ranges: ranges.map(((first, last)) => NumberRange { first, last }), may_be_more }
 }
