@@ -4,6 +4,7 @@ part of avoid
 // Takes packets one at a time, in any order.
 pub type Collector {
   pub readonly settings: PacketSettings,
+  pub readonly max_size: MessageSize?,
 
   // Only a group with a packet has an entry, so a high number takes no more memory than a low one.
   groups: Map<Int, Group> = Map(),
@@ -26,6 +27,7 @@ pub data Receipt { number: Int, is_new: Bool }
 pub type BadPacket =
   | wrong_length(Size)  // It has this many symbols.
   | damaged             // Or it was made with another label, or other settings.
+  | too_large(Int)      // Data of the Collector's `max_size` wouldn't reach this number.
   | conflict(Int)       // A different packet is held under this number.
 
 BadPacket is Shown {
@@ -33,18 +35,20 @@ BadPacket is Shown {
     match self {
       :wrong_length(length) => "a packet can't have {length.with_noun("symbol", "symbols")}"
       :damaged => "the packet is damaged, or has another label or other settings"
+      :too_large(number) => "packet {number} is of data that's too large for max_size"
       :conflict(number) => "packet {number} differs from the one that's held under that number"
     }
   }
 }
 
 // Why no data was returned, though no more packets are awaited.
-pub type BadData = mixed
+pub type BadData = mixed | too_large
 
 BadData is Shown {
   fn text(self) -> Text {
     match self {
       :mixed => "the packets fail the check of the whole, so they aren't all from the same data"
+      :too_large => "the data is too large for max_size"
     }
   }
 }
@@ -56,11 +60,15 @@ pub data Missing { ranges: List<NumberRange>, may_be_more: Bool }
 // The packet numbers from `first` to `last`, including both.
 pub data NumberRange { first: Int, last: Int }
 
-pub fn Collector.new(take settings: PacketSettings) -> Collector { Collector { settings } }
+// `max_size` counts the bytes of data. Without one, it takes and holds up to 2^24 packets.
+pub fn Collector.new(take settings: PacketSettings, max_size: MessageSize? = none) -> Collector {
+  Collector { settings, max_size }
+}
 
 // A refusal or a repeat changes nothing.
 pub fn Collector.add(edit self, packet: [u8]) -> Receipt fails BadPacket {
   Contents { number, last_size, piece } = take @settings.read(packet)
+  if number >= @number_limit() { fail :too_large(number) }
   shape = @settings.layout
   (index, place) = shape.locate(number)
   member = Member { place, last_size, piece }
@@ -80,14 +88,23 @@ pub fn Collector.add(edit self, packet: [u8]) -> Receipt fails BadPacket {
   Receipt { number, is_new: true }
 }
 
+// How many packets the largest data that's accepted takes.
+fn Collector.number_limit(self) -> Int {
+  largest = @max_size else return layout.max_packets
+  @settings.packet_count(largest) catch _ { layout.max_packets }
+}
+
 // Returns the data, or none if some group lacks more packets than it has spares.
 pub fn Collector.data(self) -> List<u8>? fails BadData {
   if @end_by_size() is some(end) and @has_enough(end) {
-    return seal.unwrap(@join_pieces(end), @settings.key) else fail :mixed
+    data = seal.unwrap(@join_pieces(end), @settings.key) else fail :mixed
+    if @max_size is some(largest) and data.size > largest { fail :too_large }
+    return data
   }
 
   // A length that's worked out from mixed packets can be anything, so don't wait for what it says.
   if @marked_end is some(end) and @has_enough(end) { fail :mixed }
+  if (@size, @max_size) is (some(size), some(largest)) and size > largest { fail :too_large }
   none
 }
 

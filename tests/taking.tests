@@ -84,5 +84,6 @@ fn text_of(reason: BadPacket) -> Text { "{reason}" }
 test text_of {
   :wrong_length(191) => "a packet can't have 191 symbols"
   :damaged           => "the packet is damaged, or has another label or other settings"
+  :too_large(7)      => "packet 7 is of data that's too large for max_size"
   :conflict(7)       => "packet 7 differs from the one that's held under that number"
 }
