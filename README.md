@@ -56,7 +56,7 @@ fn main() {
   _ = receiver.finish()  // This fails if the symbols ended inside a message.
 }
 ```
-demo/main.stet has both examples.
+demo/main.stet has all the examples.
 
 **Give a Receiver a largest message size.** Without one, it waits for any length that a message declares, so a peer can use up your memory, and one damaged symbol can silence it. `max_message_size` counts the bytes of data in one message, without its length or padding, and a message of exactly that size is delivered. If one declares more, `next` delivers the messages before it, and fails with `too_large` as soon as the block that completes its length is whole. As after other damage, it then keeps failing, and discards what's pushed. `push` only stores symbols, so call `next` until it returns none after each one, or they pile up whatever the size. A negative size doesn't compile, or panics if it's worked out as the program runs, so check one from outside with `MessageSize.of(n)`.
 
@@ -65,6 +65,57 @@ A block's meaning depends on the symbols before it, and there's no checksum. So 
 - **Sending anything but all of one Sender's symbols, in order.** A forbidden sequence can form where a message was left out, or next to a header of your own. It can too where a new Sender or a copy takes over, so pass a Sender with `edit`.
 
 Call `next` until it returns none before you call `finish`. If `finish` fails, it returns none of the whole messages that were still waiting.
+
+## Packets
+One bad symbol ruins a message, mostly unnoticed. Where symbols get lost, damaged or reordered, as DNA strands and datagrams do, split your data into packets, and collect it from those that survive.
+
+```stet
+import local/avoid { Code, Collector, PacketSettings }
+
+fn main() {
+  code = Code("ACGT", ["AAAA", "CCCC", "GGGG", "TTTT"], 32)
+  settings = PacketSettings(code, blocks_per_packet: 6, group_size: 10, spares: 2, label: "poem 1")
+  var strands = settings.split("So long lives this. ".repeat(50))
+  strands[3][100] = 'N'
+
+  var collector = Collector(settings, max_size: 10_000)
+  for strand in strands[2..] {
+    _ = collector.add(strand) catch reason { Console.print("refused: {reason}") }
+  }
+
+  for range in collector.missing().ranges {
+    Console.print("missing: {range.first} to {range.last}")
+  }
+
+  _ = collector.add(strands[0])
+  if collector.data() is some(data) { Console.print("{data.size} bytes came back") }
+}
+```
+```text
+refused: the packet is damaged, or has another label or other settings
+missing: 0 to 1
+missing: 3 to 3
+1000 bytes came back
+```
+
+A packet has room for the whole bytes that its blocks carry, less 8 for its own use. Here that's 39 bytes, in 192 symbols. The data, its length and a 32-bit check of the whole fill as few packets as they can. These form groups, of which the last may be short, and each group is followed by its spares. A group may lose as many packets as it has spares, whichever they are. Packets are numbered from 0, and masked, so that regular data gives symbols as varied as random data does.
+
+| Call | What it does |
+|-|-|
+| `PacketSettings(code, blocks_per_packet, group_size, spares, label)` | Makes settings, or fails with `BadSettings`. A group and its spares can be up to 255 packets. The label is any bytes, is empty by default, and takes no room. |
+| `settings.split(data)` | Returns the packets in order, or fails with `TooManyPackets` if there would be over 2^24. |
+| `settings.packet_count(size)` | Says how many packets that many bytes take, or fails in the same way. |
+| `Collector(settings, max_size)` | Makes a Collector, which owns its settings and their Code. The size is optional. |
+| `collector.add(packet)` | Returns the packet's `number`, and whether it `is_new`. It fails with `BadPacket`, as `wrong_length`, `damaged`, `too_large` or `conflict`. A refusal or a repeat changes nothing, so go on. |
+| `collector.data()` | Returns the data, or none while some group lacks more packets than it has spares. It fails with `BadData`, as `mixed` or `too_large`. It's quick while it returns none, so you can ask after each packet. |
+| `collector.missing()` | Returns the `ranges` of numbers that are missing from those groups. Until it knows where the data ends, it leaves out the groups after the highest that it has a packet of, and sets `may_be_more`. It looks at every group that it has a packet of. |
+
+- **Each packet travels alone, so don't join them.** A forbidden sequence can form where two meet, or next to a header of your own, and a Collector takes exactly one packet at a time.
+- **The checks catch accidents, and not forgery.** Anyone who knows the format can make packets that pass them, and a label is no secret key. A damaged packet passes its own check about once in 2^32, and wrong data then passes the check of the whole about as rarely.
+- **Give each lot of data its own label.** Without that, a Collector can't tell their packets apart, unless two have the same number. If it has enough packets and they don't pass the check of the whole, `data` fails as `mixed`, and can't say which are the strays.
+- **Give a Collector a largest size.** Its memory is in proportion to the packets that it holds, whatever they declare, but without `max_size` it takes up to 2^24 of them. With one, it refuses a packet whose number data of that size wouldn't reach, and `data` fails as `too_large` as soon as the length is known to be over it.
+
+With the settings above, test/large_packets.stet splits about 8 MB/s and collects about 12 MB/s, on one core. Spares take time in proportion to their number, and large groups are slow if a packet has room for only a few bytes.
 
 ## Capacity
 A block carries the most whole bits that every reachable state has enough blocks for. If that's less than one bit, the constraints are refused:

@@ -1,5 +1,5 @@
-// A program that uses the package, for two channels.
-import avoid { Code, Receiver, Sender }
+// A program that uses the package, for two channels and a pool of strands.
+import avoid { Code, Collector, PacketSettings, Receiver, Sender }
 
 // DNA is hard to read back where one base repeats four times.
 fn store_in_dna() {
@@ -31,8 +31,30 @@ fn talk_through_a_modem() {
   _ = receiver.finish()  // This fails if the line closed inside a message.
 }
 
+// Strands come back in any order, and some are lost or damaged.
+fn store_in_many_strands() {
+  code = Code("ACGT", ["AAAA", "CCCC", "GGGG", "TTTT"], 32)
+  settings = PacketSettings(code, blocks_per_packet: 6, group_size: 10, spares: 2, label: "poem 1")
+  var strands = settings.split("So long lives this. ".repeat(50))
+  strands[3][100] = 'N'
+
+  var collector = Collector(settings, max_size: 10_000)
+  for strand in strands[2..] {
+    _ = collector.add(strand) catch reason { Console.print("refused: {reason}") }
+  }
+
+  for range in collector.missing().ranges {
+    Console.print("missing: {range.first} to {range.last}")
+  }
+
+  _ = collector.add(strands[0])
+  if collector.data() is some(data) { Console.print("{data.size} bytes came back") }
+}
+
 fn main() {
   store_in_dna()
   Console.print("")
   talk_through_a_modem()
+  Console.print("")
+  store_in_many_strands()
 }

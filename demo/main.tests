@@ -1,10 +1,11 @@
 import system { FakeLog, FakeStdout }
 
-test "both channels get their data back" {
+test "each example gets its data back" {
   var stdout = FakeStdout.new()
   code = with Console = edit stdout, Log = FakeLog.new() { main() }
   printed = stdout.out.utf8_lossy()
   expect code == 0
   expect printed.contains("\nHello, world\n")
-  expect printed.ends_with("among them: false\n+++ATH0\nstill connected\n")
+  expect printed.contains("among them: false\n+++ATH0\nstill connected\n\nrefused: ")
+  expect printed.ends_with("missing: 0 to 1\nmissing: 3 to 3\n1000 bytes came back\n")
 }
