@@ -7,6 +7,9 @@ import ./field { inverse, times }
 // Returns the rows at the places from 0 up to `count`, given some rows and their places.
 pub fn rows_below(count: Int, places: [u8], rows: [List<u8>], width: Size) -> List<List<u8>> {
   require 0 <= count <= 256, places.size == rows.size
+  require rows.all(row => row.size == width)
+  claim result.size == count and every row in result { row.size == width }
+  claim never panics
 
   var found = List<List<u8>>(), spreads = List<u8>()
   for place in 0..count {
@@ -24,6 +27,11 @@ pub fn rows_below(count: Int, places: [u8], rows: [List<u8>], width: Size) -> Li
 
 // Lagrange's formula, for a place that isn't one of `places`.
 fn interpolate(places: [u8], spreads: [u8], rows: [List<u8>], width: Size, place: u8) -> List<u8> {
+  proved require places.size == rows.size and spreads.size == rows.size
+  proved require every row in rows { row.size == width }
+  claim result.size == width
+  claim never panics
+
   whole = spread(places, place)
   var sum = List.filled(width, u8(0))
   for at, row in rows {

@@ -1,6 +1,8 @@
 // How many packets some data takes. Its length, the data and the check of the whole are cut into
 // pieces, one for each packet that isn't a spare.
 
+import leb128
+
 // A packet's number has three bytes.
 pub const max_packets = 1 << 24
 
@@ -13,8 +15,26 @@ pub const check_size = 4
 pub data Layout { room: Int, group_size: Int, spares: Int }
   where 1 <= room < 1 << 48, 1 <= group_size <= max_group, 0 <= spares <= max_group - group_size
 
+// The fewest pieces that hold data of this size, with its length and its check.
+pub spec fn Layout.pieces_for(self, size: Int) -> Int {
+  require size >= 0
+
+  (leb128.encoding(size).size + size + 4).ceil_div(@room)
+}
+
+// How many packets those take, with their spares.
+pub spec fn Layout.packets_for(self, size: Int) -> Int {
+  require size >= 0
+
+  @pieces_for(size) + @pieces_for(size).ceil_div(@group_size) * @spares
+}
+
 // Returns none if data of this size needs too many packets.
 pub fn Layout.piece_count(self, size: u64) -> Int? {
+  claim (result is none) == (@packets_for(size) > 1 << 24)
+  claim if result is some(pieces) { pieces == @pieces_for(size) and 1 <= pieces <= max_packets }
+  claim never panics
+
   pieces = (i128(length_size(size)) + size + check_size + @room - 1) / @room
   if pieces > max_packets or @packet_count(Int(pieces)) > max_packets { return none }
   Int(pieces)
@@ -46,4 +66,8 @@ pub fn Layout.locate(self, number: Int) -> (Int, u8) { (number / @span(), u8(num
 pub fn Layout.span(self) -> Int { @group_size + @spares }
 
 // How many bytes a size takes as a varint.
-fn length_size(size: u64) -> Int { max(size.bit_width(), 1).ceil_div(7) }
+fn length_size(size: u64) -> Int {
+  claim result == leb128.encoding(size).size by { unfold leb128.encoding(size) 10 }
+
+  max(size.bit_width(), 1).ceil_div(7)
+}

@@ -8,6 +8,14 @@ pub type PacketSettings {
   layout: Layout,
   key: u64,
 }
+  claim @layout.room == @blocks_per_packet * @code.bits_per_block / 8 - 8
+  claim @blocks_per_packet * @code.bits_per_block < 1 << 48 and @packet_length() < 1 << 48
+
+// How many symbols a packet has.
+pub spec fn PacketSettings.packet_length(self) -> Int { @blocks_per_packet * @code.block_length() }
+
+// How many packets this many bytes of data take, with the spares.
+pub spec fn PacketSettings.packets_for(self, size: Int) -> Int { @layout.packets_for(max(size, 0)) }
 
 // Why no settings were made.
 pub type BadSettings =
@@ -48,6 +56,21 @@ pub fn PacketSettings.new(
   spares: Int,
   label: [u8] = [],
 ) -> PacketSettings fails BadSettings {
+  spec room = blocks_per_packet * (old code).bits_per_block / 8 - 8
+  spec longest = blocks_per_packet * max((old code).bits_per_block, (old code).block_length())
+
+  claim succeeds
+    == (room >= 1 and longest < 1 << 48 and group_size >= 1 and 0 <= spares <= 255 - group_size)
+  claim if succeeds {
+    identical(result.code, old code)
+      and result.blocks_per_packet == blocks_per_packet
+      and result.layout.group_size == group_size
+      and result.layout.spares == spares
+  }
+
+  claim never panics
+  claim terminates
+
   bits = i128(blocks_per_packet) * code.bits_per_block
   symbols = i128(blocks_per_packet) * code.blocks.length
   if bits / 8 <= overhead { fail :no_room }
@@ -62,6 +85,10 @@ pub fn PacketSettings.new(
 
 // How many packets `split` returns for this many bytes of data, with the spares.
 pub fn PacketSettings.packet_count(self, size: MessageSize) -> Int fails TooManyPackets {
+  claim if @packets_for(size) > 1 << 24 { fails } else { succeeds and result == @packets_for(size) }
+  claim never panics
+  claim terminates
+
   pieces = @layout.piece_count(u64(size)) else fail TooManyPackets {}
   @layout.packet_count(pieces)
 }
@@ -69,17 +96,39 @@ pub fn PacketSettings.packet_count(self, size: MessageSize) -> Int fails TooMany
 // Returns the packets, in the order of their numbers. Each starts afresh, so two that are joined
 // could form a forbidden sequence where they meet.
 pub fn PacketSettings.split(self, data: [u8]) -> List<List<u8>> fails TooManyPackets {
+  claim fails == (@packets_for(data.size) > 1 << 24)
+  claim if succeeds { result.size == @packets_for(data.size) }
+  claim if succeeds {
+    every packet in result { @code.is_clean(packet) and packet.size == @packet_length() }
+  }
+
+  claim never panics
+  claim terminates
+
   piece_count = @layout.piece_count(u64(data.size)) else fail TooManyPackets {}
   var whole = seal.wrap(data, @key)
   whole.grow_to(piece_count * @layout.room, 0)
 
   var packets = List<List<u8>>()
   for group in 0..@layout.group_count(piece_count) {
+    invariant packets.size == min(group * @layout.span(), @layout.packet_count(piece_count))
+    invariant every packet in packets { @code.is_clean(packet) and packet.size == @packet_length() }
+
     size = @layout.size_of(group, piece_count)
     last_size = if group == @layout.group_count(piece_count) - 1 { u8(size) } else { 0 }
     pieces = List.filled_by(size, at => copy @layout.piece(whole, group * @layout.group_size + at))
     places = List.filled_by(size, at => u8(at))
-    for piece in take erasure.rows_below(size + @layout.spares, places, pieces, @layout.room) {
+    for place, piece in take erasure.rows_below(
+      size + @layout.spares,
+      places,
+      pieces,
+      @layout.room,
+    ) {
+      invariant packets.size == group * @layout.span() + place
+      invariant every packet in packets {
+        @code.is_clean(packet) and packet.size == @packet_length()
+      }
+
       packets.push(@write(Contents { number: packets.size, last_size, piece }))
     }
   }
@@ -88,6 +137,10 @@ pub fn PacketSettings.split(self, data: [u8]) -> List<List<u8>> fails TooManyPac
 }
 
 fn PacketSettings.write(self, contents: Contents) -> List<u8> {
+  claim @code.is_clean(result) by { walk_is_clean(@code, result) }
+  claim result.size == @packet_length()
+  claim never panics
+
   @code.write_blocks(seal.close(contents, @key, @odd_bits()), @blocks_per_packet)
 }
 
@@ -108,11 +161,21 @@ fn PacketSettings.odd_bits(self) -> Int { @blocks_per_packet * @code.bits_per_bl
 
 // Returns this many blocks, which carry the first bits of these bytes.
 fn Code.write_blocks(self, bytes: [u8], count: Size) -> List<u8> {
+  proved require count * @bits_per_block < 1 << 48
+  claim result.size == count * @blocks.length
+  claim @blocks.machine.state_after(machine.start, result) is not none
+  claim never panics
+
   var symbols = List<u8>(), number = List<u64>(), state: Size = machine.start
   for block in 0..count {
+    invariant symbols.size == block * @blocks.length and state < @blocks.machine.state_count()
+    invariant @blocks.machine.state_after(machine.start, symbols) == Int(state)
+
+    spec before = symbols
     proof number_fits(bytes, block * @bits_per_block, @bits_per_block)
     frame.cut(bytes, block * @bits_per_block, @bits_per_block, edit number)
     state = @blocks.write(state, edit number, edit symbols)
+    proof machine.walks_join(@blocks.machine, machine.start, before, symbols[before.size..])
   }
 
   symbols
