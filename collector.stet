@@ -19,6 +19,13 @@ pub type Collector {
   // The fewest pieces that a packet of a last group has said there are.
   marked_end: Int? = none,
 }
+  // Every entry has a packet, and no packet takes more than its room.
+  claim every index, group in @groups { 0 <= index < 1 << 24 and group.fits(@settings.layout) }
+
+  claim 0 <= @first_short_group <= 1 << 24
+  claim every index in 0..@first_short_group { is_full(@groups, index, @settings.layout) }
+  claim not is_full(@groups, @first_short_group, @settings.layout)
+  claim if @marked_end is some(end) { 1 <= end <= 1 << 32 }
 
 // A packet that was taken. If it isn't new, it's a repeat.
 pub data Receipt { number: Int, is_new: Bool }
@@ -62,11 +69,20 @@ pub data NumberRange { first: Int, last: Int }
 
 // `max_size` counts the bytes of data. Without one, it takes and holds up to 2^24 packets.
 pub fn Collector.new(take settings: PacketSettings, max_size: MessageSize? = none) -> Collector {
+  claim identical(result.settings, old settings) and result.max_size == max_size
+  claim never panics
+  claim terminates
+
   Collector { settings, max_size }
 }
 
 // A refusal or a repeat changes nothing.
 pub fn Collector.add(edit self, packet: [u8]) -> Receipt fails BadPacket {
+  claim if fails or not result.is_new { identical(self, old self) }
+  claim identical(@settings, old @settings) and @max_size == old @max_size
+  claim never panics
+  claim terminates
+
   Contents { number, last_size, piece } = take @settings.read(packet)
   if number >= @number_limit() { fail :too_large(number) }
   shape = @settings.layout
@@ -78,7 +94,11 @@ pub fn Collector.add(edit self, packet: [u8]) -> Receipt fails BadPacket {
   }
 
   @groups.get_or_insert(index, Group()).add(member)
-  while @groups.get(@first_short_group) is some(group) and group.members.size >= shape.group_size {
+  while is_full(@groups, @first_short_group, shape) {
+    invariant 0 <= @first_short_group <= 1 << 24
+    invariant every full in 0..@first_short_group { is_full(@groups, full, shape) }
+    decreases (1 << 24) - @first_short_group
+
     @first_short_group += 1
   }
 
@@ -86,6 +106,10 @@ pub fn Collector.add(edit self, packet: [u8]) -> Receipt fails BadPacket {
   if first_piece < leb128.max_size { @size = find_size(@groups, shape) }
   if last_size > 0 { @marked_end = earlier(@marked_end, first_piece + last_size) }
   Receipt { number, is_new: true }
+}
+
+fn is_full(groups: Map<Int, Group>, index: Int, shape: Layout) -> Bool {
+  groups.get(index) is some(group) and group.members.size >= shape.group_size
 }
 
 // How many packets the largest data that's accepted takes.
@@ -96,6 +120,17 @@ fn Collector.number_limit(self) -> Int {
 
 // Returns the data, or none if some group lacks more packets than it has spares.
 pub fn Collector.data(self) -> List<u8>? fails BadData {
+  // What it returns is what the pieces hold, between its own length and its own check.
+  claim if succeeds and result is some(data) {
+    @end_by_size() is some(end)
+      and @has_enough(end)
+      and seal.wrapped(data, @settings.key).is_prefix_of(@join_pieces(end))
+  }
+
+  claim if succeeds and result is some(data) { is_within(data.size, @max_size) }
+  claim never panics
+  claim terminates
+
   if @end_by_size() is some(end) and @has_enough(end) {
     data = seal.unwrap(@join_pieces(end), @settings.key) else fail :mixed
     if @max_size is some(largest) and data.size > largest { fail :too_large }
@@ -110,6 +145,9 @@ pub fn Collector.data(self) -> List<u8>? fails BadData {
 
 // The ranges are in order, and no two of them touch.
 pub fn Collector.missing(self) -> Missing {
+  claim never panics
+  claim terminates
+
   shape = @settings.layout
   indexes = @groups.keys().sorted()
   known_end = earlier(@end_by_size(), @marked_end)
@@ -160,6 +198,9 @@ fn Collector.has_enough(self, end: Int) -> Bool {
 }
 
 fn Collector.join_pieces(self, end: Int) -> List<u8> {
+  proved require 1 <= end <= 1 << 24 and @has_enough(end)
+  claim never panics
+
   shape = @settings.layout
   var whole = List<u8>()
   for index in 0..shape.group_count(end) {
@@ -172,6 +213,9 @@ fn Collector.join_pieces(self, end: Int) -> List<u8> {
 
 // Returns none if a piece of the length can't be had yet, or the length is malformed.
 fn find_size(groups: Map<Int, Group>, shape: Layout) -> u64? {
+  proved require every _, group in groups { group.fits(shape) }
+  claim never panics
+
   var start = List<u8>()
   for at in 0..leb128.max_size {
     group = try groups.get(at / shape.group_size)

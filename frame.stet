@@ -131,6 +131,9 @@ pub fn Assembly.is_empty(self) -> Bool { @bytes.is_empty() and @spare_bits == 0 
 
 // Returns the whole bytes, and then one with the bits that are left over, even if there are none.
 pub fn Assembly.into_bytes(take self) -> List<u8> {
+  claim result.size == (old self).bit_count() / 8 + 1
+  claim never panics
+
   @bytes.push(u8(@spare))
   take @bytes
 }

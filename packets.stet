@@ -145,6 +145,12 @@ fn PacketSettings.write(self, contents: Contents) -> List<u8> {
 }
 
 fn PacketSettings.read(self, packet: [u8]) -> Contents fails BadPacket {
+  claim if succeeds {
+    result.piece.size == @layout.room and result.last_size <= @layout.group_size
+  }
+
+  claim never panics
+
   if packet.size != @blocks_per_packet * @code.blocks.length { fail :wrong_length(packet.size) }
   bytes = @code.read_blocks(packet, @blocks_per_packet) else fail :damaged
   contents = seal.open(bytes, @key, @odd_bits()) else fail :damaged
@@ -183,8 +189,15 @@ fn Code.write_blocks(self, bytes: [u8], count: Size) -> List<u8> {
 
 // Returns the bits that this many blocks carry, or none if `write_blocks` couldn't have given them.
 fn Code.read_blocks(self, symbols: [u8], count: Size) -> List<u8>? {
+  proved require symbols.size == count * @blocks.length
+  claim if result is some(bytes) { bytes.size == count * @bits_per_block / 8 + 1 }
+  claim never panics
+
   var assembly = frame.Assembly(), number = List<u64>(), state: Size = machine.start
   for block in 0..count {
+    invariant assembly.bit_count() == block * @bits_per_block
+      and state < @blocks.machine.state_count()
+
     start = block * @blocks.length
     state = @blocks.read(state, symbols[start..start + @blocks.length], edit number) catch _ {
       return none

@@ -21,8 +21,15 @@ pub fn key_of(label: [u8], layout: Layout) -> u64 {
 // With a CRC, any two files that end in their own CRC would have the same check.
 fn check_of(bytes: [u8], key: u64) -> u32 { u32.wrap(xxh.xxh64(bytes, key)) }
 
-// Returns what's cut into pieces, which is the data's length, the data and the check of the whole.
+// The data's length, the data and the check of the whole.
+pub spec fn wrapped(data: [u8], key: u64) -> [u8] {
+  frame.framed(data) + u32.wrap(xxh.xxh64_spec(frame.framed(data), key)).le_bytes()
+}
+
+// Returns what's cut into pieces.
 pub fn wrap(data: [u8], key: u64) -> List<u8> {
+  claim result == wrapped(data, key)
+
   var bytes = frame.of(data)
   bytes.put_le32(check_of(bytes, key))
   bytes
@@ -30,6 +37,13 @@ pub fn wrap(data: [u8], key: u64) -> List<u8> {
 
 // Returns the data, if these bytes begin with what `wrap` gives for it.
 pub fn unwrap(take bytes: List<u8>, key: u64) -> List<u8>? {
+  claim if result is some(data) { wrapped(data, key).is_prefix_of(old bytes) }
+  claim every data: List<u8> {
+    if wrapped(data, key).is_prefix_of(old bytes) { result == some(data) }
+  }
+
+  claim never panics
+
   (start, size) = try (frame.read_size(bytes) catch _ { none })
   if size > bytes.size - start { return none }
   end = start + Int(size)
@@ -57,6 +71,8 @@ pub fn close(contents: Contents, key: u64, odd_bits: Int) -> List<u8> {
 // Returns none unless these are just the bytes that `close` gives for some contents.
 pub fn open(bytes: [u8], key: u64, odd_bits: Int) -> Contents? {
   require bytes.size > overhead, 0 <= odd_bits < 8
+  claim if result is some(contents) { contents.piece.size == bytes.size - overhead - 1 }
+  claim never panics
 
   var body = copy bytes[check_size..bytes.size - 1]
   mask(edit body, try bytes.le32(0))
