@@ -1,15 +1,32 @@
 // Bytes as the field GF(256). A byte's bits are the coefficients of a polynomial, modulo
 // x^8 + x^4 + x^3 + x^2 + 1. Adding and subtracting are both `^`.
 
+part proofs/field
+
 pub inline fn times(a: u8, b: u8) -> u8 {
-  var product = u8(0), multiple = a
+  claim result == product(a, b) by { unfold product(a, b) 9 }
+
+  var sum = u8(0), multiple = a
   for bit in 0..8 {
-    if (b >> bit) & 1 == 1 { product ^= multiple }
-    multiple = (multiple <<% 1) ^ ((multiple >> 7) * 0x1d)
+    if (b >> bit) & 1 == 1 { sum ^= multiple }
+    multiple = doubled(multiple)
   }
 
-  product
+  sum
 }
+
+// `a` times x for each bit of `b`, added up.
+pub spec fn product(a: u8, b: u8) -> u8 {
+  opaque
+
+  decreases b
+
+  if b == 0 { return 0 }
+  (if b & 1 == 1 { a } else { 0 }) ^ product(doubled(a), b >> 1)
+}
+
+// Multiplies by x.
+inline fn doubled(a: u8) -> u8 { (a <<% 1) ^ ((a >> 7) * 0x1d) }
 
 // Returns what `a` is multiplied by to give 1. Nothing does that for 0.
 pub fn inverse(a: u8) -> u8 { inverses[a] }
