@@ -2,7 +2,15 @@
 
 pub module
 
-part channel, collector, format, messages, packets, proofs/avoid, proofs/channel, proofs/reading
+part channel
+part collector
+part format
+part messages
+part packets
+part proofs/avoid
+part proofs/channel
+part proofs/packets
+part proofs/reading
 
 import big { Nat }
 import codec

@@ -31,3 +31,18 @@ spec fn Code.blocks_from(self, before: [u8], framed: [u8], first_bit: Int) -> [u
 spec fn Code.block_at(self, before: [u8], framed: [u8], first_bit: Int) -> [u8] {
   @rules().block(before, @block_length(), low_bits.number_at(framed, first_bit, @bits_per_block))
 }
+
+// The first blocks that carry some bytes, with no symbols before them.
+spec fn Code.first_blocks(self, bytes: [u8], count: Int) -> [u8] {
+  claim result.size == max(count, 0) * @block_length()
+  decreases count
+
+  if count <= 0 { return [] }
+  before = @first_blocks(bytes, count - 1)
+  before + @block_at(before, bytes, (count - 1) * @bits_per_block)
+}
+
+// Whether these symbols are the packet with these contents.
+spec fn PacketSettings.carries(self, packet: [u8], contents: Contents) -> Bool {
+  packet == @code.first_blocks(seal.closed(contents, @key, @odd_bits()), @blocks_per_packet)
+}

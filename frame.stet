@@ -66,6 +66,9 @@ pub spec fn Assembly.begins(self, frame: [u8]) -> Bool {
   are_first_bits(@bytes, @spare, @spare_bits, frame)
 }
 
+// The bytes that numbers were cut from. Unlike a List, this has no limit on its size.
+pub spec data Source { bytes: List<u8> }
+
 // A number of bytes of data in one frame.
 pub type MessageSize = Int where it >= 0
 
@@ -120,6 +123,12 @@ pub fn Assembly.add(edit self, number: [u64], bits: Size, max_size: MessageSize?
   }
 
   @append(number, bits)
+  prove every data: List<u8> {
+    if (old self).is_continued_by(number, bits, framed(data)) { @begins(framed(data)) }
+  } by {
+    prove Source { bytes: framed(data) }.bytes == framed(data)
+  }
+
   (start, end) = try @find_data(max_size)
   var data = replace(edit self, Assembly()).bytes
   data.truncate(end)
@@ -129,9 +138,20 @@ pub fn Assembly.add(edit self, number: [u64], bits: Size, max_size: MessageSize?
 
 pub fn Assembly.is_empty(self) -> Bool { @bytes.is_empty() and @spare_bits == 0 }
 
+// Whether these are the bytes that hold this many bits, as `into_bytes` gives them.
+pub spec fn has_bits(bytes: [u8], count: Int) -> Bool {
+  count >= 0 and bytes.size == count / 8 + 1 and bytes[count / 8] < pow2(count % 8)
+}
+
 // Returns the whole bytes, and then one with the bits that are left over, even if there are none.
 pub fn Assembly.into_bytes(take self) -> List<u8> {
   claim result.size == (old self).bit_count() / 8 + 1
+  claim every bytes: List<u8> {
+    if (old self).begins(bytes) and has_bits(bytes, (old self).bit_count()) { result == bytes }
+  } by {
+    odd_bits_make_byte(bytes, (old self).bytes.size, (old self).spare_bits)
+  }
+
   claim never panics
 
   @bytes.push(u8(@spare))
@@ -142,8 +162,8 @@ pub fn Assembly.into_bytes(take self) -> List<u8> {
 pub fn Assembly.append(edit self, number: [u64], bits: Size) {
   proved require limbs_value(number) < pow2(bits)
   claim @bit_count() == (old self).bit_count() + bits
-  claim every data: List<u8> {
-    if (old self).is_continued_by(number, bits, framed(data)) { @begins(framed(data)) }
+  claim every source: Source {
+    if (old self).is_continued_by(number, bits, source.bytes) { @begins(source.bytes) }
   }
 
   claim every data: List<u8> {
@@ -155,9 +175,9 @@ pub fn Assembly.append(edit self, number: [u64], bits: Size) {
   var word = @spare, count = @spare_bits
   for done in 0..bits by piece_bits {
     invariant 0 <= count < 8 and 8 * @bytes.size + count == (old self).bit_count() + min(done, bits)
-    invariant every data: List<u8> {
-      if (old self).is_continued_by(number, bits, framed(data)) {
-        are_first_bits(@bytes, word, count, framed(data))
+    invariant every source: Source {
+      if (old self).is_continued_by(number, bits, source.bytes) {
+        are_first_bits(@bytes, word, count, source.bytes)
       }
     }
 
@@ -186,18 +206,18 @@ pub fn Assembly.append(edit self, number: [u64], bits: Size) {
       piece_was_next(@bytes, word, count, piece, min(piece_bits, bits - done), framed(data))
     }
 
-    prove every data: List<u8> {
-      if (old self).is_continued_by(number, bits, framed(data)) {
+    prove every source: Source {
+      if (old self).is_continued_by(number, bits, source.bytes) {
         are_first_bits(
           @bytes,
           word | (piece << count),
           count + min(piece_bits, bits - done),
-          framed(data),
+          source.bytes,
         )
       }
     } by {
-      piece_of_number(number, framed(data), (old self).bit_count(), bits, done)
-      piece_joins_word(@bytes, word, count, piece, min(piece_bits, bits - done), framed(data))
+      piece_of_number(number, source.bytes, (old self).bit_count(), bits, done)
+      piece_joins_word(@bytes, word, count, piece, min(piece_bits, bits - done), source.bytes)
     }
 
     word |= piece << count
@@ -210,6 +230,13 @@ pub fn Assembly.append(edit self, number: [u64], bits: Size) {
           == are_first_bits(@bytes + [u8.wrap(word)], word >> 8, count - 8, framed(data))
       } by {
         byte_leaves_word(@bytes, word, count, framed(data))
+      }
+
+      prove every source: Source {
+        are_first_bits(@bytes, word, count, source.bytes)
+          == are_first_bits(@bytes + [u8.wrap(word)], word >> 8, count - 8, source.bytes)
+      } by {
+        byte_leaves_word(@bytes, word, count, source.bytes)
       }
 
       @bytes.push(u8.wrap(word))

@@ -138,13 +138,25 @@ pub fn PacketSettings.split(self, data: [u8]) -> List<List<u8>> fails TooManyPac
 
 fn PacketSettings.write(self, contents: Contents) -> List<u8> {
   claim @code.is_clean(result) by { walk_is_clean(@code, result) }
-  claim result.size == @packet_length()
+  claim result.size == @packet_length() and @carries(result, contents)
   claim never panics
 
   @code.write_blocks(seal.close(contents, @key, @odd_bits()), @blocks_per_packet)
 }
 
+// Whether these contents have a piece, and a place in the group that they describe.
+spec fn PacketSettings.could_write(self, contents: Contents) -> Bool {
+  size = @layout.declared_size(contents.last_size)
+  contents.piece.size == @layout.room
+    and size <= @layout.group_size
+    and contents.number % @layout.span() < size + @layout.spares
+}
+
 fn PacketSettings.read(self, packet: [u8]) -> Contents fails BadPacket {
+  claim every contents: Contents {
+    if @carries(packet, contents) and @could_write(contents) { succeeds and result == contents }
+  }
+
   claim if succeeds {
     result.piece.size == @layout.room and result.last_size <= @layout.group_size
   }
@@ -168,20 +180,22 @@ fn PacketSettings.odd_bits(self) -> Int { @blocks_per_packet * @code.bits_per_bl
 // Returns this many blocks, which carry the first bits of these bytes.
 fn Code.write_blocks(self, bytes: [u8], count: Size) -> List<u8> {
   proved require count * @bits_per_block < 1 << 48
-  claim result.size == count * @blocks.length
+  claim result == @first_blocks(bytes, count)
   claim @blocks.machine.state_after(machine.start, result) is not none
   claim never panics
 
   var symbols = List<u8>(), number = List<u64>(), state: Size = machine.start
   for block in 0..count {
-    invariant symbols.size == block * @blocks.length and state < @blocks.machine.state_count()
+    invariant symbols == @first_blocks(bytes, block) and state < @blocks.machine.state_count()
     invariant @blocks.machine.state_after(machine.start, symbols) == Int(state)
 
     spec before = symbols
+    spec from = state
     proof number_fits(bytes, block * @bits_per_block, @bits_per_block)
     frame.cut(bytes, block * @bits_per_block, @bits_per_block, edit number)
     state = @blocks.write(state, edit number, edit symbols)
     proof machine.walks_join(@blocks.machine, machine.start, before, symbols[before.size..])
+    proof block_of_number(@blocks, @rules(), before, from, symbols[before.size..])
   }
 
   symbols
@@ -191,14 +205,35 @@ fn Code.write_blocks(self, bytes: [u8], count: Size) -> List<u8> {
 fn Code.read_blocks(self, symbols: [u8], count: Size) -> List<u8>? {
   proved require symbols.size == count * @blocks.length
   claim if result is some(bytes) { bytes.size == count * @bits_per_block / 8 + 1 }
+  claim every bytes: List<u8> {
+    if symbols == @first_blocks(bytes, count) and frame.has_bits(bytes, count * @bits_per_block) {
+      result == some(bytes)
+    }
+  }
+
   claim never panics
 
   var assembly = frame.Assembly(), number = List<u64>(), state: Size = machine.start
   for block in 0..count {
     invariant assembly.bit_count() == block * @bits_per_block
       and state < @blocks.machine.state_count()
+    invariant @blocks.machine.state_after(machine.start, symbols[..block * @blocks.length])
+      == Int(state)
+    invariant every bytes: List<u8> {
+      if symbols == @first_blocks(bytes, count) { assembly.begins(bytes) }
+    }
 
     start = block * @blocks.length
+    spec next = symbols[start..start + @blocks.length]
+    prove every bytes: List<u8> {
+      if symbols == @first_blocks(bytes, count) {
+        @has_number(state, next, bytes, block * @bits_per_block)
+      }
+    } by {
+      block_has_number(self, bytes, count, block, state)
+    }
+
+    proof machine.walks_join(@blocks.machine, machine.start, symbols[..start], next)
     state = @blocks.read(state, symbols[start..start + @blocks.length], edit number) catch _ {
       return none
     }
@@ -206,6 +241,11 @@ fn Code.read_blocks(self, symbols: [u8], count: Size) -> List<u8>? {
     if limbs.bit_length(number) > @bits_per_block { return none }
     proof fits_in_bits(big.limbs_value(number), limbs.bit_length(number), @bits_per_block)
     assembly.append(number, @bits_per_block)
+    prove every bytes: List<u8> {
+      if symbols == @first_blocks(bytes, count) { assembly.begins(bytes) }
+    } by {
+      prove frame.Source { bytes }.bytes == bytes
+    }
   }
 
   assembly.into_bytes()

@@ -1,5 +1,7 @@
 // The bytes of one packet, and the checks on a packet and on the whole data.
 
+part proofs/seal
+
 import splitmix
 import xxh
 import ./frame
@@ -53,18 +55,50 @@ pub fn unwrap(take bytes: List<u8>, key: u64) -> List<u8>? {
   bytes
 }
 
+spec fn body_of(contents: Contents) -> [u8] { header_of(contents).le_bytes()[..] + contents.piece }
+
+fn header_of(contents: Contents) -> u32 {
+  u32(contents.number + (1 << 24) * Int(contents.last_size))
+}
+
+// A packet's bytes, in the format that README.md gives.
+pub spec fn closed(contents: Contents, key: u64, odd_bits: Int) -> [u8] {
+  require 0 <= odd_bits < 8
+  claim frame.has_bits(result, 8 * (contents.piece.size + 8) + odd_bits) by { cases odd_bits }
+
+  body = body_of(contents)
+  check = u32.wrap(xxh.xxh64_spec(body, key))
+  check.le_bytes()[..]
+    + masked(body, check)
+    + [mask_at(check, body.size) & ((u8(1) << odd_bits) - 1)]
+}
+
+spec fn masked(bytes: [u8], check: u32) -> [u8] {
+  claim result.size == bytes.size
+  claim every at in 0..bytes.size { result[at] == bytes[at] ^ mask_at(check, at) }
+
+  last = bytes.last() else return []
+  masked(bytes[..bytes.size - 1], check) + [last ^ mask_at(check, bytes.size - 1)]
+}
+
+// No packet is so long that the 0 matters.
+spec fn mask_at(check: u32, at: Int) -> u8 {
+  if 0 <= at <= Size.largest() { mask_byte(check, at) } else { 0 }
+}
+
 // Returns what a packet's blocks carry. The last byte holds the `odd_bits` that they carry beyond
 // their whole bytes, which are masked too, or they would give the same symbols in every packet.
 pub fn close(contents: Contents, key: u64, odd_bits: Int) -> List<u8> {
   require 0 <= odd_bits < 8
+  claim result == closed(contents, key, odd_bits)
 
   var body = List<u8>()
-  body.put_le32(u32(contents.number) | (u32(contents.last_size) << 24))
+  body.put_le32(header_of(contents))
   body.extend(contents.piece)
+  prove body == body_of(contents)
   check = check_of(body, key)
-  body.push(0)
   mask(edit body, check)
-  body[body.size - 1] &= (u8(1) << odd_bits) - 1
+  body.push(mask_byte(check, body.size) & ((u8(1) << odd_bits) - 1))
   concat([check.le_bytes(), body])
 }
 
@@ -72,17 +106,35 @@ pub fn close(contents: Contents, key: u64, odd_bits: Int) -> List<u8> {
 pub fn open(bytes: [u8], key: u64, odd_bits: Int) -> Contents? {
   require bytes.size > overhead, 0 <= odd_bits < 8
   claim if result is some(contents) { contents.piece.size == bytes.size - overhead - 1 }
+  claim every contents: Contents {
+    if bytes == closed(contents, key, odd_bits) { result == some(contents) }
+  }
+
   claim never panics
 
   var body = copy bytes[check_size..bytes.size - 1]
   mask(edit body, try bytes.le32(0))
+  prove every written: Contents {
+    if bytes == closed(written, key, odd_bits) { body == body_of(written) }
+  } by {
+    body_comes_back(written, key, odd_bits)
+  }
+
   header = try body.le32(0)
   contents = Contents { number: header & 0xff_ffff, last_size: u8(header >> 24), piece: body[4..] }
+  prove every written: Contents {
+    if body == body_of(written) { contents == written }
+  } by {
+    bytes_come_back(header_of(written))
+  }
+
   if close(contents, key, odd_bits) == bytes { contents } else { none }
 }
 
 // Makes regular bytes look random. Doing it again undoes it.
 fn mask(edit bytes: [u8], check: u32) {
+  claim bytes == masked(old bytes, check)
+
   for at in 0..bytes.size { bytes[at] ^= mask_byte(check, at) }
 }
 
