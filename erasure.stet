@@ -11,6 +11,14 @@ pub spec fn is_row(row: [u8], place: u8, places: [u8], rows: [List<u8>]) -> Bool
   every column, byte in row { byte == lagrange(places, rows, column, place, places.size) }
 }
 
+// The places of a group's own pieces.
+pub spec fn first_places(count: Int) -> [u8] {
+  claim result.size == max(count, 0) and every at, place in result { place == at % 256 }
+  decreases count
+
+  if count <= 0 { [] } else { first_places(count - 1) + [u8((count - 1) % 256)] }
+}
+
 // The first terms of Lagrange's formula, for one column.
 spec fn lagrange(places: [u8], rows: [List<u8>], column: Int, place: u8, terms: Int) -> u8 {
   decreases terms

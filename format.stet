@@ -46,3 +46,60 @@ spec fn Code.first_blocks(self, bytes: [u8], count: Int) -> [u8] {
 spec fn PacketSettings.carries(self, packet: [u8], contents: Contents) -> Bool {
   packet == @code.first_blocks(seal.closed(contents, @key, @odd_bits()), @blocks_per_packet)
 }
+
+// What's cut into pieces, with the zeros that fill up the last.
+spec fn PacketSettings.whole_of(self, data: [u8]) -> [u8] {
+  claim result.size == @layout.pieces_for(data.size) * @layout.room
+
+  wrapped = seal.wrapped(data, @key)
+  wrapped + repeated_byte(0, @layout.pieces_for(data.size) * @layout.room - wrapped.size)
+}
+
+spec fn PacketSettings.piece_of(self, data: [u8], index: Int) -> [u8] {
+  opaque
+
+  claim result.size == @layout.room
+
+  if not (0 <= index < @layout.pieces_for(data.size)) { return repeated_byte(0, @layout.room) }
+  @whole_of(data)[index * @layout.room..(index + 1) * @layout.room]
+}
+
+// The pieces of one group, without its spares.
+spec fn PacketSettings.pieces_of(self, data: [u8], group: Int) -> [List<u8>] {
+  opaque
+
+  claim result.size == max(@layout.pieces_in(data.size, group), 0)
+  claim every at, piece in result { piece == @piece_of(data, group * @layout.group_size + at) }
+
+  range_list(0, max(@layout.pieces_in(data.size, group), 0))
+    .map(at => @piece_of(data, group * @layout.group_size + at))
+}
+
+// Whether one of the packets of this data, in this group, says just this.
+spec fn PacketSettings.has_member(self, data: [u8], group: Int, member: Member) -> Bool {
+  size = @layout.pieces_in(data.size, group)
+  0 <= group < @layout.groups_for(data.size)
+    and member.place < size + @layout.spares
+    and member.last_size == (if group == @layout.groups_for(data.size) - 1 { size } else { 0 })
+    and member.is_made_from(@pieces_of(data, group), @layout.room)
+}
+
+spec fn PacketSettings.has_contents(self, data: [u8], contents: Contents) -> Bool {
+  span = @layout.group_size + @layout.spares
+  member = Member {
+    place: u8(contents.number % span),
+    last_size: contents.last_size,
+    piece: contents.piece,
+  }
+
+  @has_member(data, contents.number / span, member)
+}
+
+// Whether these symbols are the packet with this number, of this data.
+pub spec fn PacketSettings.is_packet(self, packet: [u8], data: [u8], number: Int) -> Bool {
+  opaque
+
+  any contents: Contents {
+    contents.number == number and @carries(packet, contents) and @has_contents(data, contents)
+  }
+}

@@ -6,6 +6,11 @@ import ./layout { Layout }
 // A packet's contents, with its place in the group instead of its number.
 pub data Member { place: u8, last_size: u8, piece: List<u8> }
 
+// Whether it has the piece for its place, in a group that has these pieces besides its spares.
+pub spec fn Member.is_made_from(self, pieces: [List<u8>], room: Int) -> Bool {
+  @piece.size == room and erasure.is_row(@piece, @place, erasure.first_places(pieces.size), pieces)
+}
+
 // The members are in the order of their places, so the spares come last.
 pub type Group { pub readonly members: List<Member> = [] }
   claim every i in 0..@members.size {

@@ -22,11 +22,24 @@ pub spec fn Layout.pieces_for(self, size: Int) -> Int {
   (leb128.encoding(size).size + size + 4).ceil_div(@room)
 }
 
+pub spec fn Layout.groups_for(self, size: Int) -> Int {
+  require size >= 0
+
+  @pieces_for(size).ceil_div(@group_size)
+}
+
+// How many of those pieces are in one group.
+pub spec fn Layout.pieces_in(self, size: Int, group: Int) -> Int {
+  require size >= 0
+
+  min(@pieces_for(size) - group * @group_size, @group_size)
+}
+
 // How many packets those take, with their spares.
 pub spec fn Layout.packets_for(self, size: Int) -> Int {
   require size >= 0
 
-  @pieces_for(size) + @pieces_for(size).ceil_div(@group_size) * @spares
+  @pieces_for(size) + @groups_for(size) * @spares
 }
 
 // Returns none if data of this size needs too many packets.

@@ -99,6 +99,10 @@ pub fn PacketSettings.split(self, data: [u8]) -> List<List<u8>> fails TooManyPac
   claim fails == (@packets_for(data.size) > 1 << 24)
   claim if succeeds { result.size == @packets_for(data.size) }
   claim if succeeds {
+    every number, packet in result { @is_packet(packet, data, number) }
+  }
+
+  claim if succeeds {
     every packet in result { @code.is_clean(packet) and packet.size == @packet_length() }
   }
 
@@ -108,28 +112,29 @@ pub fn PacketSettings.split(self, data: [u8]) -> List<List<u8>> fails TooManyPac
   piece_count = @layout.piece_count(u64(data.size)) else fail TooManyPackets {}
   var whole = seal.wrap(data, @key)
   whole.grow_to(piece_count * @layout.room, 0)
+  prove whole == @whole_of(data)
 
   var packets = List<List<u8>>()
   for group in 0..@layout.group_count(piece_count) {
     invariant packets.size == min(group * @layout.span(), @layout.packet_count(piece_count))
-    invariant every packet in packets { @code.is_clean(packet) and packet.size == @packet_length() }
+    invariant @are_first_packets(packets, data)
 
     size = @layout.size_of(group, piece_count)
     last_size = if group == @layout.group_count(piece_count) - 1 { u8(size) } else { 0 }
     pieces = List.filled_by(size, at => copy @layout.piece(whole, group * @layout.group_size + at))
     places = List.filled_by(size, at => u8(at))
-    for place, piece in take erasure.rows_below(
-      size + @layout.spares,
-      places,
-      pieces,
-      @layout.room,
-    ) {
+    prove pieces == @pieces_of(data, group) and places == erasure.first_places(size)
+    rows = erasure.rows_below(size + @layout.spares, places, pieces, @layout.room)
+    for place, piece in take rows {
       invariant packets.size == group * @layout.span() + place
-      invariant every packet in packets {
-        @code.is_clean(packet) and packet.size == @packet_length()
-      }
+      invariant @are_first_packets(packets, data)
 
-      packets.push(@write(Contents { number: packets.size, last_size, piece }))
+      contents = Contents { number: packets.size, last_size, piece }
+      proof number_is_located(group, @layout.span(), place)
+      prove @has_contents(data, contents)
+      packet = @write(contents)
+      prove @is_packet(packet, data, packets.size)
+      packets.push(packet)
     }
   }
 

@@ -39,3 +39,14 @@ proof fn block_has_number(code: Code, bytes: [u8], count: Int, block: Int, state
   number_fits(bytes, block * code.bits_per_block, code.bits_per_block)
   number_of_block(code.blocks, code.rules(), symbols[..start], state, number)
 }
+
+spec fn PacketSettings.are_first_packets(self, packets: [List<u8>], data: [u8]) -> Bool {
+  every number, packet in packets {
+    @is_packet(packet, data, number) and @code.is_clean(packet) and packet.size == @packet_length()
+  }
+}
+
+proof fn number_is_located(group: Int, span: Int, place: Int) {
+  require 0 <= group, 0 <= place < span
+  claim (group * span + place) / span == group and (group * span + place) % span == place
+}
