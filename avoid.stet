@@ -9,6 +9,7 @@ part messages
 part packets
 part proofs/avoid
 part proofs/channel
+part proofs/collector
 part proofs/packets
 part proofs/reading
 
@@ -19,7 +20,7 @@ import cursor/low_bits
 import ./blocks { Blocks, block_of_number, count_is_right, number_of_block }
 import ./erasure
 import ./frame { is_within, starts_like }
-import ./group { Group, Member }
+import ./group { Group, Member, Pieces, members_are_counted }
 import ./layout { Layout }
 import ./limbs
 import ./machine { Machine }

@@ -67,9 +67,46 @@ pub data Missing { ranges: List<NumberRange>, may_be_more: Bool }
 // The packet numbers from `first` to `last`, including both.
 pub data NumberRange { first: Int, last: Int }
 
+pub spec fn Collector.holds(self, number: Int) -> Bool {
+  span = @settings.layout.group_size + @settings.layout.spares
+  number >= 0 and has_place(@groups, number / span, number % span)
+}
+
+spec fn has_place(groups: Map<Int, Group>, index: Int, place: Int) -> Bool {
+  groups.get(index) is some(group) and group.members.any(member => member.place == place)
+}
+
+// Whether no group of data of this size lacks more packets than it has spares.
+pub spec fn Collector.lacks_few(self, size: Size) -> Bool {
+  shape = @settings.layout
+  every group in 0..shape.groups_for(size) {
+    @lacking(group * (shape.group_size + shape.spares), shape.pieces_in(size, group) + shape.spares)
+      <= shape.spares
+  }
+}
+
+// How many of some packets in a row it doesn't hold.
+pub spec fn Collector.lacking(self, first: Int, count: Int) -> Int {
+  range_list(0, count).count(at => not @holds(first + at))
+}
+
+// Whether all that it has taken were packets of this data.
+pub spec fn Collector.is_collecting(self, data: [u8]) -> Bool {
+  opaque
+
+  @settings.are_from(@groups, data)
+    and @settings.is_size_of(@size, @groups, data)
+    and if @marked_end is some(end) { end == @settings.layout.pieces_for(data.size) }
+}
+
 // `max_size` counts the bytes of data. Without one, it takes and holds up to 2^24 packets.
 pub fn Collector.new(take settings: PacketSettings, max_size: MessageSize? = none) -> Collector {
   claim identical(result.settings, old settings) and result.max_size == max_size
+  claim every number: Int { not result.holds(number) }
+  claim every data: List<u8> {
+    if result.settings.packets_for(data.size) <= 1 << 24 { result.is_collecting(data) }
+  }
+
   claim never panics
   claim terminates
 
@@ -80,21 +117,87 @@ pub fn Collector.new(take settings: PacketSettings, max_size: MessageSize? = non
 pub fn Collector.add(edit self, packet: [u8]) -> Receipt fails BadPacket {
   claim if fails or not result.is_new { identical(self, old self) }
   claim identical(@settings, old @settings) and @max_size == old @max_size
+  claim if succeeds { result.is_new == not (old self).holds(result.number) }
+  claim every number: Int {
+    @holds(number) == ((old self).holds(number) or (succeeds and number == result.number))
+  }
+
+  // A packet of the data that it's collecting is only refused if that data is too large.
+  claim every data: List<u8> {
+    every number: Int {
+      if (old self).is_collecting(data) and @settings.is_packet(packet, data, number) {
+        @is_collecting(data)
+          and if succeeds {
+            result.number == number
+          } else {
+            fails :too_large(_) and not is_within(data.size, @max_size)
+          }
+      }
+    }
+  }
+
   claim never panics
   claim terminates
 
-  Contents { number, last_size, piece } = take @settings.read(packet)
+  contents = @settings.read(packet)
+  prove every data: List<u8> {
+    every number: Int {
+      if @settings.is_packet(packet, data, number) {
+        contents.number == number and @settings.has_contents(data, contents)
+      }
+    }
+  }
+
+  Contents { number, last_size, piece } = take contents
   if number >= @number_limit() { fail :too_large(number) }
-  shape = @settings.layout
-  (index, place) = shape.locate(number)
+  (index, place) = @settings.layout.locate(number)
   member = Member { place, last_size, piece }
   if @groups.get(index) is some(group) and group.get(place) is some(held) {
     if held != member { fail :conflict(number) }
     return Receipt { number, is_new: false }
   }
 
+  @keep(index, member)
+  Receipt { number, is_new: true }
+}
+
+fn Collector.keep(edit self, index: Int, take member: Member) {
+  spec shape = (old self).settings.layout
+  spec kept = old member
+
+  proved require 0 <= index < 1 << 24 and not has_place(@groups, index, member.place)
+  proved require member.piece.size == shape.room and member.last_size <= shape.group_size
+  claim identical(@settings, old @settings) and @max_size == old @max_size
+  claim every other: Int {
+    every place in 0..256 {
+      has_place(@groups, other, place)
+        == (has_place(old @groups, other, place) or (other == index and place == kept.place))
+    }
+  } by {
+    one_more_place(old @groups, @groups, index, kept, other)
+  }
+
+  claim every data: List<u8> {
+    if (old self).is_collecting(data) and @settings.has_member(data, index, kept) {
+      @is_collecting(data)
+    }
+  }
+
+  claim never panics
+  claim terminates
+
+  last_size = member.last_size
   @groups.get_or_insert(index, Group()).add(member)
-  while is_full(@groups, @first_short_group, shape) {
+  prove has_one_more(old @groups, @groups, index, kept)
+  prove every data: List<u8> {
+    if @settings.are_from(old @groups, data) and @settings.has_member(data, index, kept) {
+      @settings.are_from(@groups, data)
+    }
+  } by {
+    one_more_is_from(@settings, old @groups, @groups, index, kept, data)
+  }
+
+  while is_full(@groups, @first_short_group, @settings.layout) {
     invariant 0 <= @first_short_group <= 1 << 24
     invariant every full in 0..@first_short_group { is_full(@groups, full, shape) }
     decreases (1 << 24) - @first_short_group
@@ -102,10 +205,9 @@ pub fn Collector.add(edit self, packet: [u8]) -> Receipt fails BadPacket {
     @first_short_group += 1
   }
 
-  first_piece = index * shape.group_size
-  if first_piece < leb128.max_size { @size = find_size(@groups, shape) }
+  first_piece = index * @settings.layout.group_size
+  if first_piece < leb128.max_size { @size = @settings.find_size(@groups) }
   if last_size > 0 { @marked_end = earlier(@marked_end, first_piece + last_size) }
-  Receipt { number, is_new: true }
 }
 
 fn is_full(groups: Map<Int, Group>, index: Int, shape: Layout) -> Bool {
@@ -114,6 +216,12 @@ fn is_full(groups: Map<Int, Group>, index: Int, shape: Layout) -> Bool {
 
 // How many packets the largest data that's accepted takes.
 fn Collector.number_limit(self) -> Int {
+  claim every size: Size {
+    if is_within(size, @max_size) { min(@settings.packets_for(size), 1 << 24) <= result }
+  } by {
+    more_data_takes_more(@settings.layout, size, @max_size else size)
+  }
+
   largest = @max_size else return layout.max_packets
   @settings.packet_count(largest) catch _ { layout.max_packets }
 }
@@ -128,6 +236,20 @@ pub fn Collector.data(self) -> List<u8>? fails BadData {
   }
 
   claim if succeeds and result is some(data) { is_within(data.size, @max_size) }
+
+  // Data that's not too large comes back just when no group lacks too many of its packets.
+  claim every data: List<u8> {
+    if @is_collecting(data) {
+      if succeeds {
+        if @lacks_few(data.size) { result == some(data) } else { result is none }
+      } else {
+        fails :too_large and not is_within(data.size, @max_size)
+      }
+    }
+  } by {
+    lacking_is_counted(self, data)
+  }
+
   claim never panics
   claim terminates
 
@@ -190,6 +312,18 @@ fn Collector.end_by_size(self) -> Int? { @settings.layout.piece_count(try @size)
 
 // Whether no group of data with this many pieces lacks more packets than it has spares.
 fn Collector.has_enough(self, end: Int) -> Bool {
+  require 1 <= end <= 1 << 32
+  claim every data: List<u8> {
+    if @settings.are_from(@groups, data) and end == @settings.layout.pieces_for(data.size) {
+      result == @settings.all_have_enough(@groups, data)
+    }
+  } by {
+    enough_is_found(self, data)
+  }
+
+  claim never panics
+  claim terminates
+
   shape = @settings.layout
   last = shape.group_count(end) - 1
   last <= @first_short_group
@@ -199,27 +333,104 @@ fn Collector.has_enough(self, end: Int) -> Bool {
 
 fn Collector.join_pieces(self, end: Int) -> List<u8> {
   proved require 1 <= end <= 1 << 24 and @has_enough(end)
+  claim every data: List<u8> {
+    if @settings.are_from(@groups, data) and end == @settings.layout.pieces_for(data.size) {
+      result == @settings.whole_of(data)
+    }
+  }
+
   claim never panics
+  claim terminates
 
   shape = @settings.layout
   var whole = List<u8>()
   for index in 0..shape.group_count(end) {
+    invariant every data: List<u8> {
+      if @settings.are_from(@groups, data) and end == shape.pieces_for(data.size) {
+        @settings.are_first_pieces(whole, data, min(index * shape.group_size, end))
+      }
+    }
+
     size = shape.size_of(index, end)
-    for piece in @groups[index].pieces(size, size, shape.room) { whole.extend(piece) }
+    pieces = @groups[index].pieces(size, size, shape.room)
+    prove every data: List<u8> {
+      if @settings.are_from(@groups, data) and end == shape.pieces_for(data.size) {
+        pieces == @settings.pieces_of(data, index)
+      }
+    } by {
+      group_is_from(@settings, @groups, data, index)
+    }
+
+    for at, piece in pieces {
+      invariant every data: List<u8> {
+        if @settings.are_from(@groups, data) and end == shape.pieces_for(data.size) {
+          @settings.are_first_pieces(whole, data, index * shape.group_size + at)
+        }
+      }
+
+      prove every data: List<u8> {
+        if @settings.are_from(@groups, data) and end == shape.pieces_for(data.size) {
+          @settings.are_first_pieces(whole + piece, data, index * shape.group_size + at + 1)
+        }
+      } by {
+        next_piece_follows(@settings, whole, data, index * shape.group_size + at)
+      }
+
+      whole.extend(piece)
+    }
   }
 
   whole
 }
 
 // Returns none if a piece of the length can't be had yet, or the length is malformed.
-fn find_size(groups: Map<Int, Group>, shape: Layout) -> u64? {
-  proved require every _, group in groups { group.fits(shape) }
+fn PacketSettings.find_size(self, groups: Map<Int, Group>) -> u64? {
+  proved require every _, group in groups { group.fits(@layout) }
+  claim every data: List<u8> {
+    if @are_from(groups, data) { @is_size_of(result, groups, data) }
+  }
+
   claim never panics
 
   var start = List<u8>()
   for at in 0..leb128.max_size {
-    group = try groups.get(at / shape.group_size)
-    start.extend(try group.piece(u8(at % shape.group_size), shape))
+    invariant every data: List<u8> {
+      if @are_from(groups, data) {
+        @are_first_pieces(start, data, at) and at <= start.size < leb128.encoding(data.size).size
+      }
+    }
+
+    prove every data: List<u8> {
+      if @are_from(groups, data) { @has_piece(data, at) }
+    } by {
+      length_has_piece(self, start, data, at)
+    }
+
+    group = try groups.get(at / @layout.group_size)
+    next = group.piece(u8(at % @layout.group_size), @layout)
+    prove every data: List<u8> {
+      if @are_from(groups, data) {
+        if next is some(piece) {
+          piece == @piece_of(data, at)
+        } else {
+          not @has_enough_in(groups, data, at / @layout.group_size)
+        }
+      }
+    } by {
+      group_is_from(self, groups, data, at / @layout.group_size)
+    }
+
+    piece = try next
+    prove every data: List<u8> {
+      if @are_from(groups, data) {
+        @are_first_pieces(start + piece, data, at + 1)
+          and starts_like(start + piece, leb128.encoding(data.size))
+      }
+    } by {
+      next_piece_follows(self, start, data, at)
+    }
+
+    start.extend(piece)
     found = frame.read_size(start) catch _ { return none }
     if found is some((_, size)) { return size }
   }

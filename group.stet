@@ -1,5 +1,7 @@
 // The packets that a Collector holds of one group.
 
+part proofs/group
+
 import ./erasure
 import ./layout { Layout }
 
@@ -22,6 +24,14 @@ pub spec fn Group.fits(self, layout: Layout) -> Bool {
   @members.size > 0 and every member in @members {
     member.piece.size == layout.room and member.last_size <= layout.group_size
   }
+}
+
+// The pieces that a group was made from, besides its spares.
+pub spec data Pieces { list: List<List<u8>> }
+
+pub spec fn Group.is_made_from(self, pieces: [List<u8>], room: Int) -> Bool {
+  (every piece in pieces { piece.size == room })
+    and every member in @members { member.is_made_from(pieces, room) }
 }
 
 pub fn Group.new() -> Group { Group {} }
@@ -53,21 +63,62 @@ pub fn Group.pieces(self, count: Int, size: Int, room: Size) -> List<List<u8>> {
   require 0 <= count <= 256, 0 <= size <= @members.size
   proved require every member in @members { member.piece.size == room }
   claim result.size == count
+  claim every pieces: Pieces {
+    if @is_made_from(pieces.list, room) and pieces.list.size == size and count <= size <= 256 {
+      result == pieces.list[..count]
+    }
+  }
+
   claim never panics
 
   used = @members[..size]
   places = used.map(member => member.place)
-  erasure.rows_below(count, places, used.map(member => member.piece), room)
+  rows = used.map(member => member.piece)
+  found = erasure.rows_below(count, places, rows, room)
+  prove erasure.are_distinct(places)
+  prove every pieces: Pieces {
+    if @is_made_from(pieces.list, room) and pieces.list.size == size and count <= size <= 256 {
+      every at in 0..count { found[at] == pieces.list[at] }
+    }
+  } by {
+    prove every at in 0..count { found[at] == pieces.list[at] } by {
+      erasure.any_rows_restore(erasure.first_places(size), pieces.list, places, rows, at, found[at])
+    }
+  }
+
+  found
 }
 
 // Returns one piece if it's held or can be worked out, in a group of the size that it says it has.
 pub fn Group.piece(self, place: u8, layout: Layout) -> List<u8>? {
   proved require @fits(layout)
+  claim every pieces: Pieces {
+    if @is_made_from(pieces.list, layout.room)
+        and pieces.list.size == layout.declared_size(@members[0].last_size) {
+      if result is some(piece) {
+        place < pieces.list.size and piece == pieces.list[place]
+      } else {
+        place >= pieces.list.size or not @has_enough(pieces.list.size, layout.spares)
+      }
+    }
+  }
+
   claim never panics
 
   size = layout.declared_size((try @members.first()).last_size)
   if place >= size { return none }
-  if @get(place) is some(member) { return member.piece }
+  if @get(place) is some(member) {
+    prove every pieces: Pieces {
+      if @is_made_from(pieces.list, layout.room) and pieces.list.size == size {
+        member.piece == pieces.list[place]
+      }
+    } by {
+      erasure.known_row_is_kept(erasure.first_places(size), pieces.list, place)
+    }
+
+    return member.piece
+  }
+
   if not @has_enough(size, layout.spares) { return none }
   @pieces(Int(place) + 1, size, layout.room).pop()
 }
