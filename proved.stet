@@ -1,6 +1,6 @@
 // Laws that involve both directions. This file has no "pub module" line, so the package's users
 // can't import it.
-import ./avoid { Code, Damaged, MessageSize, Receiver, Sender }
+import ./avoid { Code, Collector, Damaged, MessageSize, PacketSettings, Receiver, Sender }
 
 // Data comes back exactly, with its length.
 pub fn decoding_undoes_encoding(code: Code, data: [u8]) -> Bool {
@@ -114,4 +114,45 @@ fn receive(
 
   receiver.push(symbols[pushed..])
   messages + receiver.finish()
+}
+
+// The packet with this number, or any symbols that the Collector refuses.
+pub type Arrival = packet(Size) | refused(List<u8>)
+
+// Data that's not too large comes back exactly, just when no group lacks more packets than it has
+// spares, whatever their order, and whatever repeats and refused packets come between.
+pub fn collecting_undoes_splitting(
+  settings: PacketSettings,
+  data: List<u8>,
+  max_size: MessageSize?,
+  arrivals: [Arrival],
+) -> ProofOnly<Bool> {
+  claim succeeds and result
+
+  if data.size > (max_size else data.size) { return proof_only(true) }
+  packets = settings.split(data) catch _ { return proof_only(true) }
+
+  var collector = Collector(settings, max_size)
+  for at, arrival in arrivals {
+    invariant identical(collector.settings, settings) and collector.max_size == max_size
+    invariant collector.is_collecting(data) and holds_just(collector, packets.size, arrivals[..at])
+
+    match arrival {
+      :packet(number) => if number < packets.size { _ = collector.add(packets[number]) }
+      :refused(symbols) => {
+        _ = collector.add(symbols) catch _ { continue }
+        return proof_only(true)
+      }
+    }
+  }
+
+  found = collector.data()
+  proof_only(
+    holds_just(collector, packets.size, arrivals)
+      and if collector.lacks_few(data.size) { found == some(data) } else { found is none }
+  )
+}
+
+spec fn holds_just(collector: Collector, packet_count: Size, arrivals: [Arrival]) -> Bool {
+  every number in 0..packet_count { collector.holds(number) == arrivals.has(:packet(number)) }
 }
