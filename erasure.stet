@@ -56,11 +56,7 @@ pub fn rows_below(count: Int, places: [u8], rows: [List<u8>], width: Size) -> Li
 
   var found = List<List<u8>>(), spreads = List<u8>()
   for place in 0..count {
-    invariant found.size == place and every row in found { row.size == width }
     invariant spreads.is_empty() or are_spreads(spreads, places)
-    invariant if are_distinct(places) {
-      every done, row in found { is_row(row, u8(done), places, rows) }
-    }
 
     if places.find(u8(place)) is some(at) {
       proof if are_distinct(places) { known_row_is_kept(places, rows, at) }
@@ -85,7 +81,6 @@ fn interpolate(places: [u8], spreads: [u8], rows: [List<u8>], width: Size, place
   whole = spread(places, place)
   var sum = List.filled(width, u8(0))
   for at, row in rows {
-    invariant sum.size == width
     invariant if are_distinct(places) {
       every column, byte in sum { byte == lagrange(places, rows, column, place, at) }
     }
@@ -103,9 +98,7 @@ fn spread(places: [u8], place: u8) -> u8 {
   claim result == differences(places, place, place)
 
   var total = u8(1)
-  for at, other in places {
-    invariant total == differences(places[..at], place, place)
-
+  for other in places {
     if other != place { total = times(total, place ^ other) }
   }
 

@@ -225,13 +225,6 @@ pub fn Assembly.append(edit self, number: [u64], bits: Size) {
     while count >= 8 {
       invariant word < pow2(count)
 
-      prove every data: List<u8> {
-        are_first_bits(@bytes, word, count, framed(data))
-          == are_first_bits(@bytes + [u8.wrap(word)], word >> 8, count - 8, framed(data))
-      } by {
-        byte_leaves_word(@bytes, word, count, framed(data))
-      }
-
       prove every source: Source {
         are_first_bits(@bytes, word, count, source.bytes)
           == are_first_bits(@bytes + [u8.wrap(word)], word >> 8, count - 8, source.bytes)

@@ -75,6 +75,8 @@ pub fn Group.pieces(self, count: Int, size: Int, room: Size) -> List<List<u8>> {
   places = used.map(member => member.place)
   rows = used.map(member => member.piece)
   found = erasure.rows_below(count, places, rows, room)
+
+  // The members are in order, so no place comes twice, which the erasure code relies on.
   prove erasure.are_distinct(places)
   prove every pieces: Pieces {
     if @is_made_from(pieces.list, room) and pieces.list.size == size and count <= size <= 256 {

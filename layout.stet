@@ -80,7 +80,7 @@ pub fn Layout.span(self) -> Int { @group_size + @spares }
 
 // How many bytes a size takes as a varint.
 fn length_size(size: u64) -> Int {
-  claim result == leb128.encoding(size).size by { unfold leb128.encoding(size) 10 }
+  claim result == leb128.encoding(size).size
 
   max(size.bit_width(), 1).ceil_div(7)
 }

@@ -192,7 +192,6 @@ fn Code.write_blocks(self, bytes: [u8], count: Size) -> List<u8> {
   var symbols = List<u8>(), number = List<u64>(), state: Size = machine.start
   for block in 0..count {
     invariant symbols == @first_blocks(bytes, block) and state < @blocks.machine.state_count()
-    invariant @blocks.machine.state_after(machine.start, symbols) == Int(state)
 
     spec before = symbols
     spec from = state
@@ -246,11 +245,6 @@ fn Code.read_blocks(self, symbols: [u8], count: Size) -> List<u8>? {
     if limbs.bit_length(number) > @bits_per_block { return none }
     proof fits_in_bits(big.limbs_value(number), limbs.bit_length(number), @bits_per_block)
     assembly.append(number, @bits_per_block)
-    prove every bytes: List<u8> {
-      if symbols == @first_blocks(bytes, count) { assembly.begins(bytes) }
-    } by {
-      prove frame.Source { bytes }.bytes == bytes
-    }
   }
 
   assembly.into_bytes()

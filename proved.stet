@@ -134,7 +134,6 @@ pub fn collecting_undoes_splitting(
 
   var collector = Collector(settings, max_size)
   for at, arrival in arrivals {
-    invariant identical(collector.settings, settings) and collector.max_size == max_size
     invariant collector.is_collecting(data) and holds_just(collector, packets.size, arrivals[..at])
 
     match arrival {

@@ -95,7 +95,6 @@ pub fn close(contents: Contents, key: u64, odd_bits: Int) -> List<u8> {
   var body = List<u8>()
   body.put_le32(header_of(contents))
   body.extend(contents.piece)
-  prove body == body_of(contents)
   check = check_of(body, key)
   mask(edit body, check)
   body.push(mask_byte(check, body.size) & ((u8(1) << odd_bits) - 1))
@@ -124,8 +123,6 @@ pub fn open(bytes: [u8], key: u64, odd_bits: Int) -> Contents? {
   contents = Contents { number: header & 0xff_ffff, last_size: u8(header >> 24), piece: body[4..] }
   prove every written: Contents {
     if body == body_of(written) { contents == written }
-  } by {
-    bytes_come_back(header_of(written))
   }
 
   if close(contents, key, odd_bits) == bytes { contents } else { none }

@@ -68,15 +68,6 @@ proof fn one_more_place(
     has_place(now, other, place)
       == (has_place(was, other, place) or (other == index and place == member.place))
   }
-
-  prove now[index].members.has(member)
-  prove every held in now[index].members {
-    held == member or (was.has(index) and was[index].members.has(held))
-  }
-
-  prove if was.has(index) {
-    every held in was[index].members { now[index].members.has(held) }
-  }
 }
 
 proof fn one_more_is_from(
@@ -91,10 +82,6 @@ proof fn one_more_is_from(
     settings.are_from(was, data),
     settings.has_member(data, index, member)
   claim settings.are_from(now, data)
-
-  prove every held in now[index].members {
-    held == member or (was.has(index) and was[index].members.has(held))
-  }
 }
 
 proof fn length_has_piece(settings: PacketSettings, start: [u8], data: [u8], at: Int) {
@@ -108,8 +95,6 @@ proof fn next_piece_follows(settings: PacketSettings, bytes: [u8], data: [u8], a
   require 0 <= at < settings.layout.pieces_for(data.size),
     settings.are_first_pieces(bytes, data, at)
   claim settings.are_first_pieces(bytes + settings.piece_of(data, at), data, at + 1)
-
-  unfold settings.piece_of(data, at)
 }
 
 proof fn group_is_from(settings: PacketSettings, groups: Map<Int, Group>, data: [u8], index: Int) {
@@ -148,6 +133,7 @@ proof fn enough_is_found(collector: Collector, data: [u8]) {
     == (last <= collector.first_short_group
       and settings.has_enough_in(collector.groups, data, last))
 
+  // A short group before the last one is a group that lacks too many.
   if collector.first_short_group < last {
     prove not settings.has_enough_in(collector.groups, data, collector.first_short_group)
   }

@@ -37,7 +37,6 @@ proof fn factors_swap(a: u8, b: u8, c: u8) {
   claim product(product(a, b), c) == product(product(a, c), b)
 
   associates(a, b, c)
-  associates(a, c, b)
   commutes(b, c)
 }
 
@@ -86,7 +85,6 @@ proof fn one_term_counts(places: [u8], rows: [List<u8>], column: Int, at: Int, t
     known = places[terms - 1]
     one_term_counts(places, rows, column, at, terms - 1)
     differences_vanish(places, known, places[at])
-    differences_vanish(places, known, known)
     field.inverts(differences(places, known, known))
     field.has_units(inverse(differences(places, known, known)))
     field.has_units(byte_or_zero(rows[terms - 1], column))
@@ -127,7 +125,6 @@ proof fn values_combine(a: [u8], b: [u8], factor: u8, x: u8) {
   claim value(combined(a, b, factor), x) == value(a, x) ^ product(value(b, x), factor)
   decreases b.size
 
-  field.has_units(factor)
   field.has_units(x)
   if b.size > 0 {
     rest = higher(a)
@@ -153,12 +150,10 @@ proof fn basis_has_values(places: [u8], skipped: u8, x: u8) {
   require places.size <= 256
   claim value(basis(places, skipped), x) == differences(places, skipped, x)
 
-  field.has_units(x)
   if places.last() is some(last) {
     before = basis(places[..places.size - 1], skipped)
     basis_has_values(places[..places.size - 1], skipped, x)
     values_combine([0] + before, before, last, x)
-    prove ([0] + before)[1..] == before
     distributes(value(before, x), x, last)
   }
 }
@@ -212,7 +207,6 @@ proof fn division_leaves_value(polynomial: [u8], root: u8, x: u8) {
   claim value(polynomial, x) ^ value(polynomial, root)
     == product(value(quotient(polynomial, root), x), x ^ root)
 
-  field.has_units(x ^ root)
   if polynomial.size > 0 {
     rest = polynomial[1..]
     inner = value(quotient(rest, root), x)
@@ -275,14 +269,12 @@ proof fn columns_agree(
     through_has_values(places, rows, column, place, places.size)
     through_has_values(kept_places, kept, column, place, places.size)
     values_combine(first, second, 1, place)
-    field.has_units(value(second, place))
   }
 
   roots_are_few(combined(first, second, 1), kept_places, x)
   through_has_values(places, rows, column, x, places.size)
   through_has_values(kept_places, kept, column, x, places.size)
   values_combine(first, second, 1, x)
-  field.has_units(value(second, x))
 }
 
 // Any of a group's rows, if they're as many as it began with, give back those that it began with.

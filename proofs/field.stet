@@ -9,9 +9,6 @@ pub proof fn distributes_left(a: u8, b: u8, c: u8) {
   claim product(a ^ b, c) == product(a, c) ^ product(b, c)
   decreases c
 
-  unfold product(a ^ b, c)
-  unfold product(a, c)
-  unfold product(b, c)
   doubling_distributes(a, b)
   if c != 0 { distributes_left(doubled(a), doubled(b), c >> 1) }
 }
@@ -27,36 +24,23 @@ pub proof fn distributes(a: u8, b: u8, c: u8) {
 
   distributes_left(b, c, a)
   commutes(a, b)
-  commutes(a, c)
-  commutes(a, b ^ c)
 }
 
 proof fn doubling_moves(a: u8, b: u8) {
   claim product(doubled(a), b) == doubled(product(a, b))
   decreases b
 
-  unfold product(doubled(a), b)
-  unfold product(a, b)
-  doubling_distributes(if b & 1 == 1 { a } else { 0 }, product(doubled(a), b >> 1))
   if b != 0 { doubling_moves(doubled(a), b >> 1) }
 }
 
 pub proof fn has_units(a: u8) {
   claim product(a, 0) == 0 and product(0, a) == 0 and product(a, 1) == a and product(1, a) == a
-
-  unfold product(a, 0)
-  unfold product(a, 1) 2
-  commutes(a, 0)
-  commutes(a, 1)
 }
 
 pub proof fn associates(a: u8, b: u8, c: u8) {
   claim product(product(a, b), c) == product(a, product(b, c))
   decreases c
 
-  has_units(a)
-  unfold product(product(a, b), c)
-  unfold product(b, c)
   if c != 0 {
     associates(a, doubled(b), c >> 1)
     distributes(a, if c & 1 == 1 { b } else { 0 }, product(doubled(b), c >> 1))
@@ -69,15 +53,12 @@ pub proof fn associates(a: u8, b: u8, c: u8) {
 pub proof fn inverts(a: u8) {
   require a != 0
   claim product(a, inverse(a)) == 1
-
-  prove times(a, inverse(a)) == 1
 }
 
 pub proof fn only_zero_gives_zero(a: u8, b: u8) {
   claim (product(a, b) == 0) == (a == 0 or b == 0)
 
   has_units(a)
-  has_units(b)
   if b != 0 {
     inverts(b)
     associates(a, b, inverse(b))

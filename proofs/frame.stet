@@ -89,9 +89,6 @@ proof fn byte_leaves_word(bytes: [u8], word: u64, count: Int, frame: [u8]) {
 proof fn odd_bits_make_byte(bytes: [u8], at: Int, count: Int) {
   require 0 <= at < bytes.size, 0 <= count < 8, bytes[at] < pow2(count)
   claim number_at(bytes, 8 * at, count) == bytes[at]
-
-  low_bits.byte_is_number(bytes, at)
-  low_bits.number_splits(bytes, 8 * at, count, 8 - count)
 }
 
 // Whether two lists agree as far as both go.

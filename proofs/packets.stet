@@ -9,14 +9,6 @@ spec fn Code.has_number(self, state: Int, block: [u8], bytes: [u8], first_bit: I
     and number < big.power(2, @bits_per_block)
 }
 
-proof fn fewer_blocks_come_first(code: Code, bytes: [u8], fewer: Int, count: Int) {
-  require 0 <= fewer <= count
-  claim code.first_blocks(bytes, fewer).is_prefix_of(code.first_blocks(bytes, count))
-  decreases count
-
-  if fewer < count { fewer_blocks_come_first(code, bytes, fewer, count - 1) }
-}
-
 proof fn block_has_number(code: Code, bytes: [u8], count: Int, block: Int, state: Int) {
   spec symbols = code.first_blocks(bytes, count)
   spec start = block * code.blocks.length
@@ -32,10 +24,6 @@ proof fn block_has_number(code: Code, bytes: [u8], count: Int, block: Int, state
   )
 
   spec number = low_bits.number_at(bytes, block * code.bits_per_block, code.bits_per_block)
-  fewer_blocks_come_first(code, bytes, block + 1, count)
-  prove symbols[..start] == code.first_blocks(bytes, block)
-  prove symbols[start..start + code.blocks.length]
-    == code.block_at(symbols[..start], bytes, block * code.bits_per_block)
   number_fits(bytes, block * code.bits_per_block, code.bits_per_block)
   number_of_block(code.blocks, code.rules(), symbols[..start], state, number)
 }

@@ -1,8 +1,6 @@
 // Why a packet's contents come back out of its bytes.
 part of seal
 
-proof fn bytes_come_back(number: u32) { claim number.le_bytes().le32(0) == number }
-
 proof fn body_comes_back(contents: Contents, key: u64, odd_bits: Int) {
   require 0 <= odd_bits < 8
 
@@ -12,6 +10,5 @@ proof fn body_comes_back(contents: Contents, key: u64, odd_bits: Int) {
   claim bytes[..4].le32(0) == check
   claim masked(bytes[4..bytes.size - 1], check) == body_of(contents)
 
-  prove bytes[..4] == check.le_bytes()
   prove bytes[4..bytes.size - 1] == masked(body_of(contents), check)
 }
