@@ -332,7 +332,7 @@ fn Collector.has_enough(self, end: Int) -> Bool {
 }
 
 fn Collector.join_pieces(self, end: Int) -> List<u8> {
-  proved require 1 <= end <= 1 << 24 and @has_enough(end)
+  require 1 <= end <= 1 << 24, @has_enough(end)
   claim every data: List<u8> {
     if @settings.are_from(@groups, data) and end == @settings.layout.pieces_for(data.size) {
       result == @settings.whole_of(data)

@@ -12,7 +12,7 @@ cd "$scratch/user"
 stet add "$package" local/avoid
 
 cat > src/main.stet <<'END'
-import local/avoid { Code, Receiver, Sender }
+import local/avoid { Code, Collector, PacketSettings, Receiver, Sender }
 
 fn round_trip(code: Code, data: [u8]) -> List<u8> {
   claim succeeds and result == data
@@ -25,10 +25,13 @@ fn main() {
   code = Code("ACGT", ["AAAA", "CCCC", "GGGG", "TTTT"], 32)
   var sender = Sender(code), receiver = Receiver(code, max_message_size: 12)
   receiver.push(sender.encode(round_trip(code, "Hello, world")))
-  for message in receiver.finish() { Console.print(message.utf8_lossy()) }
+
+  settings = PacketSettings(code, blocks_per_packet: 6, group_size: 10, spares: 2)
+  var collector = Collector(settings, max_size: 12)
+  for message in receiver.finish() { _ = collector.add(settings.split(message)[2]) }
+  if collector.data() is some(data) { Console.print(data.utf8_lossy()) }
 }
 END
 
-stet prove
-stet prove deps
+stet prove "$@"
 test "$(stet run)" = "Hello, world"
