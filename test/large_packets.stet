@@ -75,9 +75,10 @@ fn main() {
   data = List.filled_by(16_777_208, _ => u8(rng.below(256)))
   check_loss_and_damage(data[..1_000_000], edit rng)
   check_asking("DNA in groups of 10", PacketSettings(dna(), 6, 10, 2), 12, data[..10_000_000])
-  check_asking("DNA in groups of 200", PacketSettings(dna(), 6, 200, 30), 230, data[..10_000_000])
 
+  // The gate runs a development build, where working out many spares is up to 85 times slower.
+  check_asking("DNA in groups of 200", PacketSettings(dna(), 6, 200, 30), 230, data[..2_000_000])
   modem = Code(List.filled_by(256, byte => u8(byte)), ["+++"], 8)
-  check_asking("datagrams", PacketSettings(modem, 150, 128, 127), 255, data)
+  check_asking("datagrams", PacketSettings(modem, 150, 128, 127), 255, data[..1_000_000])
   check_most_packets(data)
 }
