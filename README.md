@@ -146,7 +146,7 @@ All numbers are little-endian. The *room* is the whole bytes that a packet's blo
 6. The bits of those bytes, lowest first, are cut into one number for each block, and the 1 to 8 bits that are left over are dropped. The numbers are written as a message's are, with no symbols before the packet.
 
 ## What's proved
-These hold for all constraints and all data, short of running out of memory. The claims are stated against rules.stet, which says in terms of plain streams what's allowed and how blocks are counted and numbered, and format.stet, which says what a message is. They rely on the claims of the Stet libraries that are used, such as `big` and `leb128`.
+These hold for all constraints and all data, short of running out of memory. The claims are stated against rules.stet, which says in terms of plain streams what's allowed and how blocks are counted and numbered, and format.stet, which says what a message and a packet are. They rely on the claims of the Stet libraries that are used, such as `big`, `leb128` and `xxh`.
 
 **Making a code**
 - A code is made if the arguments have no mistake, some stream can go on forever, and at least two blocks may follow every such stream. Otherwise it's refused, and the fault that the refusal names is really there.
@@ -169,8 +169,25 @@ These hold for all constraints and all data, short of running out of memory. The
 - After a `push`, it holds at most twice as many symbols as it has yet to read, besides the data of an unfinished message. Once `next` has returned none, less than a block is left to read, and once it has failed, no symbols are kept.
 - `next` and `finish` end without a panic on any symbols. `push` only panics if one Receiver is given more than 2^56 symbols in all, which it checks on each call.
 
+**Splitting into packets**
+- Settings are made just when they leave room, a packet has under 2^48 symbols and bits, the group size is at least 1, and the spares are from 0 to 255 less the group size.
+- `split` returns the fewest packets that hold the data, its length and its check, with each group's spares, and `packet_count` says that number. Both fail just when it's over 2^24.
+- Every packet has only symbols of the alphabet, no forbidden sequence, and the same length.
+- `split` writes the format above. Its definition shares the code for the key, the mask, and a body's first four bytes, so those are only tested.
+
+**Collecting packets**
+- Data that's not too large comes back exactly, just when no group lacks more packets than it has spares, and until then `data` returns none. That's so whatever their order, and whatever repeats and refused packets come between, so long as the Collector has taken no packet of other data.
+- Such a Collector takes each of that data's packets under its own number, and says rightly whether it's new.
+- A refusal or a repeat changes nothing, whatever a Collector has been given.
+- It never returns data that's over its largest size, or that fails the check of the whole, which it checks on every call.
+- It keeps an entry only for a group that it has a packet of, and each piece that it keeps has just the room's size.
+- Making settings or a Collector, `packet_count`, `split`, `add`, `data` and `missing` end without a panic, whatever they're given.
+
 ## What's only tested
 - Which kind of damage a failure names, its offset, and that `next` reports it as soon as the damaged block is whole. That includes how soon a message is found to be too large, and that a largest size changes none of these for other damage. Tests compare them with a plain reader, with and without a size, on damaged and made-up streams that arrive in pieces.
 - That stored messages stay readable. The proofs would follow a change to the format's own definition, so tests/format.tests pins messages that a separate program worked out. Slow models that share no code with the package check the format and the capacity too.
 - The report's number of states and bits per symbol, that the stream it names is a shortest one, and the wording of the report and the failures.
-- That a Receiver isn't slow on a large stream. Nothing else checks time, or how much memory is allocated.
+- That a packet is refused if it has the wrong length, is damaged, has another label, conflicts, or has a number that's too large, and which of these is named. So is which fault of the settings is named. No 32-bit check can catch all damage.
+- Which packets `missing` lists, when `data` fails as mixed, and how soon it fails as too large. Tests compare a Collector with a plain list, and give it packets that were made up to pass their checks.
+- That regular data gives varied symbols, and that stored packets stay readable. tests/packet_format.tests pins packets that a separate program worked out.
+- That a Receiver isn't slow on a large stream, and that packets aren't slow for large data. Nothing else checks time, and nothing checks how much memory is allocated.
