@@ -115,7 +115,7 @@ A packet has room for the whole bytes that its blocks carry, less 8 for its own 
 - **Give each lot of data its own label.** Without that, a Collector can't tell their packets apart, unless two have the same number. If it has enough packets and they don't pass the check of the whole, `data` fails as `mixed`, and can't say which are the strays.
 - **Give a Collector a largest size.** Its memory is in proportion to the packets that it holds, whatever they declare, but without `max_size` it takes up to 2^24 of them. With one, it refuses a packet whose number data of that size wouldn't reach, and `data` fails as `too_large` as soon as the length is known to be over it.
 
-With the settings above, test/large_packets.stet splits about 8 MB/s and collects about 12 MB/s, on one core. Spares take time in proportion to their number, and large groups are slow if a packet has room for only a few bytes.
+With the settings above, test/large_packets.stet splits about 8 MB/s and collects about 11 MB/s, on one core, once it's built by `stet build`. Spares take time in proportion to their number, and large groups are slow if a packet has room for only a few bytes.
 
 ## Capacity
 A block carries the most whole bits that every reachable state has enough blocks for. If that's less than one bit, the constraints are refused:
