@@ -1,7 +1,7 @@
 # Notes
 
 ## Open questions
-None.
+- Should packets be steered to suit a suffix? A suffix is refused unless bridges of one length lead to it from wherever a packet's blocks could end, since rule 9 outranks the wish for any suffix. Under unusual constraints, such as two kinds of symbol that have to take turns, some of those suffixes would fit if the blocks kept to certain states. I chose not to steer, as with capacity. A prefix that leads to those states often does the same job.
 
 ## Rules that must always hold
 1. No forbidden sequence appears anywhere in the output, even across blocks.
@@ -12,11 +12,13 @@ None.
 6. A stream that the encoder couldn't have written is refused, and never crashes my program.
 7. A Receiver with a largest size never delivers a longer message, and what it keeps of an unfinished message is bounded by that size and the block length, whatever it's sent.
 8. On a stream where no message declares more than that size, it answers just as a Receiver without one does.
-9. Every packet has only symbols of my alphabet, and no forbidden sequence.
+9. Every packet has only symbols of my alphabet, and no forbidden sequence, even in or next to its prefix and its suffix.
 10. My data, unless too large, comes back exactly from its packets whenever no group lacks more packets than it has spares, whatever their order, and whatever repeats and refused packets come between.
 11. A Collector never returns data that fails the check of the whole, or that's over its largest size, and nothing that it's given crashes my program.
 12. A packet that's refused or repeated changes nothing, and a Collector's memory is in proportion to the packets that it holds, whatever they declare.
 13. The same data and settings always give the same packets, and stored packets stay readable.
+14. Every packet begins with my prefix and ends with my suffix, and has the length that its settings give.
+15. With no prefix and no suffix, packets are exactly as they were before settings took them.
 
 ## Other rules
 - An alphabet that has a symbol twice is refused, as is a block length below 1, or of 2^48 or more.
@@ -35,7 +37,9 @@ None.
 - The messages of `encode` and of a Sender get no checksum, since their format is fixed.
 - A Sender may be copied, so that a caller can go back after a failed write.
 - Packet settings are also refused if a packet would have 2^48 symbols or bits, or more, since no list could hold it.
-- If settings have several faults, the first of these is named: no room, a packet that's too long, the group size, negative spares, too many in a group.
+- A prefix or a suffix is refused if it has a forbidden sequence, or a symbol that isn't in the alphabet. So is a prefix that leads to a dead end. A suffix may lead to one, since nothing follows it.
+- If settings have several faults, the first of these is named: no room, blocks that are too long for a packet, the group size, negative spares, too many in a group, the prefix, the suffix, no bridge, a packet that's too long with those three.
+- A packet is damaged if its bridge isn't the one that `split` writes, even if it's clean.
 - The limit of 2^24 packets counts the spares. Asking how many packets too much data takes fails just as splitting it does.
 - If a packet has several faults, the first of these is named: the wrong length, damage, too large, a conflict.
 - A packet that was made with another group size or number of spares is refused as damaged, like one with another label.
