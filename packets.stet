@@ -9,10 +9,15 @@ pub type PacketSettings {
   key: u64,
 }
   claim @layout.room == @blocks_per_packet * @code.bits_per_block / 8 - 8
-  claim @blocks_per_packet * @code.bits_per_block < 1 << 48 and @packet_length() < 1 << 48
+  claim @blocks_per_packet * @code.bits_per_block < 1 << 48
+  claim @blocks_per_packet * @code.block_length() < 1 << 48
 
-// How many symbols a packet has.
-pub spec fn PacketSettings.packet_length(self) -> Int { @blocks_per_packet * @code.block_length() }
+// How many symbols every packet has.
+pub fn PacketSettings.packet_length(self) -> Size {
+  claim never panics
+
+  @blocks_per_packet * @code.blocks.length
+}
 
 // How many packets this many bytes of data take, with the spares.
 pub spec fn PacketSettings.packets_for(self, size: Int) -> Int { @layout.packets_for(max(size, 0)) }
@@ -168,7 +173,7 @@ fn PacketSettings.read(self, packet: [u8]) -> Contents fails BadPacket {
 
   claim never panics
 
-  if packet.size != @blocks_per_packet * @code.blocks.length { fail :wrong_length(packet.size) }
+  if packet.size != @packet_length() { fail :wrong_length(packet.size) }
   bytes = @code.read_blocks(packet, @blocks_per_packet) else fail :damaged
   contents = seal.open(bytes, @key, @odd_bits()) else fail :damaged
 

@@ -75,6 +75,12 @@ test "packets are as many as were counted, of one length, and clean" (data: List
   expect packets.all(packet => packet.size == 192 and model.is_clean(packet))
 }
 
+test "the settings give a packet's length, without splitting anything" {
+  expect dna_packets().packet_length() == 192
+  expect hex_packets(9, 10, 0).packet_length() == 18
+  expect hex_packets(1 << 44, 10, 0).packet_length() == 1 << 45
+}
+
 test "empty data takes five of the smallest packets" {
   expect hex_packets(9, 10, 0).split("").map(packet => packet.size) == [18, 18, 18, 18, 18]
 }
