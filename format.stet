@@ -32,19 +32,20 @@ spec fn Code.block_at(self, before: [u8], framed: [u8], first_bit: Int) -> [u8] 
   @rules().block(before, @block_length(), low_bits.number_at(framed, first_bit, @bits_per_block))
 }
 
-// The first blocks that carry some bytes, with no symbols before them.
-spec fn Code.first_blocks(self, bytes: [u8], count: Int) -> [u8] {
-  claim result.size == max(count, 0) * @block_length()
+// A prefix, and then the first blocks that carry some bytes.
+spec fn Code.first_blocks(self, prefix: [u8], bytes: [u8], count: Int) -> [u8] {
+  claim result.size == prefix.size + max(count, 0) * @block_length() and prefix.is_prefix_of(result)
   decreases count
 
-  if count <= 0 { return [] }
-  before = @first_blocks(bytes, count - 1)
+  if count <= 0 { return prefix }
+  before = @first_blocks(prefix, bytes, count - 1)
   before + @block_at(before, bytes, (count - 1) * @bits_per_block)
 }
 
 // Whether these symbols are the packet with these contents.
 spec fn PacketSettings.carries(self, packet: [u8], contents: Contents) -> Bool {
-  packet == @code.first_blocks(seal.closed(contents, @key, @odd_bits()), @blocks_per_packet)
+  packet
+    == @code.first_blocks(@prefix, seal.closed(contents, @key, @odd_bits()), @blocks_per_packet)
 }
 
 // What's cut into pieces, with the zeros that fill up the last.

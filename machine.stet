@@ -129,6 +129,25 @@ pub fn Machine.path_to(self, state: Size) -> List<u8> {
   path
 }
 
+// Returns the state that a stream leads to from the start, or none if the stream isn't allowed.
+pub fn Machine.follow(self, stream: [u8]) -> Size? {
+  claim if result is some(state) {
+    @state_after(start, stream) == Int(state) and state < @state_count()
+  } else {
+    @state_after(start, stream) is none
+  }
+
+  claim never panics
+
+  var state: Size = start
+  for symbol in stream {
+    move = try @moves[state].first_where(move => move.first <= symbol <= move.last)
+    state = move.target
+  }
+
+  state
+}
+
 // The state after a stream, or none if the machine has no move for one of its symbols.
 pub spec fn Machine.state_after(self, state: Int, stream: [u8]) -> Int? {
   walk(@moves, state, stream)

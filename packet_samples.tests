@@ -1,14 +1,20 @@
 // Settings for the tests of packets.
 import ./avoid { Code, Collector, Missing, NumberRange, PacketSettings }
 
+pub const forward_primer = "ACACGACGCTCTTCCGATCT"
+
+pub fn dna() -> Code { Code("ACGT", ["AAAA", "CCCC", "GGGG", "TTTT"], 32) }
+
+pub fn hex() -> Code { Code("0123456789abcdef", [], 2) }
+
 // A packet has 192 symbols, and room for 39 bytes.
 pub fn dna_packets(group_size: Int = 10, spares: Int = 2, label: Str = "") -> PacketSettings {
-  PacketSettings(Code("ACGT", ["AAAA", "CCCC", "GGGG", "TTTT"], 32), 6, group_size, spares, label)
+  PacketSettings(dna(), 6, group_size, spares, label)
 }
 
 // A block carries one byte.
 pub fn hex_packets(blocks_per_packet: Int, group_size: Int, spares: Int) -> PacketSettings {
-  PacketSettings(Code("0123456789abcdef", [], 2), blocks_per_packet, group_size, spares)
+  PacketSettings(hex(), blocks_per_packet, group_size, spares)
 }
 
 // 1,000 bytes of one letter.

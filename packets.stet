@@ -5,18 +5,23 @@ part of avoid
 pub type PacketSettings {
   pub readonly code: Code,
   pub readonly blocks_per_packet: Size,
+  pub readonly prefix: List<u8>,
   layout: Layout,
   key: u64,
+
+  // The blocks carry on from the prefix, so no forbidden sequence can form where they meet.
+  first_state: Size,
 }
   claim @layout.room == @blocks_per_packet * @code.bits_per_block / 8 - 8
   claim @blocks_per_packet * @code.bits_per_block < 1 << 48
-  claim @blocks_per_packet * @code.block_length() < 1 << 48
+  claim @prefix.size + @blocks_per_packet * @code.block_length() < 1 << 48
+  claim @code.blocks.is_at(@code.rules(), @prefix, @first_state)
 
-// How many symbols every packet has.
+// How many symbols every packet has, with its prefix.
 pub fn PacketSettings.packet_length(self) -> Size {
   claim never panics
 
-  @blocks_per_packet * @code.blocks.length
+  @prefix.size + @blocks_per_packet * @code.blocks.length
 }
 
 // How many packets this many bytes of data take, with the spares.
@@ -29,6 +34,7 @@ pub type BadSettings =
   | bad_group_size(Int)
   | negative_spares(Int)
   | group_too_large
+  | bad_prefix
 
 BadSettings is Shown {
   fn text(self) -> Text {
@@ -39,6 +45,8 @@ BadSettings is Shown {
       :bad_group_size(size) => "a group can't have {size} packets"
       :negative_spares(spares) => "a group can't have {spares} spares"
       :group_too_large => "a group and its spares can't be more than {layout.max_group} packets"
+      :bad_prefix =>
+        "the prefix has a symbol outside the alphabet or a forbidden sequence, or is a dead end"
     }
   }
 }
@@ -53,22 +61,30 @@ TooManyPackets is Shown {
 }
 
 // Each group of `group_size` packets is followed by `spares` more, and may lose that many. Give
-// each lot of data its own `label`, and a Collector refuses the packets of the others.
+// each lot of data its own `label`, and a Collector refuses the packets of the others. Every packet
+// begins with `prefix`.
 pub fn PacketSettings.new(
   take code: Code,
   blocks_per_packet: Int,
   group_size: Int,
   spares: Int,
   label: [u8] = [],
+  prefix: [u8] = [],
 ) -> PacketSettings fails BadSettings {
   spec room = blocks_per_packet * (old code).bits_per_block / 8 - 8
-  spec longest = blocks_per_packet * max((old code).bits_per_block, (old code).block_length())
+  spec length = prefix.size + blocks_per_packet * (old code).block_length()
+  spec longest = max(blocks_per_packet * (old code).bits_per_block, length)
 
   claim succeeds
-    == (room >= 1 and longest < 1 << 48 and group_size >= 1 and 0 <= spares <= 255 - group_size)
+    == (room >= 1
+      and longest < 1 << 48
+      and group_size >= 1
+      and 0 <= spares <= 255 - group_size
+      and (old code).rules().allows(prefix))
   claim if succeeds {
     identical(result.code, old code)
       and result.blocks_per_packet == blocks_per_packet
+      and result.prefix == prefix
       and result.layout.group_size == group_size
       and result.layout.spares == spares
   }
@@ -84,8 +100,12 @@ pub fn PacketSettings.new(
   if spares < 0 { fail :negative_spares(spares) }
   if spares > layout.max_group - group_size { fail :group_too_large }
 
+  first_state = code.blocks.machine.follow(prefix) else fail :bad_prefix
+  if prefix.size + symbols >= Size.max_items() { fail :packet_too_long }
+
   shape = Layout { room: Int(bits / 8) - overhead, group_size, spares }
-  PacketSettings { code, blocks_per_packet, layout: shape, key: seal.key_of(label, shape) }
+  key = seal.key_of(label, shape)
+  PacketSettings { code, blocks_per_packet, prefix, layout: shape, key, first_state }
 }
 
 // How many packets `split` returns for this many bytes of data, with the spares.
@@ -109,6 +129,10 @@ pub fn PacketSettings.split(self, data: [u8]) -> List<List<u8>> fails TooManyPac
 
   claim if succeeds {
     every packet in result { @code.is_clean(packet) and packet.size == @packet_length() }
+  }
+
+  claim if succeeds {
+    every packet in result { @prefix.is_prefix_of(packet) }
   }
 
   claim never panics
@@ -151,7 +175,8 @@ fn PacketSettings.write(self, contents: Contents) -> List<u8> {
   claim result.size == @packet_length() and @carries(result, contents)
   claim never panics
 
-  @code.write_blocks(seal.close(contents, @key, @odd_bits()), @blocks_per_packet)
+  bytes = seal.close(contents, @key, @odd_bits())
+  @code.write_blocks(@prefix, @first_state, bytes, @blocks_per_packet)
 }
 
 // Whether these contents have a piece, and a place in the group that they describe.
@@ -174,7 +199,7 @@ fn PacketSettings.read(self, packet: [u8]) -> Contents fails BadPacket {
   claim never panics
 
   if packet.size != @packet_length() { fail :wrong_length(packet.size) }
-  bytes = @code.read_blocks(packet, @blocks_per_packet) else fail :damaged
+  bytes = @code.read_blocks(@prefix, @first_state, packet, @blocks_per_packet) else fail :damaged
   contents = seal.open(bytes, @key, @odd_bits()) else fail :damaged
 
   // A packet can pass its check by chance or by design, and still say what `split` never would.
@@ -187,16 +212,17 @@ fn PacketSettings.read(self, packet: [u8]) -> Contents fails BadPacket {
 // How many bits a packet's blocks carry beyond their whole bytes.
 fn PacketSettings.odd_bits(self) -> Int { @blocks_per_packet * @code.bits_per_block % 8 }
 
-// Returns this many blocks, which carry the first bits of these bytes.
-fn Code.write_blocks(self, bytes: [u8], count: Size) -> List<u8> {
-  proved require count * @bits_per_block < 1 << 48
-  claim result == @first_blocks(bytes, count)
+// Returns the prefix and then this many blocks, which carry the first bits of these bytes.
+fn Code.write_blocks(self, prefix: [u8], first_state: Size, bytes: [u8], count: Size) -> List<u8> {
+  proved require @blocks.is_at(@rules(), prefix, first_state) and count * @bits_per_block < 1 << 48
+  claim result == @first_blocks(prefix, bytes, count)
   claim @blocks.machine.state_after(machine.start, result) is not none
   claim never panics
 
-  var symbols = List<u8>(), number = List<u64>(), state: Size = machine.start
+  var symbols = copy prefix, number = List<u64>(), state = first_state
   for block in 0..count {
-    invariant symbols == @first_blocks(bytes, block) and state < @blocks.machine.state_count()
+    invariant symbols == @first_blocks(prefix, bytes, block)
+      and state < @blocks.machine.state_count()
 
     spec before = symbols
     spec from = state
@@ -211,35 +237,46 @@ fn Code.write_blocks(self, bytes: [u8], count: Size) -> List<u8> {
 }
 
 // Returns the bits that this many blocks carry, or none if `write_blocks` couldn't have given them.
-fn Code.read_blocks(self, symbols: [u8], count: Size) -> List<u8>? {
-  proved require symbols.size == count * @blocks.length
+fn Code.read_blocks(
+  self,
+  prefix: [u8],
+  first_state: Size,
+  symbols: [u8],
+  count: Size,
+) -> List<u8>? {
+  proved require @blocks.is_at(@rules(), prefix, first_state)
+  proved require symbols.size == prefix.size + count * @blocks.length
   claim if result is some(bytes) { bytes.size == count * @bits_per_block / 8 + 1 }
   claim every bytes: List<u8> {
-    if symbols == @first_blocks(bytes, count) and frame.has_bits(bytes, count * @bits_per_block) {
+    if symbols == @first_blocks(prefix, bytes, count)
+        and frame.has_bits(bytes, count * @bits_per_block) {
       result == some(bytes)
     }
   }
 
   claim never panics
 
-  var assembly = frame.Assembly(), number = List<u64>(), state: Size = machine.start
+  if not symbols.starts_with(prefix) { return none }
+  var assembly = frame.Assembly(), number = List<u64>(), state = first_state
   for block in 0..count {
     invariant assembly.bit_count() == block * @bits_per_block
       and state < @blocks.machine.state_count()
-    invariant @blocks.machine.state_after(machine.start, symbols[..block * @blocks.length])
-      == Int(state)
+    invariant @blocks.machine.state_after(
+      machine.start,
+      symbols[..prefix.size + block * @blocks.length],
+    ) == Int(state)
     invariant every bytes: List<u8> {
-      if symbols == @first_blocks(bytes, count) { assembly.begins(bytes) }
+      if symbols == @first_blocks(prefix, bytes, count) { assembly.begins(bytes) }
     }
 
-    start = block * @blocks.length
+    start = prefix.size + block * @blocks.length
     spec next = symbols[start..start + @blocks.length]
     prove every bytes: List<u8> {
-      if symbols == @first_blocks(bytes, count) {
+      if symbols == @first_blocks(prefix, bytes, count) {
         @has_number(state, next, bytes, block * @bits_per_block)
       }
     } by {
-      block_has_number(self, bytes, count, block, state)
+      block_has_number(self, prefix, bytes, count, block, state)
     }
 
     proof machine.walks_join(@blocks.machine, machine.start, symbols[..start], next)

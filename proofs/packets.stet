@@ -9,9 +9,16 @@ spec fn Code.has_number(self, state: Int, block: [u8], bytes: [u8], first_bit: I
     and number < big.power(2, @bits_per_block)
 }
 
-proof fn block_has_number(code: Code, bytes: [u8], count: Int, block: Int, state: Int) {
-  spec symbols = code.first_blocks(bytes, count)
-  spec start = block * code.blocks.length
+proof fn block_has_number(
+  code: Code,
+  prefix: [u8],
+  bytes: [u8],
+  count: Int,
+  block: Int,
+  state: Int,
+) {
+  spec symbols = code.first_blocks(prefix, bytes, count)
+  spec start = prefix.size + block * code.blocks.length
 
   require 0 <= block < count, start + code.blocks.length <= symbols.size
   require code.blocks.is_at(code.rules(), symbols[..start], state)

@@ -1,13 +1,9 @@
 // Stored packets have to be readable in every later version, so never change what these tests
 // expect. They were worked out by a separate program, from the format in README.md.
-import avoid { Code, PacketSettings }
+import avoid { PacketSettings }
 import codec
 import sha256
-import ../packet_samples { collect }
-
-fn dna() -> Code { Code("ACGT", ["AAAA", "CCCC", "GGGG", "TTTT"], 32) }
-
-fn hex() -> Code { Code("0123456789abcdef", [], 2) }
+import ../packet_samples { collect, dna, hex }
 
 fn pattern(size: Size) -> List<u8> { List.filled_by(size, i => u8((i * i + 7 * i + 3) % 251)) }
 
