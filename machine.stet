@@ -38,10 +38,8 @@ pub fn Machine.new(alphabet: [u8], forbidden: [List<u8>]) -> Machine? {
   claim if result is some(machine) { machine.reads_all(rules) } else { not rules.allows([]) }
 
   matcher = Matcher(forbidden)
-  symbols = in_order(alphabet)
-  safe = List.filled_by(matcher.node_count(), node => safe_moves(matcher, node, symbols))
+  safe = all_safe_moves(matcher, alphabet)
   is_dead_end = find_dead_ends(safe)
-  prove has_safe_moves(safe, matcher, alphabet)
   proof allowed_stream_lasts(rules, matcher, safe, [], safe.size)
   if is_dead_end[root] { return none }
 
@@ -129,19 +127,11 @@ pub fn Machine.path_to(self, state: Size) -> List<u8> {
   path
 }
 
-// Returns the state that a stream leads to from the start, or none if the stream isn't allowed.
-pub fn Machine.follow(self, stream: [u8]) -> Size? {
-  claim if result is some(state) {
-    @state_after(start, stream) == Int(state) and state < @state_count()
-  } else {
-    @state_after(start, stream) is none
-  }
-
-  claim never panics
-
-  var state: Size = start
+// Returns where a stream leads by these moves, or none if there's no move for one of its symbols.
+pub fn follow(moves: [List<Move>], from: Size, stream: [u8]) -> Size? {
+  var state = from
   for symbol in stream {
-    move = try @moves[state].first_where(move => move.first <= symbol <= move.last)
+    move = try moves[state].first_where(move => move.first <= symbol <= move.last)
     state = move.target
   }
 
@@ -196,6 +186,14 @@ fn in_order(alphabet: [u8]) -> List<u8> {
   symbols
 }
 
+// Returns each node's safe moves, including those that lead to dead ends.
+pub fn all_safe_moves(matcher: Matcher, alphabet: [u8]) -> List<List<Move>> {
+  claim has_safe_moves(result, matcher, alphabet) and every own in result { are_in_order(own) }
+
+  symbols = in_order(alphabet)
+  List.filled_by(matcher.node_count(), node => safe_moves(matcher, node, symbols))
+}
+
 // Returns the moves from a node that don't complete a forbidden sequence. Their targets are nodes.
 fn safe_moves(matcher: Matcher, node: Size, symbols: [u8]) -> List<Move> {
   proved require node < matcher.node_count() and is_rising(symbols)
@@ -220,7 +218,7 @@ fn safe_moves(matcher: Matcher, node: Size, symbols: [u8]) -> List<Move> {
 }
 
 // A node is a dead end if it has no move, or if all its moves lead to dead ends.
-fn find_dead_ends(moves: [List<Move>]) -> List<Bool> {
+pub fn find_dead_ends(moves: [List<Move>]) -> List<Bool> {
   proved require every own in moves {
     every move in own { move.target < moves.size }
   }

@@ -68,6 +68,13 @@ pub fn Matcher.step(self, node: Size, symbol: u8) -> Size { @next[node][@columns
 
 pub fn Matcher.is_match(self, node: Size) -> Bool { @matches[node] }
 
+// Returns the node that a whole stream leads to.
+pub fn Matcher.read(self, stream: [u8]) -> Size {
+  var node: Size = root
+  for symbol in stream { node = @step(node, symbol) }
+  node
+}
+
 pub spec fn Matcher.node_after(self, node: Int, stream: [u8]) -> Int {
   require 0 <= node < @next.size
 

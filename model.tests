@@ -88,3 +88,32 @@ pub fn Model.encode(self, before: [u8], data: [u8], length: Int) -> List<u8> {
 
   copy stream[before.size..]
 }
+
+// The first symbols of this length, in dictionary order, that join a stream cleanly to a suffix.
+pub fn Model.bridge(self, stream: [u8], length: Int, suffix: [u8]) -> List<u8>? {
+  var bridges: List<List<u8>> = [[]]
+  for _ in 0..length {
+    longer = bridges.flat_map(bridge => @alphabet.sorted().map(symbol => bridge + [symbol]))
+
+    // Of those that end alike, only the first can matter.
+    var endings = List<List<u8>>()
+    bridges.clear()
+    for bridge in longer {
+      joined = stream + bridge
+      if not @is_clean(joined) or endings.has(@ending(joined)) { continue }
+      endings.push(@ending(joined))
+      bridges.push(bridge)
+    }
+  }
+
+  bridges.first_where(bridge => @is_clean(stream + bridge + suffix))
+}
+
+// The least length, up to a limit, at which each of these streams has a bridge.
+pub fn Model.bridge_length(self, streams: [List<u8>], suffix: [u8], limit: Int) -> Int? {
+  for length in 0..=limit {
+    if streams.all(stream => @bridge(stream, length, suffix) is not none) { return length }
+  }
+
+  none
+}

@@ -100,7 +100,8 @@ pub fn PacketSettings.new(
   if spares < 0 { fail :negative_spares(spares) }
   if spares > layout.max_group - group_size { fail :group_too_large }
 
-  first_state = code.blocks.machine.follow(prefix) else fail :bad_prefix
+  first_state =
+    machine.follow(code.blocks.machine.moves, machine.start, prefix) else fail :bad_prefix
   if prefix.size + symbols >= Size.max_items() { fail :packet_too_long }
 
   shape = Layout { room: Int(bits / 8) - overhead, group_size, spares }

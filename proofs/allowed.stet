@@ -13,7 +13,7 @@ spec fn has_safe_symbols(moves: [Move], matcher: Matcher, node: Size, symbols: [
 }
 
 // `safe` has just the moves from each node that don't make a match.
-spec fn has_safe_moves(safe: [List<Move>], matcher: Matcher, alphabet: [u8]) -> Bool {
+pub spec fn has_safe_moves(safe: [List<Move>], matcher: Matcher, alphabet: [u8]) -> Bool {
   safe.size == matcher.node_count() and every node in 0..matcher.node_count() {
     has_safe_symbols(safe[node], matcher, node, alphabet)
       and every move in safe[node] { is_safe(matcher, alphabet, node, move, move.target) }
