@@ -18,6 +18,7 @@ import codec
 import leb128
 import cursor/low_bits
 import ./blocks { Blocks, block_of_number, count_is_right, number_of_block }
+import ./bridges { Bridges }
 import ./erasure
 import ./frame { is_within, starts_like }
 import ./group { Group, Member, Pieces, members_are_counted }

@@ -2,6 +2,7 @@
 import ./avoid { Code, Collector, Missing, NumberRange, PacketSettings }
 
 pub const forward_primer = "ACACGACGCTCTTCCGATCT"
+pub const reverse_primer = "AGATCGGAAGAGCACACGTC"
 
 pub fn dna() -> Code { Code("ACGT", ["AAAA", "CCCC", "GGGG", "TTTT"], 32) }
 
@@ -10,6 +11,10 @@ pub fn hex() -> Code { Code("0123456789abcdef", [], 2) }
 // A packet has 192 symbols, and room for 39 bytes.
 pub fn dna_packets(group_size: Int = 10, spares: Int = 2, label: Str = "") -> PacketSettings {
   PacketSettings(dna(), 6, group_size, spares, label)
+}
+
+pub fn primed_packets() -> PacketSettings {
+  PacketSettings(dna(), 6, 10, 2, prefix: forward_primer, suffix: reverse_primer)
 }
 
 // A block carries one byte.
@@ -32,4 +37,18 @@ pub fn collect(settings: PacketSettings, packets: [List<u8>], lost: [Int] = []) 
 
 pub fn missing(ranges: [(Int, Int)], may_be_more: Bool = false) -> Missing {
   Missing { ranges: ranges.map(((first, last)) => NumberRange { first, last }), may_be_more }
+}
+
+// Returns all the packets that differ from this one in one symbol.
+pub fn changes_to(packet: [u8], alphabet: [u8]) -> List<List<u8>> {
+  var changes = List<List<u8>>()
+  for at, was in packet {
+    for symbol in alphabet {
+      if symbol != was {
+        changes.push(concat([packet[..at], [symbol], packet[at + 1..]]))
+      }
+    }
+  }
+
+  changes
 }

@@ -6,21 +6,29 @@ pub type PacketSettings {
   pub readonly code: Code,
   pub readonly blocks_per_packet: Size,
   pub readonly prefix: List<u8>,
+  pub readonly suffix: List<u8>,
   layout: Layout,
   key: u64,
 
   // The blocks carry on from the prefix, so no forbidden sequence can form where they meet.
   first_state: Size,
+
+  // These do the same for the suffix, if there is one.
+  bridges: Bridges?,
 }
   claim @layout.room == @blocks_per_packet * @code.bits_per_block / 8 - 8
   claim @blocks_per_packet * @code.bits_per_block < 1 << 48
   claim @prefix.size + @blocks_per_packet * @code.block_length() < 1 << 48
   claim @code.blocks.is_at(@code.rules(), @prefix, @first_state)
 
-// How many symbols every packet has, with its prefix.
+// How many symbols every packet has, with its prefix, its bridge and its suffix.
 pub fn PacketSettings.packet_length(self) -> Size {
   claim never panics
 
+  @blocks_end() + (@bridges?.length() else 0) + @suffix.size
+}
+
+fn PacketSettings.blocks_end(self) -> Size {
   @prefix.size + @blocks_per_packet * @code.blocks.length
 }
 
@@ -35,6 +43,8 @@ pub type BadSettings =
   | negative_spares(Int)
   | group_too_large
   | bad_prefix
+  | bad_suffix
+  | no_bridge
 
 BadSettings is Shown {
   fn text(self) -> Text {
@@ -47,6 +57,8 @@ BadSettings is Shown {
       :group_too_large => "a group and its spares can't be more than {layout.max_group} packets"
       :bad_prefix =>
         "the prefix has a symbol outside the alphabet or a forbidden sequence, or is a dead end"
+      :bad_suffix => "the suffix has a symbol outside the alphabet or a forbidden sequence"
+      :no_bridge => "no fixed number of symbols can join every packet to the suffix without a forbidden sequence"
     }
   }
 }
@@ -62,7 +74,8 @@ TooManyPackets is Shown {
 
 // Each group of `group_size` packets is followed by `spares` more, and may lose that many. Give
 // each lot of data its own `label`, and a Collector refuses the packets of the others. Every packet
-// begins with `prefix`.
+// begins with `prefix` and ends with `suffix`. It may need a few more symbols before the suffix to
+// stay free of forbidden sequences, which `packet_length` counts.
 pub fn PacketSettings.new(
   take code: Code,
   blocks_per_packet: Int,
@@ -70,6 +83,7 @@ pub fn PacketSettings.new(
   spares: Int,
   label: [u8] = [],
   prefix: [u8] = [],
+  suffix: [u8] = [],
 ) -> PacketSettings fails BadSettings {
   spec room = blocks_per_packet * (old code).bits_per_block / 8 - 8
   spec length = prefix.size + blocks_per_packet * (old code).block_length()
@@ -102,11 +116,34 @@ pub fn PacketSettings.new(
 
   first_state =
     machine.follow(code.blocks.machine.moves, machine.start, prefix) else fail :bad_prefix
-  if prefix.size + symbols >= Size.max_items() { fail :packet_too_long }
+  bridges = code.bridges_to(suffix, prefix, Int(symbols))
+  if prefix.size + symbols + (bridges?.length() else 0) + suffix.size >= Size.max_items() {
+    fail :packet_too_long
+  }
 
   shape = Layout { room: Int(bits / 8) - overhead, group_size, spares }
   key = seal.key_of(label, shape)
-  PacketSettings { code, blocks_per_packet, prefix, layout: shape, key, first_state }
+  PacketSettings {
+    code,
+    blocks_per_packet,
+    prefix,
+    suffix,
+    layout: shape,
+    key,
+    first_state,
+    bridges,
+  }
+}
+
+// Returns none if there's no suffix, which saves building a matcher and running it on each packet.
+fn Code.bridges_to(self, suffix: [u8], prefix: [u8], gap: Size) -> Bridges? fails BadSettings {
+  if suffix.is_empty() { return none }
+  Bridges(@alphabet, @forbidden, prefix, gap, suffix) catch reason {
+    match reason {
+      :unclean_suffix => fail :bad_suffix
+      :no_common_length => fail :no_bridge
+    }
+  }
 }
 
 // How many packets `split` returns for this many bytes of data, with the spares.
@@ -133,7 +170,7 @@ pub fn PacketSettings.split(self, data: [u8]) -> List<List<u8>> fails TooManyPac
   }
 
   claim if succeeds {
-    every packet in result { @prefix.is_prefix_of(packet) }
+    every packet in result { packet.starts_with(@prefix) and packet.ends_with(@suffix) }
   }
 
   claim never panics
@@ -177,7 +214,14 @@ fn PacketSettings.write(self, contents: Contents) -> List<u8> {
   claim never panics
 
   bytes = seal.close(contents, @key, @odd_bits())
-  @code.write_blocks(@prefix, @first_state, bytes, @blocks_per_packet)
+  var packet = @code.write_blocks(@prefix, @first_state, bytes, @blocks_per_packet)
+  packet.append(@tail_after(packet))
+  packet
+}
+
+// Returns the bridge and the suffix that follow a packet's prefix and blocks.
+fn PacketSettings.tail_after(self, head: [u8]) -> List<u8> {
+  if @bridges is some(bridges) { bridges.after(head) + @suffix } else { [] }
 }
 
 // Whether these contents have a piece, and a place in the group that they describe.
@@ -200,7 +244,9 @@ fn PacketSettings.read(self, packet: [u8]) -> Contents fails BadPacket {
   claim never panics
 
   if packet.size != @packet_length() { fail :wrong_length(packet.size) }
-  bytes = @code.read_blocks(@prefix, @first_state, packet, @blocks_per_packet) else fail :damaged
+  head = packet[..@blocks_end()]
+  bytes = @code.read_blocks(@prefix, @first_state, head, @blocks_per_packet) else fail :damaged
+  if packet[head.size..] != @tail_after(head) { fail :damaged }
   contents = seal.open(bytes, @key, @odd_bits()) else fail :damaged
 
   // A packet can pass its check by chance or by design, and still say what `split` never would.

@@ -1,6 +1,6 @@
 // Which packets a Collector takes, and which it refuses.
 import avoid { BadPacket, Code, Collector, PacketSettings, Receipt }
-import ../packet_samples { dna_packets, hex_packets, thousand }
+import ../packet_samples { changes_to, dna_packets, hex_packets, thousand }
 
 test "each packet is new once, and then a repeat" {
   settings = dna_packets()
@@ -11,20 +11,6 @@ test "each packet is new once, and then a repeat" {
       expect collector.add(packet) == Receipt { number, is_new }
     }
   }
-}
-
-// Returns all the packets that differ from this one in one symbol.
-fn changes_to(packet: [u8], alphabet: [u8]) -> List<List<u8>> {
-  var changes = List<List<u8>>()
-  for at, was in packet {
-    for symbol in alphabet {
-      if symbol != was {
-        changes.push(concat([packet[..at], [symbol], packet[at + 1..]]))
-      }
-    }
-  }
-
-  changes
 }
 
 test "a packet with a symbol changed, added or removed is refused" {
