@@ -143,7 +143,9 @@ All numbers are little-endian. The *room* is the whole bytes that a packet's blo
 3. The pieces form groups of the group size, in order, and the last may be short. A group of k pieces has them at the places 0 to k - 1, and its spare pieces at the places from k on. Byte i of the piece at place x is P(x), where P is the polynomial of degree below k that gives byte i of each of the first k. The arithmetic is in GF(256), modulo x^8 + x^4 + x^3 + x^2 + 1, where a byte's bit n is the coefficient of x^n.
 4. Each piece gets a packet, whose number is its group's index × (group size + spares) + its place. The packet's *body* is that number in 3 bytes, a byte that's k in the last group and 0 in the others, and the piece.
 5. The packet's bytes are the check of its body, in 4 bytes, and then the body and one zero byte, XORed with a mask. The mask is the output of SplitMix64, at 8 bytes for each number, with that check as its starting state.
-6. The bits of those bytes, lowest first, are cut into one number for each block, and the 1 to 8 bits that are left over are dropped. The numbers are written as a message's are, with no symbols before the packet.
+6. The bits of those bytes, lowest first, are cut into one number for each block, and the 1 to 8 bits that are left over are dropped. The numbers are written as a message's are, with just the prefix before them.
+7. The packet is the prefix, those blocks, a *bridge* and the suffix. The bridge is the first sequence of L symbols, in dictionary order by byte value, that leaves the whole packet with no forbidden sequence. It and the suffix may lead to a dead end.
+8. L depends only on the settings. It's the least length, from 0, at which there's such a bridge for every sequence that's as long as the blocks and may follow the prefix, whether or not any data gives that sequence. With no suffix, it's 0.
 
 ## What's proved
 These hold for all constraints and all data, short of running out of memory. The claims are stated against rules.stet, which says in terms of plain streams what's allowed and how blocks are counted and numbered, and format.stet, which says what a message and a packet are. They rely on the claims of the Stet libraries that are used, such as `big`, `leb128` and `xxh`.

@@ -75,6 +75,8 @@ fn main() {
   data = List.filled_by(16_777_208, _ => u8(rng.below(256)))
   check_loss_and_damage(data[..1_000_000], edit rng)
   check_asking("DNA in groups of 10", PacketSettings(dna(), 6, 10, 2), 12, data[..10_000_000])
+  primed = PacketSettings(dna(), 6, 10, 2, "", "ACACGACGCTCTTCCGATCT", "AGATCGGAAGAGCACACGTC")
+  check_asking("DNA with primers", primed, 12, data[..10_000_000])
 
   // The gate runs a development build, where working out many spares is up to 85 times slower.
   check_asking("DNA in groups of 200", PacketSettings(dna(), 6, 200, 30), 230, data[..2_000_000])

@@ -1,9 +1,9 @@
 // Stored packets have to be readable in every later version, so never change what these tests
 // expect. They were worked out by a separate program, from the format in README.md.
-import avoid { PacketSettings }
+import avoid { Code, PacketSettings }
 import codec
 import sha256
-import ../packet_samples { collect, dna, hex }
+import ../packet_samples { collect, dna, hex, primed_packets, thousand }
 
 fn pattern(size: Size) -> List<u8> { List.filled_by(size, i => u8((i * i + 7 * i + 3) % 251)) }
 
@@ -74,4 +74,36 @@ test "groups of one, with no spares and no odd bits" {
 test "numbers that take all three bytes" {
   digest = "01e525cf67b06672c0b84ce6db0dffa46ecb5c5a51dab0180c21c4b3edc4615a"
   expect_digest(PacketSettings(hex(), 9, 3, 1), 50_000, digest)
+}
+
+test "an empty prefix and an empty suffix change nothing" {
+  settings = PacketSettings(dna(), 6, 10, 2, prefix: "", suffix: "")
+  expect_packets(settings, "Hello, world", hello)
+
+  digest = "af1985f3dd6bf838222faf5449e2e5af4f58bb25a911366f89b8d270b76fe8f9"
+  packets = settings.split(thousand('a'))
+  expect packets.size == 32 and packets.all(packet => packet.size == 192)
+  expect codec.hex(sha256.sha256(packets.flat_map(packet => packet))) == digest
+  expect collect(settings, packets).data() == some(thousand('a'))
+}
+
+test "a prefix and a suffix that need no bridge" {
+  expect_packets(PacketSettings(hex(), 11, 2, 1, "one", "cafe", "0d0"), "hi!", [
+    "cafec7b0b9034273192d0811e00d0",
+    "cafe7d52ef8125d1aee446c3350d0",
+    "cafe05bcf5ecfe2fe8b4010f7c0d0",
+    "cafeffe3c41557b031015f8ec30d0",
+    "cafe947160323b6a3119a309630d0",
+  ])
+}
+
+test "primers, with a bridge of one symbol" {
+  digest = "aa8853f72a171a56c2586bd38c3f87d1f32cf26623d47a8d56e7515d82073c81"
+  expect_digest(primed_packets(), 10_000, digest)
+}
+
+test "longer bridges" {
+  digest = "33b337ced9eecdf1b1094912fec6e3ebda157f1ec8c1900c32a73af80efcfdf2"
+  code = Code("abc", ["aaa", "cb", "cab"], 3)
+  expect_digest(PacketSettings(code, 36, 3, 1, prefix: "ca", suffix: "bb"), 100, digest)
 }
