@@ -129,8 +129,23 @@ pub fn Machine.path_to(self, state: Size) -> List<u8> {
 
 // Returns where a stream leads by these moves, or none if there's no move for one of its symbols.
 pub fn follow(moves: [List<Move>], from: Size, stream: [u8]) -> Size? {
+  proved require from < moves.size and every own in moves {
+    every move in own { move.target < moves.size }
+  }
+
+  claim if result is some(state) {
+    walk(moves, from, stream) == Int(state) and state < moves.size
+  } else {
+    walk(moves, from, stream) is none
+  }
+
+  claim never panics
+
   var state = from
-  for symbol in stream {
+  for at, symbol in stream {
+    invariant walk(moves, from, stream[..at]) == Int(state) and state < moves.size
+
+    proof stuck_walk_stays_stuck(moves, from, stream, at + 1)
     move = try moves[state].first_where(move => move.first <= symbol <= move.last)
     state = move.target
   }

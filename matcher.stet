@@ -70,8 +70,15 @@ pub fn Matcher.is_match(self, node: Size) -> Bool { @matches[node] }
 
 // Returns the node that a whole stream leads to.
 pub fn Matcher.read(self, stream: [u8]) -> Size {
+  claim result == @node_after(root, stream)
+
   var node: Size = root
-  for symbol in stream { node = @step(node, symbol) }
+  for at, symbol in stream {
+    invariant node == @node_after(root, stream[..at])
+
+    node = @step(node, symbol)
+  }
+
   node
 }
 

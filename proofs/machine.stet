@@ -41,7 +41,7 @@ pub spec fn target_of(moves: [Move], symbol: u8) -> Int? {
   Int(moves[at].target)
 }
 
-spec fn walk(moves: [List<Move>], state: Int, stream: [u8]) -> Int? {
+pub spec fn walk(moves: [List<Move>], state: Int, stream: [u8]) -> Int? {
   last = stream.last() else return state
   before = try walk(moves, state, stream[..stream.size - 1])
   if 0 <= before < moves.size { target_of(moves[before], last) } else { none }
@@ -164,6 +164,15 @@ proof fn one_more_done(moves: [Move], is_done: [Bool], node: Int) {
   require 0 <= node < is_done.size, not is_done[node]
   claim moves_not_done(moves, is_done)
     == moves_not_done(moves, is_done.with_item_at(node, true)) + moves_to(moves, node)
+}
+
+proof fn stuck_walk_stays_stuck(moves: [List<Move>], state: Int, stream: [u8], size: Int) {
+  require 0 <= size <= stream.size
+  claim if walk(moves, state, stream[..size]) is none { walk(moves, state, stream) is none }
+
+  if size < stream.size {
+    stuck_walk_stays_stuck(moves, state, stream[..stream.size - 1], size)
+  }
 }
 
 // Reading two streams in turn is the same as reading them joined.
