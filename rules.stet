@@ -65,3 +65,55 @@ pub spec fn Rules.first_symbol(self, stream: [u8], length: Int, number: Int, lim
   if limit == 0 or @count_blocks_below(stream, length, limit) <= number { return limit }
   @first_symbol(stream, length, number, limit - 1)
 }
+
+// Whether this many symbols can go between a stream and a suffix, and leave all of it clean.
+pub spec fn Rules.has_bridge(self, stream: [u8], length: Int, suffix: [u8]) -> Bool {
+  decreases length
+
+  if length <= 0 { return @is_clean(stream + suffix) }
+  any symbol: u8 { @has_bridge(stream + [symbol], length - 1, suffix) }
+}
+
+// The first such symbols, in dictionary order.
+pub spec fn Rules.bridge(self, stream: [u8], length: Int, suffix: [u8]) -> [u8] {
+  claim result.size == max(length, 0)
+  decreases length
+
+  if length <= 0 { return [] }
+  symbol = @bridge_symbol(stream, length, suffix, 0)
+  [symbol] + @bridge(stream + [symbol], length - 1, suffix)
+}
+
+// The lowest symbol, from `lowest` on, that a bridge can begin with.
+pub spec fn Rules.bridge_symbol(self, stream: [u8], length: Int, suffix: [u8], lowest: u8) -> u8 {
+  decreases 255 - lowest
+
+  if lowest == 255 or @has_bridge(stream + [lowest], length - 1, suffix) { return lowest }
+  @bridge_symbol(stream, length, suffix, lowest + 1)
+}
+
+// Whether a stream is allowed, and is the prefix and `gap` more symbols.
+pub spec fn Rules.is_head(self, stream: [u8], prefix: [u8], gap: Int) -> Bool {
+  prefix.is_prefix_of(stream) and stream.size == prefix.size + gap and @allows(stream)
+}
+
+// Whether every such stream has a bridge of this length.
+pub spec fn Rules.always_bridges(self, prefix: [u8], gap: Int, length: Int, suffix: [u8]) -> Bool {
+  every stream: Stream {
+    if @is_head(stream.symbols, prefix, gap) { @has_bridge(stream.symbols, length, suffix) }
+  }
+}
+
+// Whether it's the least such length.
+pub spec fn Rules.is_bridge_length(
+  self,
+  prefix: [u8],
+  gap: Int,
+  length: Int,
+  suffix: [u8],
+) -> Bool {
+  opaque
+
+  @always_bridges(prefix, gap, length, suffix)
+    and every shorter in 0..length { not @always_bridges(prefix, gap, shorter, suffix) }
+}

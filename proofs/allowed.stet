@@ -28,7 +28,7 @@ spec fn keeps_live_moves(kept: [Move], safe: [Move], is_dead_end: [Bool]) -> Boo
 }
 
 // Whether no path from a node has this many moves.
-spec fn ends_within(moves: [List<Move>], node: Int, count: Int) -> Bool {
+pub spec fn ends_within(moves: [List<Move>], node: Int, count: Int) -> Bool {
   decreases count
 
   count > 0
@@ -68,7 +68,7 @@ proof fn one_more_dead_end(moves: [List<Move>], is_done: [Bool], node: Int) {
   }
 }
 
-proof fn clean_stream_makes_no_match(rules: Rules, matcher: Matcher, before: [u8], symbol: u8) {
+pub proof fn clean_stream_makes_no_match(rules: Rules, matcher: Matcher, before: [u8], symbol: u8) {
   require matcher.finds_only(rules.forbidden), rules.is_clean(before + [symbol])
   claim rules.alphabet.has(symbol)
   claim not matcher.is_match(matcher.node_after(root, before + [symbol]))
@@ -81,7 +81,7 @@ proof fn clean_stream_makes_no_match(rules: Rules, matcher: Matcher, before: [u8
   }
 }
 
-proof fn allowed_stream_lasts(
+pub proof fn allowed_stream_lasts(
   rules: Rules,
   matcher: Matcher,
   safe: [List<Move>],
@@ -107,7 +107,7 @@ proof fn allowed_stream_lasts(
   }
 }
 
-proof fn goes_on_by(rules: Rules, stream: [u8], symbol: u8, count: Int) {
+pub proof fn goes_on_by(rules: Rules, stream: [u8], symbol: u8, count: Int) {
   require rules.is_clean(stream), rules.can_go_on(stream + [symbol], count - 1)
   claim rules.can_go_on(stream, count)
 }
