@@ -44,8 +44,9 @@ spec fn Code.first_blocks(self, prefix: [u8], bytes: [u8], count: Int) -> [u8] {
 
 // Whether these symbols are the packet with these contents.
 spec fn PacketSettings.carries(self, packet: [u8], contents: Contents) -> Bool {
-  packet
-    == @code.first_blocks(@prefix, seal.closed(contents, @key, @odd_bits()), @blocks_per_packet)
+  bytes = seal.closed(contents, @key, @odd_bits())
+  head = @code.first_blocks(@prefix, bytes, @blocks_per_packet)
+  packet == head + @code.rules().bridge(head, @bridge_length(), @suffix) + @suffix
 }
 
 // What's cut into pieces, with the zeros that fill up the last.

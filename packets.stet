@@ -18,19 +18,22 @@ pub type PacketSettings {
 }
   claim @layout.room == @blocks_per_packet * @code.bits_per_block / 8 - 8
   claim @blocks_per_packet * @code.bits_per_block < 1 << 48
-  claim @prefix.size + @blocks_per_packet * @code.block_length() < 1 << 48
+  claim @blocks_per_packet * @code.block_length() < 1 << 48
+  claim @prefix.size + @blocks_length() + @bridge_length() + @suffix.size < 1 << 48
   claim @code.blocks.is_at(@code.rules(), @prefix, @first_state)
+  claim @code.has_bridges(@bridges, @prefix, @blocks_length(), @suffix)
 
 // How many symbols every packet has, with its prefix, its bridge and its suffix.
 pub fn PacketSettings.packet_length(self) -> Size {
   claim never panics
 
-  @blocks_end() + (@bridges?.length() else 0) + @suffix.size
+  @prefix.size + @blocks_length() + @bridge_length() + @suffix.size
 }
 
-fn PacketSettings.blocks_end(self) -> Size {
-  @prefix.size + @blocks_per_packet * @code.blocks.length
-}
+// How many symbols a packet's blocks have.
+fn PacketSettings.blocks_length(self) -> Int { @blocks_per_packet * @code.blocks.length }
+
+fn PacketSettings.bridge_length(self) -> Size { @bridges?.length() else 0 }
 
 // How many packets this many bytes of data take, with the spares.
 pub spec fn PacketSettings.packets_for(self, size: Int) -> Int { @layout.packets_for(max(size, 0)) }
@@ -86,19 +89,30 @@ pub fn PacketSettings.new(
   suffix: [u8] = [],
 ) -> PacketSettings fails BadSettings {
   spec room = blocks_per_packet * (old code).bits_per_block / 8 - 8
-  spec length = prefix.size + blocks_per_packet * (old code).block_length()
-  spec longest = max(blocks_per_packet * (old code).bits_per_block, length)
+  spec gap = blocks_per_packet * (old code).block_length()
+  spec longest = max(blocks_per_packet * (old code).bits_per_block, gap)
+  spec numbers_fit =
+    room >= 1 and longest < 1 << 48 and group_size >= 1 and 0 <= spares <= 255 - group_size
+  spec rules = (old code).rules()
+  spec unbridged = prefix.size + gap + suffix.size
 
+  claim if prefix.is_empty() and suffix.is_empty() { succeeds == numbers_fit }
   claim succeeds
-    == (room >= 1
-      and longest < 1 << 48
-      and group_size >= 1
-      and 0 <= spares <= 255 - group_size
-      and (old code).rules().allows(prefix))
+    == (numbers_fit and rules.allows(prefix) and rules.is_clean(suffix) and any length: Size {
+      rules.always_bridges(prefix, gap, length, suffix) and unbridged + length < 1 << 48
+    })
+
+  // No packet has a symbol more than it needs.
+  claim if succeeds {
+    rules.is_bridge_length(prefix, gap, result.packet_length() - unbridged, suffix)
+  }
+
+  claim if succeeds and suffix.is_empty() { result.packet_length() == unbridged }
   claim if succeeds {
     identical(result.code, old code)
       and result.blocks_per_packet == blocks_per_packet
       and result.prefix == prefix
+      and result.suffix == suffix
       and result.layout.group_size == group_size
       and result.layout.spares == spares
   }
@@ -114,6 +128,7 @@ pub fn PacketSettings.new(
   if spares < 0 { fail :negative_spares(spares) }
   if spares > layout.max_group - group_size { fail :group_too_large }
 
+  proof machine.reads_just_allowed(code.blocks.machine, rules, prefix)
   first_state =
     machine.follow(code.blocks.machine.moves, machine.start, prefix) else fail :bad_prefix
   bridges = code.bridges_to(suffix, prefix, Int(symbols))
@@ -137,6 +152,15 @@ pub fn PacketSettings.new(
 
 // Returns none if there's no suffix, which saves building a matcher and running it on each packet.
 fn Code.bridges_to(self, suffix: [u8], prefix: [u8], gap: Size) -> Bridges? fails BadSettings {
+  proved require @rules().allows(prefix)
+  claim if succeeds {
+    @is_clean(suffix) and @has_bridges(result, prefix, gap, suffix)
+  } else {
+    not @is_clean(suffix)
+      or every length: Size { not @rules().always_bridges(prefix, gap, length, suffix) }
+  }
+
+  proof no_suffix_needs_no_bridge(self, prefix, gap)
   if suffix.is_empty() { return none }
   Bridges(@alphabet, @forbidden, prefix, gap, suffix) catch reason {
     match reason {
@@ -209,18 +233,32 @@ pub fn PacketSettings.split(self, data: [u8]) -> List<List<u8>> fails TooManyPac
 }
 
 fn PacketSettings.write(self, contents: Contents) -> List<u8> {
-  claim @code.is_clean(result) by { walk_is_clean(@code, result) }
+  claim @code.is_clean(result) and result.starts_with(@prefix) and result.ends_with(@suffix)
   claim result.size == @packet_length() and @carries(result, contents)
   claim never panics
 
   bytes = seal.close(contents, @key, @odd_bits())
   var packet = @code.write_blocks(@prefix, @first_state, bytes, @blocks_per_packet)
+  proof machine.reads_just_allowed(@code.blocks.machine, @code.rules(), packet)
   packet.append(@tail_after(packet))
   packet
 }
 
 // Returns the bridge and the suffix that follow a packet's prefix and blocks.
 fn PacketSettings.tail_after(self, head: [u8]) -> List<u8> {
+  proved require @code.rules().is_head(head, @prefix, @blocks_length())
+  claim result == @code.rules().bridge(head, @bridge_length(), @suffix) + @suffix
+  claim @code.is_clean(head + result)
+  claim never panics
+
+  proof head_has_bridge(
+    @code.rules(),
+    Stream { symbols: head },
+    @prefix,
+    @blocks_length(),
+    @bridge_length(),
+    @suffix,
+  )
   if @bridges is some(bridges) { bridges.after(head) + @suffix } else { [] }
 }
 
@@ -244,8 +282,9 @@ fn PacketSettings.read(self, packet: [u8]) -> Contents fails BadPacket {
   claim never panics
 
   if packet.size != @packet_length() { fail :wrong_length(packet.size) }
-  head = packet[..@blocks_end()]
+  head = packet[..@prefix.size + @blocks_length()]
   bytes = @code.read_blocks(@prefix, @first_state, head, @blocks_per_packet) else fail :damaged
+  proof machine.reads_just_allowed(@code.blocks.machine, @code.rules(), head)
   if packet[head.size..] != @tail_after(head) { fail :damaged }
   contents = seal.open(bytes, @key, @odd_bits()) else fail :damaged
 
@@ -293,7 +332,12 @@ fn Code.read_blocks(
 ) -> List<u8>? {
   proved require @blocks.is_at(@rules(), prefix, first_state)
   proved require symbols.size == prefix.size + count * @blocks.length
-  claim if result is some(bytes) { bytes.size == count * @bits_per_block / 8 + 1 }
+  claim if result is some(bytes) {
+    bytes.size == count * @bits_per_block / 8 + 1
+      and prefix.is_prefix_of(symbols)
+      and @blocks.machine.state_after(machine.start, symbols) is not none
+  }
+
   claim every bytes: List<u8> {
     if symbols == @first_blocks(prefix, bytes, count)
         and frame.has_bits(bytes, count * @bits_per_block) {

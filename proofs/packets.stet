@@ -35,9 +35,46 @@ proof fn block_has_number(
   number_of_block(code.blocks, code.rules(), symbols[..start], state, number)
 }
 
+spec fn Code.has_bridges(self, found: Bridges?, prefix: [u8], gap: Int, suffix: [u8]) -> Bool {
+  @rules().is_bridge_length(prefix, gap, found?.length() else 0, suffix)
+    and if found is some(table) {
+      identical(table.rules, @rules()) and table.suffix == suffix and not suffix.is_empty()
+    } else {
+      suffix.is_empty()
+    }
+}
+
+proof fn no_suffix_needs_no_bridge(code: Code, prefix: [u8], gap: Int) {
+  claim code.is_clean([]) and code.rules().is_bridge_length(prefix, gap, 0, [])
+
+  walk_is_clean(code, [])
+  prove every stream: Stream {
+    if code.rules().allows(stream.symbols) { code.rules().has_bridge(stream.symbols, 0, []) }
+  } by {
+    bridges.allowed_is_clean(code.rules(), stream.symbols)
+  }
+}
+
+proof fn head_has_bridge(
+  rules: Rules,
+  head: Stream,
+  prefix: [u8],
+  gap: Int,
+  length: Int,
+  suffix: [u8],
+) {
+  require rules.is_bridge_length(prefix, gap, length, suffix),
+    rules.is_head(head.symbols, prefix, gap)
+  claim rules.has_bridge(head.symbols, length, suffix)
+}
+
 spec fn PacketSettings.are_first_packets(self, packets: [List<u8>], data: [u8]) -> Bool {
   every number, packet in packets {
-    @is_packet(packet, data, number) and @code.is_clean(packet) and packet.size == @packet_length()
+    @is_packet(packet, data, number)
+      and @code.is_clean(packet)
+      and packet.size == @packet_length()
+      and packet.starts_with(@prefix)
+      and packet.ends_with(@suffix)
   }
 }
 
