@@ -64,9 +64,19 @@ pub fn Matcher.new(forbidden: [List<u8>]) -> Matcher {
 
 pub fn Matcher.node_count(self) -> Size { @next.size }
 
-pub fn Matcher.step(self, node: Size, symbol: u8) -> Size { @next[node][@columns[symbol]] }
+pub fn Matcher.step(self, node: Size, symbol: u8) -> Size {
+  require node < @next.size
+  claim never panics
 
-pub fn Matcher.is_match(self, node: Size) -> Bool { @matches[node] }
+  @next[node][@columns[symbol]]
+}
+
+pub fn Matcher.is_match(self, node: Size) -> Bool {
+  require node < @next.size
+  claim never panics
+
+  @matches[node]
+}
 
 // Returns the node that a whole stream leads to.
 pub fn Matcher.read(self, stream: [u8]) -> Size {

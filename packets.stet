@@ -61,7 +61,7 @@ BadSettings is Shown {
       :bad_prefix =>
         "the prefix has a symbol outside the alphabet or a forbidden sequence, or is a dead end"
       :bad_suffix => "the suffix has a symbol outside the alphabet or a forbidden sequence"
-      :no_bridge => "no fixed number of symbols can join every packet to the suffix without a forbidden sequence"
+      :no_bridge => "some packets couldn't reach the suffix without a forbidden sequence"
     }
   }
 }

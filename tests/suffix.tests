@@ -111,7 +111,7 @@ test "a suffix is refused if bridges of no one length would do, and a prefix can
   code = Code("ACGT", ["AA", "AG", "GA", "GG", "CC", "CT", "TC", "TT"], 8)
   expect PacketSettings(code, 9, 10, 2, suffix: "AC") fails :no_bridge
   expect "{BadSettings.no_bridge}"
-    == "no fixed number of symbols can join every packet to the suffix without a forbidden sequence"
+    == "some packets couldn't reach the suffix without a forbidden sequence"
 
   (prefix, length) = each(("C", 75), ("A", 76))
   settings = PacketSettings(code, 9, 10, 2, prefix: prefix, suffix: "AC")
