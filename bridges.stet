@@ -45,7 +45,7 @@ pub fn Bridges.new(
 
   claim (fails :unclean_suffix) == not rules.is_clean(suffix)
   claim if fails :no_common_length {
-    every length: Size { not rules.always_bridges(prefix, gap, length, suffix) }
+    every tried in 0..1 << 48 { not rules.always_bridges(prefix, gap, tried, suffix) }
   }
 
   claim never panics
@@ -60,46 +60,81 @@ pub fn Bridges.new(
   proof walk_keeps_clean(rules, matcher, moves, [], suffix)
   if not takes_suffix[root] { fail :unclean_suffix }
 
+  ends = head_nodes(proof_only(rules), matcher, moves, prefix, gap)
+  proof first_row_follows(takes_suffix, rules, matcher, moves, suffix)
+
+  // The search can be long and find nothing, so it keeps only two rows. Each row follows from the
+  // one before, so nothing is new after a repeat, which Brent's algorithm finds.
+  var row = copy takes_suffix, length = 0, marked = copy takes_suffix, marked_length = 0
+  while not ends.all(node => row[node]) {
+    invariant 0 <= marked_length <= length < 1 << 48
+    invariant is_row(row, rules, matcher, length, suffix)
+    invariant is_row(marked, rules, matcher, marked_length, suffix)
+    invariant every shorter in 0..length { not rules.always_bridges(prefix, gap, shorter, suffix) }
+    decreases (1 << 48) - length
+
+    proof row_decides(row, ends, rules, matcher, prefix, gap, length, suffix)
+    longer = sources_of(moves, row)
+    proof next_row_follows(longer, row, rules, matcher, moves, length, suffix)
+    row = longer
+    length += 1
+    if row == marked {
+      prove every other: Size { not rules.always_bridges(prefix, gap, other, suffix) } by {
+        same_row_implies(row, rules, matcher, length, marked_length, suffix)
+        nothing_is_new(rules, prefix, gap, suffix, marked_length, length, other)
+      }
+
+      fail :no_common_length
+    }
+
+    // No list could hold such a bridge.
+    if length == Size.max_items() { fail :no_common_length }
+    if length > 2 * marked_length {
+      marked = row
+      marked_length = length
+    }
+  }
+
+  proof row_decides(row, ends, rules, matcher, prefix, gap, length, suffix)
+  var fits: List<List<Bool>> = [takes_suffix]
+  for shorter in 0..length {
+    invariant fits.size == shorter + 1
+    invariant every at, own in fits { is_row(own, rules, matcher, at, suffix) }
+
+    longer = sources_of(moves, fits[shorter])
+    proof next_row_follows(longer, fits[shorter], rules, matcher, moves, shorter, suffix)
+    fits.push(longer)
+  }
+
+  Bridges { matcher, moves, fits, rules: proof_only(rules), suffix: proof_only(suffix) }
+}
+
+// Lists the nodes that the allowed streams with `gap` symbols after the prefix lead to.
+fn head_nodes(
+  rules: ProofOnly<Rules>,
+  matcher: Matcher,
+  moves: [List<Move>],
+  prefix: [u8],
+  gap: Size,
+) -> List<Int> {
+  proved require is_graph(rules, matcher, moves) and rules.is_clean(prefix)
+  claim are_head_nodes(result, rules, matcher, prefix, gap)
+  claim every node in result { 0 <= node < moves.size }
+  claim never panics
+  claim terminates
+
   is_reached = reach.ends_of_paths(moves, matcher.read(prefix), gap)
   is_dead_end = machine.find_dead_ends(moves)
   ends = List
     .filled_by(moves.size, node => node)
     .filter(node => is_reached[node] and not is_dead_end[node])
   proof ends_are_found(ends, is_reached, is_dead_end, rules, matcher, moves, prefix, gap)
-  proof first_row_follows(takes_suffix, rules, matcher, moves, suffix)
+  ends
+}
 
-  var fits: List<List<Bool>> = [takes_suffix]
-  loop {
-    invariant fits.size >= 1
-      and every length, row in fits { is_row(row, rules, matcher, length, suffix) }
-    invariant every length in 0..fits.size - 1 {
-      not rules.always_bridges(prefix, gap, length, suffix)
-    }
-
-    decreases Size.largest() - fits.size
-
-    row = fits[fits.size - 1]
-    proof row_decides(row, ends, rules, matcher, prefix, gap, fits.size - 1, suffix)
-    if ends.all(node => row[node]) {
-      return Bridges { matcher, moves, fits, rules: proof_only(rules), suffix: proof_only(suffix) }
-    }
-
-    longer = moves.map(own => own.any(move => row[move.target]))
-    proof next_row_follows(longer, row, rules, matcher, moves, fits.size - 1, suffix)
-
-    // Each row follows from the one before, so nothing is new after a repeat. As in Floyd's
-    // algorithm, looking halfway back is enough to find one.
-    if longer == fits[fits.size / 2] {
-      prove every length: Size { not rules.always_bridges(prefix, gap, length, suffix) } by {
-        same_row_implies(longer, rules, matcher, fits.size, fits.size / 2, suffix)
-        nothing_is_new(rules, prefix, gap, suffix, fits.size / 2, fits.size, length)
-      }
-
-      fail :no_common_length
-    }
-
-    fits.push(longer)
-  }
+// Says which nodes have a move to one of these.
+fn sources_of(moves: [List<Move>], nodes: [Bool]) -> List<Bool> {
+  moves.map(own => own.any(move => nodes[move.target]))
 }
 
 // How many symbols every bridge has.

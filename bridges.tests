@@ -93,3 +93,13 @@ test "bridges are the model's, whichever pairs of three symbols are forbidden" {
     }
   }
 }
+
+test "the length suits every ring that a stream may be in" {
+  // After "s", a stream goes round one of three rings, and "z" may only follow each one's last.
+  allowed = ["sa", "sc", "sf", "ab", "ba", "cd", "de", "ec", "fg", "gh", "hi", "ij", "jf"]
+  pairs = Model { alphabet: "abcdefghijsz", forbidden: [] }.blocks_after("", 2)
+  forbidden =
+    pairs.filter(pair => not (allowed[..] + ["bz", "ez", "jz"]).any(ok => ok.bytes == pair))
+  expect Bridges("abcdefghijsz", forbidden, "s", 1, "z").length() == 2 * 3 * 5 - 1
+  expect Bridges("abcdefghijsz", forbidden, "", 1, "z") fails :no_common_length
+}

@@ -157,7 +157,7 @@ fn Code.bridges_to(self, suffix: [u8], prefix: [u8], gap: Size) -> Bridges? fail
     @is_clean(suffix) and @has_bridges(result, prefix, gap, suffix)
   } else {
     not @is_clean(suffix)
-      or every length: Size { not @rules().always_bridges(prefix, gap, length, suffix) }
+      or every length in 0..1 << 48 { not @rules().always_bridges(prefix, gap, length, suffix) }
   }
 
   proof no_suffix_needs_no_bridge(self, prefix, gap)
