@@ -37,8 +37,7 @@
 - The messages of `encode` and of a Sender get no checksum, since their format is fixed.
 - A Sender may be copied, so that a caller can go back after a failed write.
 - Packet settings are also refused if a packet would have 2^48 symbols or bits, or more, since no list could hold it.
-- A prefix or a suffix is refused if it has a forbidden sequence, or a symbol that isn't in the alphabet. So is a prefix that leads to a dead end. A suffix may lead to one, since nothing follows it.
-- If settings have several faults, the first of these is named: no room, blocks that are too long for a packet, the group size, negative spares, too many in a group, the prefix, the suffix, no bridge, a packet that's too long with those three.
+- If settings have several faults, the first of these is named: no room, blocks that are too long for a packet, the group size, negative spares, too many in a group, the prefix, the suffix, no bridge, a packet that's too long with its prefix, bridge and suffix.
 - A packet is damaged if its bridge isn't the one that `split` writes, even if it's clean.
 - The limit of 2^24 packets counts the spares. Asking how many packets too much data takes fails just as splitting it does.
 - If a packet has several faults, the first of these is named: the wrong length, damage, too large, a conflict.

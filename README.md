@@ -74,7 +74,17 @@ import local/avoid { Code, Collector, PacketSettings }
 
 fn main() {
   code = Code("ACGT", ["AAAA", "CCCC", "GGGG", "TTTT"], 32)
-  settings = PacketSettings(code, blocks_per_packet: 6, group_size: 10, spares: 2, label: "poem 1")
+  settings = PacketSettings(
+    code,
+    blocks_per_packet: 6,
+    group_size: 10,
+    spares: 2,
+    label: "poem 1",
+    prefix: "ACACGACGCTCTTCCGATCT",
+    suffix: "AGATCGGAAGAGCACACGTC",
+  )
+
+  Console.print("{settings.packet_length()} symbols per strand")
   var strands = settings.split("So long lives this. ".repeat(50))
   strands[3][100] = 'N'
 
@@ -92,30 +102,37 @@ fn main() {
 }
 ```
 ```text
+233 symbols per strand
 refused: the packet is damaged, or has another label or other settings
 missing: 0 to 1
 missing: 3 to 3
 1000 bytes came back
 ```
 
-A packet has room for the whole bytes that its blocks carry, less 8 for its own use. Here that's 39 bytes, in 192 symbols. The data, its length and a 32-bit check of the whole fill as few packets as they can. These form groups, of which the last may be short, and each group is followed by its spares. A group may lose as many packets as it has spares, whichever they are. Packets are numbered from 0, and masked, so that regular data gives symbols as varied as random data does.
+A packet has room for the whole bytes that its blocks carry, less 8 for its own use. Here that's 39 bytes, in 192 of its 233 symbols. The data, its length and a 32-bit check of the whole fill as few packets as they can. These form groups, of which the last may be short, and each group is followed by its spares. A group may lose as many packets as it has spares, whichever they are. Packets are numbered from 0, and masked, so that regular data gives symbols as varied as random data does.
+
+Every packet begins with your `prefix` and ends with your `suffix`, such as a pair of primers, and a Collector takes it with them on. The whole packet has no forbidden sequence, even where they meet the blocks. That can take a *bridge* of a few symbols before the suffix, which is as long in every packet, so ask `packet_length` and don't add it up yourself. Here the blocks may end in `AAA` and the suffix begins with `A`, so the bridge has one symbol. Settings are refused if their packets might not be clean:
+- `bad_prefix` or `bad_suffix` means that it has a forbidden sequence, or a symbol that isn't in the alphabet, or that the prefix leads to a dead end.
+- `no_bridge` means that bridges of no one length lead to the suffix from wherever the blocks could end. That takes unusual constraints, such as symbols that can never come again after others, or kinds that have to take turns. A prefix that settles whose turn it is may help.
 
 | Call | What it does |
 |-|-|
-| `PacketSettings(code, blocks_per_packet, group_size, spares, label)` | Makes settings, or fails with `BadSettings`. A group and its spares can be up to 255 packets. The label is any bytes, is empty by default, and takes no room. |
+| `PacketSettings(code, blocks_per_packet, group_size, spares, label, prefix, suffix)` | Makes settings, or fails with `BadSettings`. A group and its spares can be up to 255 packets. The label is any bytes. It, the prefix and the suffix are empty by default, and take no room. |
 | `settings.split(data)` | Returns the packets in order, or fails with `TooManyPackets` if there would be over 2^24. |
 | `settings.packet_count(size)` | Says how many packets that many bytes take, or fails in the same way. |
+| `settings.packet_length()` | Says how many symbols every packet has, with its prefix, its bridge and its suffix. |
 | `Collector(settings, max_size)` | Makes a Collector, which owns its settings and their Code. The size is optional. |
 | `collector.add(packet)` | Returns the packet's `number`, and whether it `is_new`. It fails with `BadPacket`, as `wrong_length`, `damaged`, `too_large` or `conflict`. A refusal or a repeat changes nothing, so go on. |
 | `collector.data()` | Returns the data, or none while some group lacks more packets than it has spares. It fails with `BadData`, as `mixed` or `too_large`. It's quick while it returns none, so you can ask after each packet. |
 | `collector.missing()` | Returns the `ranges` of numbers that are missing from those groups. Until it knows where the data ends, it leaves out the groups after the highest that it has a packet of, and sets `may_be_more`. It looks at every group that it has a packet of. |
 
-- **Each packet travels alone, so don't join them.** A forbidden sequence can form where two meet, or next to a header of your own, and a Collector takes exactly one packet at a time.
+- **Each packet travels alone, so don't join them.** A forbidden sequence can form where two meet, or next to a header that you paste on, and a Collector takes exactly one packet at a time.
+- **If you pasted symbols onto stored packets, go on cutting them off,** and collect those with no prefix and no suffix. A prefix can change the blocks after it, and a suffix can add a bridge, so such packets may not be the ones that these settings make.
 - **The checks catch accidents, and not forgery.** Anyone who knows the format can make packets that pass them, and a label is no secret key. A damaged packet passes its own check about once in 2^32, and wrong data then passes the check of the whole about as rarely.
 - **Give each lot of data its own label.** Without that, a Collector can't tell their packets apart, unless two have the same number. If it has enough packets and they don't pass the check of the whole, `data` fails as `mixed`, and can't say which are the strays.
 - **Give a Collector a largest size.** Its memory is in proportion to the packets that it holds, whatever they declare, but without `max_size` it takes up to 2^24 of them. With one, it refuses a packet whose number data of that size wouldn't reach, and `data` fails as `too_large` as soon as the length is known to be over it.
 
-With the settings above, test/large_packets.stet splits about 8 MB/s and collects about 11 MB/s, on one core, once it's built by `stet build`. Spares take time in proportion to their number, and large groups are slow if a packet has room for only a few bytes.
+With the settings above, test/large_packets.stet splits about 6 MB/s and collects about 8 MB/s, on one core, once it's built by `stet build`. Both are about a fifth faster without the primers. Spares take time in proportion to their number, and large groups are slow if a packet has room for only a few bytes. Making settings with a short suffix usually takes about as long as making the code. But it can take a very long time if the constraints have many separate cycles of different lengths, so put a time limit on it if they come from outside.
 
 ## Capacity
 A block carries the most whole bits that every reachable state has enough blocks for. If that's less than one bit, the constraints are refused:
@@ -148,7 +165,7 @@ All numbers are little-endian. The *room* is the whole bytes that a packet's blo
 8. L depends only on the settings. It's the least length, from 0, at which there's such a bridge for every sequence that's as long as the blocks and may follow the prefix, whether or not any data gives that sequence. With no suffix, it's 0.
 
 ## What's proved
-These hold for all constraints and all data, short of running out of memory. The claims are stated against rules.stet, which says in terms of plain streams what's allowed and how blocks are counted and numbered, and format.stet, which says what a message and a packet are. They rely on the claims of the Stet libraries that are used, such as `big`, `leb128` and `xxh`.
+These hold for all constraints and all data, short of running out of memory. The claims are stated against rules.stet, which says in terms of plain streams what's allowed, how blocks are counted and numbered, and what a bridge is, and format.stet, which says what a message and a packet are. They rely on the claims of the Stet libraries that are used, such as `big`, `leb128` and `xxh`.
 
 **Making a code**
 - A code is made if the arguments have no mistake, some stream can go on forever, and at least two blocks may follow every such stream. Otherwise it's refused, and the fault that the refusal names is really there.
@@ -172,9 +189,10 @@ These hold for all constraints and all data, short of running out of memory. The
 - `next` and `finish` end without a panic on any symbols. `push` only panics if one Receiver is given more than 2^56 symbols in all, which it checks on each call.
 
 **Splitting into packets**
-- Settings are made just when they leave room, a packet has under 2^48 symbols and bits, the group size is at least 1, and the spares are from 0 to 255 less the group size.
+- Settings are made just when they leave room, a packet has under 2^48 symbols and bits, the group size is at least 1, the spares are from 0 to 255 less the group size, the prefix and the suffix are clean, the prefix doesn't lead to a dead end, and bridges of some one length lead to the suffix from every sequence that's as long as the blocks and may follow the prefix.
 - `split` returns the fewest packets that hold the data, its length and its check, with each group's spares, and `packet_count` says that number. Both fail just when it's over 2^24.
-- Every packet has only symbols of the alphabet, no forbidden sequence, and the same length.
+- Every packet begins with your prefix and ends with your suffix. With those on, it has only symbols of the alphabet, no forbidden sequence, and the length that `packet_length` gives.
+- The bridge has the least such length, and there's none without a suffix. The prefix and the suffix take no room.
 - `split` writes the format above. Its definition shares the code for the key, the mask, and a body's first four bytes, so those are only tested.
 
 **Collecting packets**
@@ -183,13 +201,13 @@ These hold for all constraints and all data, short of running out of memory. The
 - A refusal or a repeat changes nothing, whatever a Collector has been given.
 - It never returns data that's over its largest size, or that fails the check of the whole, which it checks on every call.
 - It keeps an entry only for a group that it has a packet of, and each piece that it keeps has just the room's size.
-- Making settings or a Collector, `packet_count`, `split`, `add`, `data` and `missing` end without a panic, whatever they're given.
+- Making settings or a Collector, `packet_count`, `packet_length`, `split`, `add`, `data` and `missing` end without a panic, whatever they're given.
 
 ## What's only tested
 - Which kind of damage a failure names, its offset, and that `next` reports it as soon as the damaged block is whole. That includes how soon a message is found to be too large, and that a largest size changes none of these for other damage. Tests compare them with a plain reader, with and without a size, on damaged and made-up streams that arrive in pieces.
 - That stored messages stay readable. The proofs would follow a change to the format's own definition, so tests/format.tests pins messages that a separate program worked out. Slow models that share no code with the package check the format and the capacity too.
 - The report's number of states and bits per symbol, that the stream it names is a shortest one, and the wording of the report and the failures.
-- That a packet is refused if it has the wrong length, is damaged, has another label, conflicts, or has a number that's too large, and which of these is named. So is which fault of the settings is named. No 32-bit check can catch all damage.
+- That a packet is refused if it has the wrong length, is damaged, has another label, prefix, bridge or suffix, conflicts, or has a number that's too large, and which of these is named. So is which fault of the settings is named. No 32-bit check can catch all damage.
 - Which packets `missing` lists, when `data` fails as mixed, and how soon it fails as too large. Tests compare a Collector with a plain list, and give it packets that were made up to pass their checks.
-- That regular data gives varied symbols, and that stored packets stay readable. tests/packet_format.tests pins packets that a separate program worked out.
+- That regular data gives varied symbols, and that stored packets stay readable, which includes that packets with no prefix and no suffix are as they always were. tests/packet_format.tests pins packets that a separate program worked out.
 - That a Receiver isn't slow on a large stream, and that packets aren't slow for large data. Nothing else checks time, and nothing checks how much memory is allocated.

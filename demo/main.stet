@@ -34,7 +34,17 @@ fn talk_through_a_modem() {
 // Strands come back in any order, and some are lost or damaged.
 fn store_in_many_strands() {
   code = Code("ACGT", ["AAAA", "CCCC", "GGGG", "TTTT"], 32)
-  settings = PacketSettings(code, blocks_per_packet: 6, group_size: 10, spares: 2, label: "poem 1")
+  settings = PacketSettings(
+    code,
+    blocks_per_packet: 6,
+    group_size: 10,
+    spares: 2,
+    label: "poem 1",
+    prefix: "ACACGACGCTCTTCCGATCT",
+    suffix: "AGATCGGAAGAGCACACGTC",
+  )
+
+  Console.print("{settings.packet_length()} symbols per strand")
   var strands = settings.split("So long lives this. ".repeat(50))
   strands[3][100] = 'N'
 

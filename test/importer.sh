@@ -26,7 +26,7 @@ fn main() {
   var sender = Sender(code), receiver = Receiver(code, max_message_size: 12)
   receiver.push(sender.encode(round_trip(code, "Hello, world")))
 
-  settings = PacketSettings(code, blocks_per_packet: 6, group_size: 10, spares: 2)
+  settings = PacketSettings(code, 6, group_size: 10, spares: 2, prefix: "ACAC", suffix: "AGAT")
   var collector = Collector(settings, max_size: 12)
   for message in receiver.finish() { _ = collector.add(settings.split(message)[2]) }
   if collector.data() is some(data) { Console.print(data.utf8_lossy()) }
