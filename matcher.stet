@@ -83,12 +83,7 @@ pub fn Matcher.read(self, stream: [u8]) -> Size {
   claim result == @node_after(root, stream)
 
   var node: Size = root
-  for at, symbol in stream {
-    invariant node == @node_after(root, stream[..at])
-
-    node = @step(node, symbol)
-  }
-
+  for symbol in stream { node = @step(node, symbol) }
   node
 }
 

@@ -160,7 +160,6 @@ fn Code.bridges_to(self, suffix: [u8], prefix: [u8], gap: Size) -> Bridges? fail
       or every length in 0..1 << 48 { not @rules().always_bridges(prefix, gap, length, suffix) }
   }
 
-  proof no_suffix_needs_no_bridge(self, prefix, gap)
   if suffix.is_empty() { return none }
   Bridges(@alphabet, @forbidden, prefix, gap, suffix) catch reason {
     match reason {
@@ -251,14 +250,6 @@ fn PacketSettings.tail_after(self, head: [u8]) -> List<u8> {
   claim @code.is_clean(head + result)
   claim never panics
 
-  proof head_has_bridge(
-    @code.rules(),
-    Stream { symbols: head },
-    @prefix,
-    @blocks_length(),
-    @bridge_length(),
-    @suffix,
-  )
   if @bridges is some(bridges) { bridges.after(head) + @suffix } else { [] }
 }
 
@@ -307,6 +298,7 @@ fn Code.write_blocks(self, prefix: [u8], first_state: Size, bytes: [u8], count: 
 
   var symbols = copy prefix, number = List<u64>(), state = first_state
   for block in 0..count {
+    // What's written so far is the format's prefix and first blocks.
     invariant symbols == @first_blocks(prefix, bytes, block)
       and state < @blocks.machine.state_count()
 

@@ -47,10 +47,6 @@ fn targets_of(moves: [List<Move>], nodes: [Bool]) -> List<Bool> {
 
   var targets = List.filled(moves.size, false)
   for node, own in moves {
-    invariant every target in 0..moves.size {
-      targets[target] == any done in 0..node { nodes[done] and lead_to(moves[done], target) }
-    }
-
     if not nodes[node] { continue }
     spec before = targets
     for at, move in own {

@@ -28,13 +28,11 @@ proof fn bridged_stream_is_clean(rules: Rules, stream: [u8], length: Int, suffix
   claim if rules.has_bridge(stream, length, suffix) { rules.is_clean(stream) }
   decreases length
 
-  beginning_is_clean(rules, stream, suffix)
   if length > 0 {
     prove every symbol: u8 {
       if rules.has_bridge(stream + [symbol], length - 1, suffix) { rules.is_clean(stream) }
     } by {
       bridged_stream_is_clean(rules, stream + [symbol], length - 1, suffix)
-      beginning_is_clean(rules, stream, [symbol])
     }
   }
 }
@@ -256,13 +254,6 @@ proof fn ends_are_found(
     }
   } by {
     path_has_stream(rules, matcher, moves, prefix, gap, node)
-    prove every stream: Stream {
-      if arrives(rules, matcher, stream.symbols, prefix, gap, node) {
-        rules.is_head(stream.symbols, prefix, gap)
-      }
-    } by {
-      allowed_is_live(rules, matcher, moves, is_dead_end, stream.symbols)
-    }
   }
 }
 
@@ -279,19 +270,11 @@ proof fn row_decides(
   require is_row(row, rules, matcher, length, suffix),
     are_head_nodes(nodes, rules, matcher, prefix, gap)
   claim rules.always_bridges(prefix, gap, length, suffix) == every node in nodes { row[node] }
-
-  prove every stream: Stream {
-    if rules.allows(stream.symbols) { rules.is_clean(stream.symbols) }
-  } by {
-    allowed_is_clean(rules, stream.symbols)
-  }
 }
 
-pub proof fn allowed_is_clean(rules: Rules, stream: [u8]) {
+proof fn allowed_is_clean(rules: Rules, stream: [u8]) {
   require rules.allows(stream)
   claim rules.is_clean(stream)
-
-  prove rules.can_go_on(stream, 0)
 }
 
 // Whether every stream that has a bridge of length `a` has one of length `b`.
@@ -316,7 +299,6 @@ proof fn same_row_implies(
     if rules.has_bridge(stream.symbols, a, suffix) { rules.has_bridge(stream.symbols, b, suffix) }
   } by {
     row_answers(row, rules, matcher, a, suffix, stream)
-    row_answers(row, rules, matcher, b, suffix, stream)
   }
 }
 
@@ -342,8 +324,6 @@ proof fn longer_bridges_imply(
       longer_bridges_imply(rules, a, b, suffix, more - 1, Stream {
         symbols: stream.symbols + [symbol],
       })
-
-      bridges_by(rules, stream.symbols, symbol, b + more - 1, suffix)
     }
   }
 }

@@ -27,7 +27,6 @@ proof fn new_sequence_is_caught(matcher: Matcher, before: [u8], symbol: u8, sequ
   claim if stream.contains(sequence) { matcher.is_match(matcher.node_after(root, stream)) }
 
   if stream.contains(sequence) {
-    prove stream[..stream.size - sequence.size] + sequence == stream
     reads_join(matcher, stream[..stream.size - sequence.size], sequence)
   }
 }
@@ -77,9 +76,7 @@ proof fn walk_keeps_clean(
 
   if more.last() is some(last) {
     before = more[..more.size - 1]
-    prove stream + before + [last] == stream + more
     walk_keeps_clean(rules, matcher, moves, stream, before)
-    beginning_is_clean(rules, stream + before, [last])
     if rules.is_clean(stream + before) {
       move_keeps_clean(rules, matcher, moves, stream + before, last)
     }
@@ -104,12 +101,8 @@ proof fn stream_has_path(
   if stream.size > prefix.size {
     before = stream[..stream.size - 1]
     last = stream[stream.size - 1]
-    prove before + [last] == stream
-    beginning_is_clean(rules, before, [last])
     stream_has_path(rules, matcher, moves, prefix, before)
     move_keeps_clean(rules, matcher, moves, before, last)
-  } else {
-    prove stream == prefix
   }
 }
 
@@ -132,18 +125,6 @@ spec fn can_arrive(rules: Rules, matcher: Matcher, prefix: [u8], gap: Int, node:
   any stream: Stream { arrives(rules, matcher, stream.symbols, prefix, gap, node) }
 }
 
-proof fn arrives_by(
-  rules: Rules,
-  matcher: Matcher,
-  stream: Stream,
-  prefix: [u8],
-  gap: Int,
-  node: Int,
-) {
-  require arrives(rules, matcher, stream.symbols, prefix, gap, node)
-  claim can_arrive(rules, matcher, prefix, gap, node)
-}
-
 proof fn path_has_stream(
   rules: Rules,
   matcher: Matcher,
@@ -161,9 +142,7 @@ proof fn path_has_stream(
 
   decreases gap
 
-  if gap == 0 {
-    arrives_by(rules, matcher, Stream { symbols: prefix }, prefix, gap, node)
-  } else {
+  if gap > 0 {
     prove every source in 0..moves.size {
       every move in moves[source] {
         if reach.has_path(moves, from, gap - 1, source) {
@@ -178,14 +157,6 @@ proof fn path_has_stream(
         }
       } by {
         move_keeps_clean(rules, matcher, moves, before.symbols, move.first)
-        arrives_by(
-          rules,
-          matcher,
-          Stream { symbols: before.symbols + [move.first] },
-          prefix,
-          gap,
-          move.target,
-        )
       }
     }
   }

@@ -44,30 +44,6 @@ spec fn Code.has_bridges(self, found: Bridges?, prefix: [u8], gap: Int, suffix: 
     }
 }
 
-proof fn no_suffix_needs_no_bridge(code: Code, prefix: [u8], gap: Int) {
-  claim code.is_clean([]) and code.rules().is_bridge_length(prefix, gap, 0, [])
-
-  walk_is_clean(code, [])
-  prove every stream: Stream {
-    if code.rules().allows(stream.symbols) { code.rules().has_bridge(stream.symbols, 0, []) }
-  } by {
-    bridges.allowed_is_clean(code.rules(), stream.symbols)
-  }
-}
-
-proof fn head_has_bridge(
-  rules: Rules,
-  head: Stream,
-  prefix: [u8],
-  gap: Int,
-  length: Int,
-  suffix: [u8],
-) {
-  require rules.is_bridge_length(prefix, gap, length, suffix),
-    rules.is_head(head.symbols, prefix, gap)
-  claim rules.has_bridge(head.symbols, length, suffix)
-}
-
 spec fn PacketSettings.are_first_packets(self, packets: [List<u8>], data: [u8]) -> Bool {
   every number, packet in packets {
     @is_packet(packet, data, number)
