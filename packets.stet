@@ -237,7 +237,10 @@ fn PacketSettings.write(self, contents: Contents) -> List<u8> {
   claim never panics
 
   bytes = seal.close(contents, @key, @odd_bits())
-  var packet = @code.write_blocks(@prefix, @first_state, bytes, @blocks_per_packet)
+  var packet = List<u8>()
+  packet.reserve(@packet_length())
+  packet.extend(@prefix)
+  @code.write_blocks(edit packet, @first_state, bytes, @blocks_per_packet)
   proof machine.reads_just_allowed(@code.blocks.machine, @code.rules(), packet)
   packet.append(@tail_after(packet))
   packet
@@ -289,14 +292,16 @@ fn PacketSettings.read(self, packet: [u8]) -> Contents fails BadPacket {
 // How many bits a packet's blocks carry beyond their whole bytes.
 fn PacketSettings.odd_bits(self) -> Int { @blocks_per_packet * @code.bits_per_block % 8 }
 
-// Returns the prefix and then this many blocks, which carry the first bits of these bytes.
-fn Code.write_blocks(self, prefix: [u8], first_state: Size, bytes: [u8], count: Size) -> List<u8> {
+// Appends this many blocks to a prefix. They carry the first bits of these bytes.
+fn Code.write_blocks(self, edit symbols: List<u8>, first_state: Size, bytes: [u8], count: Size) {
+  spec prefix = old symbols
+
   proved require @blocks.is_at(@rules(), prefix, first_state) and count * @bits_per_block < 1 << 48
-  claim result == @first_blocks(prefix, bytes, count)
-  claim @blocks.machine.state_after(machine.start, result) is not none
+  claim symbols == @first_blocks(prefix, bytes, count)
+  claim @blocks.machine.state_after(machine.start, symbols) is not none
   claim never panics
 
-  var symbols = copy prefix, number = List<u64>(), state = first_state
+  var number = List<u64>(), state = first_state
   for block in 0..count {
     // What's written so far is the format's prefix and first blocks.
     invariant symbols == @first_blocks(prefix, bytes, block)
@@ -310,8 +315,6 @@ fn Code.write_blocks(self, prefix: [u8], first_state: Size, bytes: [u8], count: 
     proof machine.walks_join(@blocks.machine, machine.start, before, symbols[before.size..])
     proof block_of_number(@blocks, @rules(), before, from, symbols[before.size..])
   }
-
-  symbols
 }
 
 // Returns the bits that this many blocks carry, or none if `write_blocks` couldn't have given them.
