@@ -167,6 +167,8 @@ All numbers are little-endian. The *room* is the whole bytes that a packet's blo
 ## What's proved
 These hold for all constraints and all data, short of running out of memory. The claims are stated against rules.stet, which says in terms of plain streams what's allowed, how blocks are counted and numbered, and what a bridge is, and format.stet, which says what a message and a packet are. They rely on the claims of the Stet libraries that are used, such as `big`, `leb128` and `xxh`.
 
+The proofs leave out negative sizes. Passing one as `max_message_size`, as `max_size` or to `packet_count` panics, so check a size from outside with `MessageSize.of(n)`.
+
 **Making a code**
 - A code is made if the arguments have no mistake, some stream can go on forever, and at least two blocks may follow every such stream. Otherwise it's refused, and the fault that the refusal names is really there.
 - A code has the alphabet, the sequences and the block length that you asked for.
@@ -189,19 +191,25 @@ These hold for all constraints and all data, short of running out of memory. The
 - `next` and `finish` end without a panic on any symbols. `push` only panics if one Receiver is given more than 2^56 symbols in all, which it checks on each call.
 
 **Splitting into packets**
-- Settings are made just when they leave room, a packet has under 2^48 symbols and bits, the group size is at least 1, the spares are from 0 to 255 less the group size, the prefix and the suffix are clean, the prefix doesn't lead to a dead end, and bridges of some one length lead to the suffix from every sequence that's as long as the blocks and may follow the prefix.
+- Settings are made if all of these hold, and are refused otherwise:
+  - A packet has room for at least one byte, and has under 2^48 symbols and bits.
+  - The group size is at least 1, the spares aren't negative, and together they're at most 255.
+  - The prefix and the suffix have only symbols of the alphabet and no forbidden sequence, and the prefix doesn't lead to a dead end.
+  - One length of bridge works after all the blocks that may follow the prefix, even those that no data gives.
 - `split` returns the fewest packets that hold the data, its length and its check, with each group's spares, and `packet_count` says that number. Both fail just when it's over 2^24.
 - Every packet begins with your prefix and ends with your suffix. With those on, it has only symbols of the alphabet, no forbidden sequence, and the length that `packet_length` gives.
-- The bridge has the least such length, and there's none without a suffix. The prefix and the suffix take no room.
+- The bridge has the least length that works after all those blocks, and there's none without a suffix. The prefix and the suffix take none of the room for data.
 - `split` writes the format above. Its definition shares the code for the key, the mask, and a body's first four bytes, so those are only tested.
 
 **Collecting packets**
-- Data that's not too large comes back exactly, just when no group lacks more packets than it has spares, and until then `data` returns none. That's so whatever their order, and whatever repeats and refused packets come between, so long as the Collector has taken no packet of other data.
-- Such a Collector takes each of that data's packets under its own number, and says rightly whether it's new.
+
+The first two rules assume that your data isn't over the Collector's largest size, and that it has taken only undamaged packets of that data, split with the same settings. That it refuses damaged packets, and those with another label, is only tested.
+- Your data comes back exactly once no group lacks more packets than it has spares, and until then `data` returns none. That's so whatever their order, and whatever repeats and refused packets come between.
+- The Collector takes each of your packets under its own number, and says rightly whether it's new.
 - A refusal or a repeat changes nothing, whatever a Collector has been given.
-- It never returns data that's over its largest size, or that fails the check of the whole, which it checks on every call.
-- It keeps an entry only for a group that it has a packet of, and each piece that it keeps has just the room's size.
-- Making settings or a Collector, `packet_count`, `packet_length`, `split`, `add`, `data` and `missing` end without a panic, whatever they're given.
+- It never returns data that's over its largest size, or that fails the check of the whole. It checks both on every call.
+- It keeps nothing for a group that it has no packet of, and keeps one room's worth of data for each packet, whatever the packet declares.
+- Making settings or a Collector, `packet_count`, `packet_length`, `split`, `add`, `data` and `missing` end without a panic, whatever data or symbols they're given.
 
 ## What's only tested
 - Which kind of damage a failure names, its offset, and that `next` reports it as soon as the damaged block is whole. That includes how soon a message is found to be too large, and that a largest size changes none of these for other damage. Tests compare them with a plain reader, with and without a size, on damaged and made-up streams that arrive in pieces.
