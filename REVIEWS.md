@@ -23,3 +23,28 @@ These follow README.md or NOTES.md, but could hurt a user.
 4. **A tag can't be kept for the ends of a packet alone.** Bytes without a newline, with a newline as the suffix, are refused as `bad_suffix`. DNA that also forbids the primers, to keep them out of the middle of a strand, is refused as `bad_prefix`. SPEC.md's rule requires that, but it's a usual way to frame packets.
 5. **`no_bridge` can refuse settings whose packets would all be clean, even without steering.** Take `abyz` without `ya`, `yb`, `za` and `zb`, in blocks of 1, with 72 blocks per packet and the suffix `a`. The refusal says that some packets couldn't reach the suffix, but this code only ever writes `a` and `b`.
 6. **Making settings has no time limit.** With 155 symbols that form separate cycles of the prime lengths from 2 to 19, and a suffix of one symbol, I stopped it after 200 s. It takes contrived constraints.
+
+## 2027-01-08, at 069b116
+This second review looked where the first didn't. I found one more case of slowness, which takes a large set of constraints, and no wrong answer, lost data or panic beyond what README.md warns of. The code hasn't changed, so the first review's bug is still open.
+
+### What I tried
+- `decode` and a Receiver agreed with a separate model on 30,720 streams of 3,840 random codes, on each message, each kind of damage, its offset and how soon it's reported. The streams were whole, changed, cut, badly padded, or declared lengths that are overlong or up to 2^70. They came in pieces, with largest sizes from 0 to 2^63 - 1, or none. The report's states and shortest stream agreed too.
+- With 1,500 packet settings, strays past the data's end never changed what `data` returned. They never hid a packet from a `missing` that said there was no more.
+- The same caller, built as JavaScript and as Wasm, gave the native answers on all of that.
+- With no prefix and no suffix, 481 random settings gave the same packets as the code at d2c8691 did, before settings took them.
+- README.md's three examples in a program that imports the package, 64 tasks that share one Code and its settings, and `stet release`. All worked.
+- Time and memory with thousands of sequences over all 256 bytes, and with 100,000 of DNA. I also tried the gaps that README.md names for messages.
+
+### Bug
+1. **With many forbidden sequences, one long one makes settings with a short suffix take minutes.**
+   - *Input:* all 256 bytes in blocks of 8. Forbid 20,000 sequences of 16 bytes, each byte drawn by `below(256)` from `random.new(1)`, and also a run of 4,096 zero bytes. Make settings with 1,000 blocks per packet, groups of 10 with 2 spares, and the suffix `"\r\n"`.
+   - *Right answer:* settings for packets of 8,003 symbols, in seconds. README.md says that a short suffix usually takes about as long as making the code, which is 4.4 s here, and only warns of many separate cycles. Without the run of zeros, the settings take 1.9 s, and give the same length.
+   - *What it did:* it made those settings after 122 s. With a run of 1,024 and 150 blocks per packet, it took 32 s.
+
+### For the owner to decide
+These don't break README.md or NOTES.md, but could hurt a user.
+1. **A modest list of forbidden sequences can take gigabytes, even with short blocks.** The 20,000 above are 320 KB. Their code takes 1.6 GB to make, and 3.1 GB with a suffix. README.md only tells callers to limit the block length, and running out of memory stops the program.
+2. **Most damage to a message gives wrong data, with no warning.** Of the 12,288 ways to change one base in DNA's `encode` of A, `decode` accepts 11,246. Only packets have a check.
+3. **A sender that restarts can corrupt or silence a Receiver.** I sent one random message of 20 bytes from a Sender, and one from a new Sender, 19,999 times. With README.md's modem code, the second came out wrong, with no failure, 62 times. With DNA, the Receiver had no largest size and was left waiting 7,501 times, and a forbidden sequence formed at the join 661 times. A Sender can be copied, but there's no way to save one and go on from it after a restart.
+4. **`finish` discards whole messages if the last one is cut short.** Push three DNA messages without the last symbol, and call `finish` before `next`. It fails as `truncated`, and the first two are gone with the Receiver.
+5. **An alphabet with one character such as `é` is accepted, and gives invalid UTF-8.** With `abcé` in blocks of 8, "Hello, world" has stray halves of `é`, which `utf8_lossy`, as in README.md's example, would replace. `äö` is refused, but only because its two characters share a byte.
