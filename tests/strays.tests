@@ -1,0 +1,42 @@
+// A Collector that has taken packets of more than one lot of data, in chosen cases.
+import avoid { Collector }
+import ../packet_samples { collect, dna_packets, thousand }
+
+// These take 32, 64 and 3 packets.
+fn a() -> List<List<u8>> { dna_packets().split(thousand('a')) }
+
+fn c() -> List<List<u8>> { dna_packets().split(List.filled(2_000, u8('b'))) }
+
+fn hello() -> List<List<u8>> { dna_packets().split("Hello, world") }
+
+fn after(packets: [List<u8>]) -> Collector { collect(dna_packets(), packets) }
+
+test "one stray that's all of its data doesn't win over a lot of packets" {
+  var collector = after(hello()[..1])
+  expect collector.data() == some("Hello, world")
+  if each(true, false) { expect collector.add(a()[0]) fails :conflict(0) }
+  for packet in a()[1..] { _ = collector.add(packet) }
+  expect collector.data() fails :mixed
+}
+
+test "a tie returns the data, and spares count but repeats don't" {
+  var collector = after(hello() + a()[3..6] + a()[3..6])
+  expect collector.data() == some("Hello, world")
+  _ = collector.add(a()[6])
+  expect collector.data() fails :mixed
+}
+
+test "refused packets don't count against the data" {
+  var collector = Collector(dna_packets(), max_size: 12)
+  _ = collector.add(hello()[0])
+  for packet in a()[3..] { expect collector.add(packet) fails :too_large(_) }
+  expect collector.data() == some("Hello, world")
+}
+
+test "data that's outnumbered comes back once more of its packets do" {
+  expect after(a() + c()[32..]).data() == some(thousand('a'))
+  var collector = after(a()[1..] + c()[32..])
+  expect collector.data() fails :mixed
+  _ = collector.add(a()[0])
+  expect collector.data() == some(thousand('a'))
+}
