@@ -90,6 +90,18 @@ pub spec fn Collector.lacking(self, first: Int, count: Int) -> Int {
   range_list(0, count).count(at => not @holds(first + at))
 }
 
+// Whether most of the packets that it holds lie past the end of data of this size.
+pub spec fn Collector.is_mostly_past(self, size: Size) -> Bool {
+  within = held_below(@groups, @settings.layout, @settings.packets_for(size))
+  held_below(@groups, @settings.layout, 1 << 24) - within > within
+}
+
+// How many of the numbers below a limit have a packet.
+spec fn held_below(groups: Map<Int, Group>, shape: Layout, limit: Int) -> Int {
+  span = shape.group_size + shape.spares
+  range_list(0, limit).count(number => has_place(groups, number / span, number % span))
+}
+
 // Whether all that it has taken were packets of this data.
 pub spec fn Collector.is_collecting(self, data: [u8]) -> Bool {
   opaque
@@ -236,6 +248,9 @@ pub fn Collector.data(self) -> List<u8>? fails BadData {
   }
 
   claim if succeeds and result is some(data) { is_within(data.size, @max_size) }
+
+  // A few strays that make up a whole never win over the packets of longer data.
+  claim if succeeds and result is some(data) { not @is_mostly_past(data.size) }
 
   // Data that's not too large comes back just when no group lacks too many of its packets.
   claim every data: List<u8> {
