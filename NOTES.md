@@ -19,6 +19,7 @@
 13. The same data and settings always give the same packets, and stored packets stay readable.
 14. Every packet begins with my prefix and ends with my suffix, and has the length that its settings give.
 15. With no prefix and no suffix, packets are exactly as they were before settings took them.
+16. A Collector never returns data when most of the packets that it holds lie past that data's end.
 
 ## Other rules
 - An alphabet that has a symbol twice is refused, as is a block length below 1, or of 2^48 or more.
@@ -43,6 +44,6 @@
 - If a packet has several faults, the first of these is named: the wrong length, damage, too large, a conflict.
 - A packet that was made with another group size or number of spares is refused as damaged, like one with another label.
 - A Collector fails as too large as soon as it knows the length, without waiting for packets that it might refuse. If there are enough packets and they fail the check, it fails as mixed instead, since the length may be wrong too.
-- Packets of other data with the same label and settings are taken, if their numbers are free. A group is rebuilt from its lowest numbers, and no other choice is tried. So such a packet does no harm past the data's end, or as a spare that isn't needed.
+- Packets of other data with the same label and settings are taken, if their numbers are free. A group is rebuilt from its lowest numbers, and no other choice is tried.
 - If mixed packets disagree about where the data ends, the earliest end decides which are missing, and when there are enough.
 - Asking for the data changes nothing, so a Collector that failed as mixed may return data after more packets.

@@ -129,7 +129,8 @@ Every packet begins with your `prefix` and ends with your `suffix`, such as a pa
 - **Each packet travels alone, so don't join them.** A forbidden sequence can form where two meet, or next to a header that you paste on, and a Collector takes exactly one packet at a time.
 - **If you pasted symbols onto stored packets, go on cutting them off,** and collect those with no prefix and no suffix. A prefix can change the blocks after it, and a suffix can add a bridge, so such packets may not be the ones that these settings make.
 - **The checks catch accidents, and not forgery.** Anyone who knows the format can make packets that pass them, and a label is no secret key. A damaged packet passes its own check about once in 2^32, and wrong data then passes the check of the whole about as rarely.
-- **Give each lot of data its own label.** Without that, a Collector can't tell their packets apart, unless two have the same number. If it has enough packets and they don't pass the check of the whole, `data` fails as `mixed`, and can't say which are the strays.
+- **Give each lot of data its own label.** Without that, a Collector can't tell their packets apart, unless two have the same number. If it has enough packets and they don't pass the check of the whole, `data` fails as `mixed`, and can't say which are the strays. It also fails as `mixed` if they pass, but it holds more packets numbered past that data's last packet than up to it. Spares count, and repeats and refused packets don't.
+- **Without labels, you can still get another lot's data, with no warning.** That happens when there are enough strays to make up their own data, and no more than half of the packets held lie past its end. One stray is enough if its data fits in one packet: ask right after packet 0 of "Hello, world", before yours have come, and that's what you get. It stays so if your data takes too few packets to outnumber the strays, or if `max_size` refuses those that would.
 - **Give a Collector a largest size.** Its memory is in proportion to the packets that it holds, whatever they declare, but without `max_size` it takes up to 2^24 of them. With one, it refuses a packet whose number data of that size wouldn't reach, and `data` fails as `too_large` as soon as the length is known to be over it.
 
 With the settings above, test/large_packets.stet splits about 6 MB/s and collects about 8 MB/s, on one core, once it's built by `stet build`. Both are about a fifth faster without the primers. Spares take time in proportion to their number, and large groups are slow if a packet has room for only a few bytes. Making settings with a short suffix usually takes about as long as making the code. But it can take a very long time if the constraints have many separate cycles of different lengths, so put a time limit on it if they come from outside.
@@ -208,6 +209,7 @@ The first two rules assume that your data isn't over the Collector's largest siz
 - The Collector takes each of your packets under its own number, and says rightly whether it's new.
 - A refusal or a repeat changes nothing, whatever a Collector has been given.
 - It never returns data that's over its largest size, or that fails the check of the whole. It checks both on every call.
+- It never returns data when most of the packets that it holds lie past that data's end, whatever it has been given.
 - It keeps nothing for a group that it has no packet of, and keeps one room's worth of data for each packet, whatever the packet declares.
 - Making settings or a Collector, `packet_count`, `packet_length`, `split`, `add`, `data` and `missing` end without a panic, whatever data or symbols they're given.
 

@@ -10,6 +10,8 @@ pub type Collector {
   groups: Map<Int, Group> = Map(),
 
   // The rest save `data` from looking at every packet, so that it can be asked after each one.
+  held_count: Int = 0,
+
   // All the groups before this one have at least as many packets as a full group has pieces.
   first_short_group: Int = 0,
 
@@ -22,6 +24,7 @@ pub type Collector {
   // Every entry has a packet, and no packet takes more than its room.
   claim every index, group in @groups { 0 <= index < 1 << 24 and group.fits(@settings.layout) }
 
+  claim @held_count == held_below(@groups, @settings.layout, 1 << 24)
   claim 0 <= @first_short_group <= 1 << 24
   claim every index in 0..@first_short_group { is_full(@groups, index, @settings.layout) }
   claim not is_full(@groups, @first_short_group, @settings.layout)
@@ -48,13 +51,15 @@ BadPacket is Shown {
   }
 }
 
-// Why no data was returned, though no more packets are awaited.
-pub type BadData = mixed | too_large
+// Why no data was returned.
+pub type BadData =
+  | mixed  // The packets fail the check of the whole, or most of them lie past the data's end.
+  | too_large
 
 BadData is Shown {
   fn text(self) -> Text {
     match self {
-      :mixed => "the packets fail the check of the whole, so they aren't all from the same data"
+      :mixed => "the packets aren't all from the same data"
       :too_large => "the data is too large for max_size"
     }
   }
@@ -178,6 +183,7 @@ fn Collector.keep(edit self, index: Int, take member: Member) {
   spec kept = old member
 
   proved require 0 <= index < 1 << 24 and not has_place(@groups, index, member.place)
+  proved require member.place < shape.span() and index * shape.span() + member.place < 1 << 24
   proved require member.piece.size == shape.room and member.last_size <= shape.group_size
   claim identical(@settings, old @settings) and @max_size == old @max_size
   claim every other: Int {
@@ -200,7 +206,9 @@ fn Collector.keep(edit self, index: Int, take member: Member) {
 
   last_size = member.last_size
   @groups.get_or_insert(index, Group()).add(member)
+  @held_count += 1
   prove has_one_more(old @groups, @groups, index, kept)
+  proof one_more_is_held(old @groups, @groups, shape, index, kept, 1 << 24)
   prove every data: List<u8> {
     if @settings.are_from(old @groups, data) and @settings.has_member(data, index, kept) {
       @settings.are_from(@groups, data)
@@ -263,6 +271,7 @@ pub fn Collector.data(self) -> List<u8>? fails BadData {
     }
   } by {
     lacking_is_counted(self, data)
+    none_is_past(@settings, @groups, data, 1 << 24)
   }
 
   claim never panics
@@ -271,6 +280,7 @@ pub fn Collector.data(self) -> List<u8>? fails BadData {
   if @end_by_size() is some(end) and @has_enough(end) {
     data = seal.unwrap(@join_pieces(end), @settings.key) else fail :mixed
     if @max_size is some(largest) and data.size > largest { fail :too_large }
+    if @is_outnumbered(data.size) { fail :mixed }
     return data
   }
 
@@ -278,6 +288,28 @@ pub fn Collector.data(self) -> List<u8>? fails BadData {
   if @marked_end is some(end) and @has_enough(end) { fail :mixed }
   if (@size, @max_size) is (some(size), some(largest)) and size > largest { fail :too_large }
   none
+}
+
+// Whether it holds more packets past the end of data of this size than up to it. Short data fits in
+// a few packets, so a few strays can pass the check of the whole.
+fn Collector.is_outnumbered(self, size: Size) -> Bool {
+  proved require @settings.packets_for(size) <= 1 << 24
+  claim result == @is_mostly_past(size)
+  claim never panics
+
+  shape = @settings.layout
+  end = shape.piece_count(u64(size)) else panic("the data isn't too long for packets")
+  var within = 0
+  for index in 0..shape.group_count(end) {
+    invariant within
+      == held_below(@groups, shape, min(index * shape.span(), shape.packet_count(end)))
+
+    places = shape.size_of(index, end) + shape.spares
+    proof held_in_group(@groups, shape, index, places)
+    if @groups.get(index) is some(group) { within += group.count_before(places) }
+  }
+
+  @held_count - within > within
 }
 
 // The ranges are in order, and no two of them touch.
@@ -348,6 +380,7 @@ fn Collector.has_enough(self, end: Int) -> Bool {
 
 fn Collector.join_pieces(self, end: Int) -> List<u8> {
   require 1 <= end <= 1 << 24, @has_enough(end)
+  claim result.size == end * @settings.layout.room
   claim every data: List<u8> {
     if @settings.are_from(@groups, data) and end == @settings.layout.pieces_for(data.size) {
       result == @settings.whole_of(data)
@@ -360,6 +393,7 @@ fn Collector.join_pieces(self, end: Int) -> List<u8> {
   shape = @settings.layout
   var whole = List<u8>()
   for index in 0..shape.group_count(end) {
+    invariant whole.size == min(index * shape.group_size, end) * shape.room
     invariant every data: List<u8> {
       if @settings.are_from(@groups, data) and end == shape.pieces_for(data.size) {
         @settings.are_first_pieces(whole, data, min(index * shape.group_size, end))
@@ -377,6 +411,7 @@ fn Collector.join_pieces(self, end: Int) -> List<u8> {
     }
 
     for at, piece in pieces {
+      invariant whole.size == (index * shape.group_size + at) * shape.room
       invariant every data: List<u8> {
         if @settings.are_from(@groups, data) and end == shape.pieces_for(data.size) {
           @settings.are_first_pieces(whole, data, index * shape.group_size + at)

@@ -58,11 +58,20 @@ pub fn Group.has_enough(self, size: Int, spares: Int) -> Bool {
   size <= @members.size and @members[size - 1].place < size + spares
 }
 
+// How many of its packets come before this place.
+pub fn Group.count_before(self, place: Int) -> Size {
+  claim if place >= 0 { result == @count_below(place) } by {
+    places_are_counted(@members, result, place)
+  }
+
+  @members.partition_point(member => member.place < place)
+}
+
 // Returns the first `count` pieces of a group that has enough packets for its size.
 pub fn Group.pieces(self, count: Int, size: Int, room: Size) -> List<List<u8>> {
   require 0 <= count <= 256, 0 <= size <= @members.size
   proved require every member in @members { member.piece.size == room }
-  claim result.size == count
+  claim result.size == count and every piece in result { piece.size == room }
   claim every pieces: Pieces {
     if @is_made_from(pieces.list, room) and pieces.list.size == size and count <= size <= 256 {
       result == pieces.list[..count]

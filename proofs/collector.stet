@@ -172,3 +172,56 @@ proof fn lacking_is_counted(collector: Collector, data: List<u8>) {
     }
   }
 }
+
+proof fn one_more_is_held(
+  was: Map<Int, Group>,
+  now: Map<Int, Group>,
+  shape: Layout,
+  index: Int,
+  member: Member,
+  limit: Int,
+) {
+  spec span = shape.group_size + shape.spares
+
+  require has_one_more(was, now, index, member), not has_place(was, index, member.place)
+  require index >= 0, member.place < span, limit >= 0
+
+  claim held_below(now, shape, limit)
+    == held_below(was, shape, limit) + Int(index * span + member.place < limit)
+
+  decreases limit
+
+  if limit > 0 {
+    one_more_is_held(was, now, shape, index, member, limit - 1)
+    one_more_place(was, now, index, member, (limit - 1) / span)
+    number_is_located(index, span, member.place)
+  }
+}
+
+proof fn held_in_group(groups: Map<Int, Group>, shape: Layout, index: Int, count: Int) {
+  spec span = shape.group_size + shape.spares
+
+  require 0 <= index < 1 << 24, 0 <= count <= span
+
+  claim held_below(groups, shape, index * span + count) - held_below(groups, shape, index * span)
+    == if groups.get(index) is some(group) { group.count_below(count) } else { 0 }
+
+  decreases count
+
+  if count > 0 {
+    held_in_group(groups, shape, index, count - 1)
+    number_is_located(index, span, count - 1)
+  }
+}
+
+proof fn none_is_past(settings: PacketSettings, groups: Map<Int, Group>, data: [u8], limit: Int) {
+  spec end = settings.packets_for(data.size)
+
+  require settings.are_from(groups, data), end <= limit
+
+  claim held_below(groups, settings.layout, limit) == held_below(groups, settings.layout, end)
+
+  decreases limit - end
+
+  if limit > end { none_is_past(settings, groups, data, limit - 1) }
+}

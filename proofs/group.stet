@@ -6,21 +6,21 @@ pub spec fn Group.count_below(self, limit: Int) -> Int {
   range_list(0, limit).count(place => @members.any(member => member.place == place))
 }
 
-proof fn places_are_counted(members: [Member], limit: Int) {
-  require 0 <= limit, every member in members { member.place < limit }
+proof fn places_are_counted(members: [Member], count: Int, limit: Int) {
+  require 0 <= limit, 0 <= count <= members.size
+  require every at, member in members { (member.place < limit) == (at < count) }
   require every i in 0..members.size {
     every j in 0..i { members[j].place < members[i].place }
   }
 
-  claim range_list(0, limit).count(place => members.any(member => member.place == place))
-    == members.size
+  claim range_list(0, limit).count(place => members.any(member => member.place == place)) == count
   decreases limit
 
   if limit > 0 {
-    if members.last() is some(last) and last.place == limit - 1 {
-      places_are_counted(members[..members.size - 1], limit - 1)
+    if count > 0 and members[count - 1].place == limit - 1 {
+      places_are_counted(members, count - 1, limit - 1)
     } else {
-      places_are_counted(members, limit - 1)
+      places_are_counted(members, count, limit - 1)
     }
   }
 }
@@ -29,5 +29,5 @@ pub proof fn members_are_counted(group: Group, limit: Int) {
   require 0 <= limit, every member in group.members { member.place < limit }
   claim group.count_below(limit) == group.members.size
 
-  places_are_counted(group.members, limit)
+  places_are_counted(group.members, group.members.size, limit)
 }

@@ -83,7 +83,7 @@ test "a length that's worked out from another's spare fails as mixed, until the 
   }
 }
 
-test "another's packets do no harm past the end, or as spares that aren't needed" {
+test "data comes back despite a stray spare, and as many strays past its end as it has packets" {
   settings = dna_packets()
   longer = settings.split(List.filled(2_000, u8('b')))
   shorter = settings.split(List.filled(340, u8('b')))
@@ -93,5 +93,4 @@ test "another's packets do no harm past the end, or as spares that aren't needed
   expect collector.data() == some(thousand('a'))
 }
 
-expect "{BadData.mixed}"
-  == "the packets fail the check of the whole, so they aren't all from the same data"
+expect "{BadData.mixed}" == "the packets aren't all from the same data"
