@@ -1,9 +1,11 @@
 // A Collector that has taken packets of more than one lot of data, in chosen cases.
 import avoid { Collector }
-import ../packet_samples { collect, dna_packets, thousand }
+import ../packet_samples { collect, dna_packets, missing, thousand }
 
-// These take 32, 64 and 3 packets.
+// These take 32, 11, 64 and 3 packets.
 fn a() -> List<List<u8>> { dna_packets().split(thousand('a')) }
+
+fn b() -> List<List<u8>> { dna_packets().split(List.filled(330, u8('b'))) }
 
 fn c() -> List<List<u8>> { dna_packets().split(List.filled(2_000, u8('b'))) }
 
@@ -39,4 +41,26 @@ test "data that's outnumbered comes back once more of its packets do" {
   expect collector.data() fails :mixed
   _ = collector.add(a()[0])
   expect collector.data() == some(thousand('a'))
+}
+
+test "a stray that ends early doesn't hide what's missing" {
+  var collector = after(a()[..10] + [b()[10]])
+  expect collector.data() fails :mixed
+  expect collector.missing() == missing([(12, 31)])
+
+  for packet in a()[12..24] { _ = collector.add(packet) }
+  expect collector.missing() == missing([(24, 31)])
+
+  for packet in a()[24..] { _ = collector.add(packet) }
+  expect collector.data() == some(thousand('a'))
+  expect collector.missing() == missing([])
+}
+
+test "a length that had to be rebuilt doesn't overrule an earlier end" {
+  // The stray is packet 22 of 23, and isn't needed to rebuild the length.
+  stray = dna_packets().split(List.filled(720, u8('b')))[22]
+  var collector = after(a()[1..11] + [stray])
+  expect collector.missing() == missing([(12, 21)])
+  _ = collector.add(a()[0])
+  expect collector.missing() == missing([(12, 21), (23, 31)])
 }
