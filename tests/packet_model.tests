@@ -1,7 +1,8 @@
 // A Collector against a plain list of the numbers that it has taken, which follows the rules in
 // README.md and calls none of the package's code.
-import avoid { Code, Collector, PacketSettings, Receipt }
+import avoid { Code, Collector, Missing, PacketSettings, Receipt }
 import random
+import ../packet_samples { hex_packets }
 
 // Each packet's group, by its number.
 fn groups_of(size: Int, room: Int, group_size: Int, spares: Int) -> List<Int> {
@@ -25,6 +26,12 @@ fn needed(groups: [Int], held: [Int], spares: Int) -> List<Int> {
   lacking.filter(number => lacking.count(other => groups[other] == groups[number]) > spares)
 }
 
+fn numbers_in(missing: Missing) -> List<Int> {
+  missing.ranges.flat_map(range => {
+    List.filled_by(range.last - range.first + 1, at => range.first + at)
+  })
+}
+
 fn expect_answers(collector: Collector, data: [u8], wanted: [Int], held: [Int]) {
   if data.size > (collector.max_size else data.size) {
     found = collector.data() catch :too_large { return }
@@ -34,10 +41,7 @@ fn expect_answers(collector: Collector, data: [u8], wanted: [Int], held: [Int]) 
   }
 
   missing = collector.missing()
-  listed = missing.ranges.flat_map(range => {
-    List.filled_by(range.last - range.first + 1, at => range.first + at)
-  })
-
+  listed = numbers_in(missing)
   expect listed == if missing.may_be_more { wanted.first_items(listed.size) } else { wanted }
   expect wanted[listed.size..].all(number => held.all(other => other < number))
 
@@ -92,4 +96,38 @@ test "a Collector agrees with a plain list, whatever comes in between" (
   }
 
   if size > (max_size else size) { expect collector.data() fails :too_large }
+}
+
+test "whatever strays it holds, the packets that give the length decide what's missing" (
+  room: Room,
+  group_size: GroupSize,
+  spares: Spares,
+  sizes: [DataSize; 3],
+  seed: u64,
+) {
+  settings = hex_packets(8 + room, group_size, spares)
+  var rng = random.new(seed), arrivals = List<(Int, List<u8>)>()
+  for size in sizes {
+    for packet in settings.split(List.filled_by(size, _ => u8(rng.below(256)))) {
+      arrivals.push((size, packet))
+    }
+  }
+
+  rng.shuffle(edit arrivals)
+
+  // For each number that's held, the size of the data that its packet came from.
+  var collector = Collector(settings), held = Map<Int, Int>()
+  for (size, packet) in arrivals {
+    receipt = collector.add(packet) catch :conflict(_) { continue }
+    if receipt.is_new { held[receipt.number] = size }
+
+    // With room for one byte, a length of 128 or more is in two pieces.
+    length = held.get(0) else continue
+    second = if group_size == 1 { 1 + spares } else { 1 }
+    if room == 1 and length >= 128 and held.get(second) != length { continue }
+
+    groups = groups_of(length, room, group_size, spares)
+    missing = collector.missing()
+    expect numbers_in(missing) == needed(groups, held.keys(), spares) and not missing.may_be_more
+  }
 }
