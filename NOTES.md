@@ -45,5 +45,6 @@
 - A packet that was made with another group size or number of spares is refused as damaged, like one with another label.
 - A Collector fails as too large as soon as it knows the length, without waiting for packets that it might refuse. If there are enough packets and they fail the check, it fails as mixed instead, since the length may be wrong too.
 - Packets of other data with the same label and settings are taken, if their numbers are free. A group is rebuilt from its lowest numbers, and no other choice is tried.
-- If mixed packets disagree about where the data ends, the earliest end decides which are missing, and when there are enough.
+- If mixed packets disagree about where the data ends, and a piece of the length isn't held, the earliest end decides which are missing. So it does if the length is malformed, or needs over 2^24 packets.
+- Asking for the data fails as mixed once there are enough packets for the earliest end that a packet gives, unless there are enough for the length too. So one stray spare can make it fail while packets are still listed as missing.
 - Asking for the data changes nothing, so a Collector that failed as mixed may return data after more packets.

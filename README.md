@@ -124,12 +124,13 @@ Every packet begins with your `prefix` and ends with your `suffix`, such as a pa
 | `Collector(settings, max_size)` | Makes a Collector, which owns its settings and their Code. The size is optional. |
 | `collector.add(packet)` | Returns the packet's `number`, and whether it `is_new`. It fails with `BadPacket`, as `wrong_length`, `damaged`, `too_large` or `conflict`. A refusal or a repeat changes nothing, so go on. |
 | `collector.data()` | Returns the data, or none while some group lacks more packets than it has spares. It fails with `BadData`, as `mixed` or `too_large`. It's quick while it returns none, so you can ask after each packet. |
-| `collector.missing()` | Returns the `ranges` of numbers that are missing from those groups. Until it knows where the data ends, it leaves out the groups after the highest that it has a packet of, and sets `may_be_more`. It looks at every group that it has a packet of. |
+| `collector.missing()` | Returns the `ranges` of numbers that are missing from those groups. Until it knows where the data ends, it leaves out the groups after the highest that it has a packet of, and sets `may_be_more`. If it holds the packets that give the data's length, without having to rebuild any, that length decides where the data ends. It looks at every group that it has a packet of. |
 
 - **Each packet travels alone, so don't join them.** A forbidden sequence can form where two meet, or next to a header that you paste on, and a Collector takes exactly one packet at a time.
 - **If you pasted symbols onto stored packets, go on cutting them off,** and collect those with no prefix and no suffix. A prefix can change the blocks after it, and a suffix can add a bridge, so such packets may not be the ones that these settings make.
 - **The checks catch accidents, and not forgery.** Anyone who knows the format can make packets that pass them, and a label is no secret key. A damaged packet passes its own check about once in 2^32, and wrong data then passes the check of the whole about as rarely.
 - **Give each lot of data its own label.** Without that, a Collector can't tell their packets apart, unless two have the same number. If it has enough packets and they don't pass the check of the whole, `data` fails as `mixed`, and can't say which are the strays. It also fails as `mixed` if they pass, but it holds more packets numbered past that data's last packet than up to it. Spares count, and repeats and refused packets don't.
+- **`mixed` isn't always final.** A stray can cause it even as a spare that isn't needed, by saying that the data ends early. More of your packets may mend it, so go on with those that `missing` lists, and then with any others that the Collector lacks.
 - **Without labels, you can still get another lot's data, with no warning.** That happens when there are enough strays to make up their own data, and no more than half of the packets held lie past its end. One stray is enough if its data fits in one packet: ask right after packet 0 of "Hello, world", before yours have come, and that's what you get. It stays so if your data takes too few packets to outnumber the strays, or if `max_size` refuses those that would.
 - **Give a Collector a largest size.** Its memory is in proportion to the packets that it holds, whatever they declare, but without `max_size` it takes up to 2^24 of them. With one, it refuses a packet whose number data of that size wouldn't reach, and `data` fails as `too_large` as soon as the length is known to be over it.
 

@@ -319,7 +319,7 @@ pub fn Collector.missing(self) -> Missing {
 
   shape = @settings.layout
   indexes = @groups.keys().sorted()
-  known_end = earlier(@end_by_size(), @marked_end)
+  known_end = @held_end() else earlier(@end_by_size(), @marked_end)
   end = known_end else ((indexes.last() else -1) + 1) * shape.group_size
 
   // A range is what lies between the packets that are held or aren't needed.
@@ -356,6 +356,17 @@ fn earlier(a: Int?, b: Int?) -> Int? {
 
 // How many pieces there are, according to the data's length.
 fn Collector.end_by_size(self) -> Int? { @settings.layout.piece_count(try @size) }
+
+// The same, if no piece of the length had to be rebuilt, so no stray spare can have garbled it.
+fn Collector.held_end(self) -> Int? {
+  shape = @settings.layout
+  for at in 0..shape.length_pieces(try @size) {
+    group = try @groups.get(at / shape.group_size)
+    if group.get(u8(at % shape.group_size)) is none { return none }
+  }
+
+  @end_by_size()
+}
 
 // Whether no group of data with this many pieces lacks more packets than it has spares.
 fn Collector.has_enough(self, end: Int) -> Bool {

@@ -57,13 +57,33 @@ test "a length that's malformed, or that no packets could hold, isn't believed" 
 type Number = Int where 0 <= it < 15
 type Small = u8 where it <= 3
 
-test "whatever packets say, some are missing just when there's no answer" (
+test "whatever packets say, some are missing just when there's no answer, or a length wants more" (
   packets: List<(Number, Small, Small, u8)>,
 ) {
-  var collector = new_collector(2)
+  var collector = new_collector(2), held = List<Int>(), declared: Int? = none
   for (number, last_size, first, second) in packets {
-    _ = collector.add(forge(number, last_size, [first * 85, second])) catch _ { continue }
+    receipt = collector.add(forge(number, last_size, [first * 85, second])) catch _ { continue }
+    if not receipt.is_new { continue }
+    held.push(number)
+
+    // A length's second byte can't be 0.
+    if number == 0 and (first < 2 or second > 0) { declared = first * 85 }
+
     is_waiting = (collector.data() is none) catch :mixed { false }
-    expect is_waiting == (collector.missing() != missing([]))
+    has_missing = collector.missing() != missing([])
+    match declared {
+      // Data of 85 bytes or more needs packets that never come.
+      some(85) => expect has_missing
+
+      // Empty data has three pieces.
+      some(0) => {
+        expect has_missing == (held.count(other => other < 5) < 3)
+        expect has_missing or not is_waiting
+      }
+
+      // The length has a second byte, and may have more.
+      some(_) => expect has_missing or not is_waiting
+      none => expect is_waiting == has_missing
+    }
   }
 }

@@ -53,6 +53,9 @@ pub fn Layout.piece_count(self, size: u64) -> Int? {
   Int(pieces)
 }
 
+// How many pieces have part of the length of data of this size.
+pub fn Layout.length_pieces(self, size: u64) -> Int { length_size(size).ceil_div(@room) }
+
 // How many packets these pieces take, with their spares.
 pub fn Layout.packet_count(self, pieces: Int) -> Int { pieces + @group_count(pieces) * @spares }
 
