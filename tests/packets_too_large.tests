@@ -1,6 +1,6 @@
 // A Collector with a largest size, in chosen cases.
 import avoid { BadData, Collector, MessageSize }
-import ../packet_samples { dna_packets, thousand }
+import ../packet_samples { dna_packets, missing, thousand }
 
 fn packets(letter: u8 = 'a') -> List<List<u8>> { dna_packets().split(thousand(letter)) }
 
@@ -31,6 +31,22 @@ test "data is too large as soon as its length is known" {
   expect collector_after(999, packets()[1..10]).data() is none
   expect collector_after(999, packets()[1..11]).data() fails :too_large
   expect collector_after(999, packets()[..1]).data() fails :too_large
+}
+
+test "packets that were refused as too large aren't asked for again" {
+  var collector = collector_after(100, packets()[1..5])
+  for packet in packets()[5..] { expect collector.add(packet) fails :too_large(_) }
+  expect collector.data() is none
+  expect collector.missing() == missing([(0, 0)], may_be_more: true)
+
+  _ = collector.add(packets()[0])
+  expect collector.data() fails :too_large
+  expect collector.missing() == missing([])
+}
+
+test "the list of missing packets stops where the largest size does" {
+  expect collector_after(100, packets()[..1]).missing() == missing([(1, 4)])
+  expect collector_after(1_000, packets()[..1]).missing() == missing([(1, 31)])
 }
 
 test "a size of 0 allows only empty data" {
