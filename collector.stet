@@ -95,6 +95,11 @@ pub spec fn Collector.lacking(self, first: Int, count: Int) -> Int {
   range_list(0, count).count(at => not @holds(first + at))
 }
 
+// Whether this number is past all the packets of the largest data that it accepts.
+pub spec fn Collector.is_too_high(self, number: Int) -> Bool {
+  @max_size is some(largest) and number >= @settings.packets_for(largest)
+}
+
 // Whether most of the packets that it holds lie past the end of data of this size.
 pub spec fn Collector.is_mostly_past(self, size: Size) -> Bool {
   within = held_below(@groups, @settings.layout, @settings.packets_for(size))
@@ -135,6 +140,7 @@ pub fn Collector.add(edit self, packet: [u8]) -> Receipt fails BadPacket {
   claim if fails or not result.is_new { identical(self, old self) }
   claim identical(@settings, old @settings) and @max_size == old @max_size
   claim if succeeds { result.is_new == not (old self).holds(result.number) }
+  claim if fails :too_large(number) { @is_too_high(number) }
   claim every number: Int {
     @holds(number) == ((old self).holds(number) or (succeeds and number == result.number))
   }
@@ -314,6 +320,11 @@ fn Collector.is_outnumbered(self, size: Size) -> Bool {
 
 // The ranges are in order, and no two of them touch.
 pub fn Collector.missing(self) -> Missing {
+  // It never asks for a packet that `add` would refuse as too large.
+  claim every range in result.ranges {
+    every number in range.first..=range.last { not @is_too_high(number) }
+  }
+
   claim never panics
   claim terminates
 

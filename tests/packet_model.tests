@@ -32,22 +32,23 @@ fn numbers_in(missing: Missing) -> List<Int> {
   })
 }
 
-fn expect_answers(collector: Collector, data: [u8], wanted: [Int], held: [Int]) {
+// `reach` is the first number that's too large.
+fn expect_answers(collector: Collector, data: [u8], lacking: [Int], held: [Int], reach: Int) {
   if data.size > (collector.max_size else data.size) {
-    found = collector.data() catch :too_large { return }
-    expect found is none and wanted.size > 0
+    expect (collector.data() is none and lacking.size > 0) catch :too_large { true }
   } else {
-    expect collector.data() == if wanted.is_empty() { some(copy data) } else { none }
+    expect collector.data() == if lacking.is_empty() { some(copy data) } else { none }
   }
 
+  wanted = lacking.filter(number => number < reach)
   missing = collector.missing()
   listed = numbers_in(missing)
   expect listed == if missing.may_be_more { wanted.first_items(listed.size) } else { wanted }
   expect wanted[listed.size..].all(number => held.all(other => other < number))
 
   // The length is in the first two pieces.
-  if not wanted.has(0)
-      and (held.has(0) and data.size < 128 or not wanted.any(number => number < 6)) {
+  if not lacking.has(0)
+      and (held.has(0) and data.size < 128 or not lacking.any(number => number < 6)) {
     expect not missing.may_be_more
   }
 }
@@ -92,7 +93,7 @@ test "a Collector agrees with a plain list, whatever comes in between" (
       _ = held.push_unique(number)
     }
 
-    expect_answers(collector, data, needed(groups, held, spares), held)
+    expect_answers(collector, data, needed(groups, held, spares), held, reach)
   }
 
   if size > (max_size else size) { expect collector.data() fails :too_large }
