@@ -20,6 +20,7 @@
 14. Every packet begins with my prefix and ends with my suffix, and has the length that its settings give.
 15. With no prefix and no suffix, packets are exactly as they were before settings took them.
 16. A Collector never returns data when most of the packets that it holds lie past that data's end.
+17. A Collector never lists as missing a packet that it would refuse as too large.
 
 ## Other rules
 - An alphabet that has a symbol twice is refused, as is a block length below 1, or of 2^48 or more.

@@ -124,7 +124,7 @@ Every packet begins with your `prefix` and ends with your `suffix`, such as a pa
 | `Collector(settings, max_size)` | Makes a Collector, which owns its settings and their Code. The size is optional. |
 | `collector.add(packet)` | Returns the packet's `number`, and whether it `is_new`. It fails with `BadPacket`, as `wrong_length`, `damaged`, `too_large` or `conflict`. A refusal or a repeat changes nothing, so go on. |
 | `collector.data()` | Returns the data, or none while some group lacks more packets than it has spares. It fails with `BadData`, as `mixed` or `too_large`. It's quick while it returns none, so you can ask after each packet. |
-| `collector.missing()` | Returns the `ranges` of numbers that are missing from those groups. Until it knows where the data ends, it leaves out the groups after the highest that it has a packet of, and sets `may_be_more`. If it holds the packets that give the data's length, without having to rebuild any, that length decides where the data ends. It looks at every group that it has a packet of. |
+| `collector.missing()` | Returns the `ranges` of numbers that are missing from those groups, except any that it would refuse as too large. Until it knows where the data ends, it leaves out the groups after the highest that it has a packet of, and sets `may_be_more`. If it holds the packets that give the data's length, without having to rebuild any, that length decides where the data ends. It looks at every group that it has a packet of. |
 
 - **Each packet travels alone, so don't join them.** A forbidden sequence can form where two meet, or next to a header that you paste on, and a Collector takes exactly one packet at a time.
 - **If you pasted symbols onto stored packets, go on cutting them off,** and collect those with no prefix and no suffix. A prefix can change the blocks after it, and a suffix can add a bridge, so such packets may not be the ones that these settings make.
@@ -211,6 +211,7 @@ The first two rules assume that your data isn't over the Collector's largest siz
 - A refusal or a repeat changes nothing, whatever a Collector has been given.
 - It never returns data that's over its largest size, or that fails the check of the whole. It checks both on every call.
 - It never returns data when most of the packets that it holds lie past that data's end, whatever it has been given.
+- It never lists as missing a packet that it would refuse as too large.
 - It keeps nothing for a group that it has no packet of, and keeps one room's worth of data for each packet, whatever the packet declares.
 - Making settings or a Collector, `packet_count`, `packet_length`, `split`, `add`, `data` and `missing` end without a panic, whatever data or symbols they're given.
 
@@ -219,6 +220,6 @@ The first two rules assume that your data isn't over the Collector's largest siz
 - That stored messages stay readable. The proofs would follow a change to the format's own definition, so tests/format.tests pins messages that a separate program worked out. Slow models that share no code with the package check the format and the capacity too.
 - The report's number of states and bits per symbol, that the stream it names is a shortest one, and the wording of the report and the failures.
 - That a packet is refused if it has the wrong length, is damaged, has another label, prefix, bridge or suffix, conflicts, or has a number that's too large, and which of these is named. So is which fault of the settings is named. No 32-bit check can catch all damage.
-- Which packets `missing` lists, when `data` fails as mixed, and how soon it fails as too large. Tests compare a Collector with a plain list, and give it packets that were made up to pass their checks.
+- Which other packets `missing` lists or leaves out, when else `data` fails as mixed, and how soon it fails as too large. Tests compare a Collector with a plain list, on one lot of data and on mixtures, and give it packets that were made up to pass their checks.
 - That regular data gives varied symbols, and that stored packets stay readable, which includes that packets with no prefix and no suffix are as they always were. tests/packet_format.tests pins packets that a separate program worked out.
 - That a Receiver isn't slow on a large stream, and that packets aren't slow for large data. Nothing else checks time, and nothing checks how much memory is allocated.

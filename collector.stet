@@ -65,8 +65,9 @@ BadData is Shown {
   }
 }
 
-// The packets that are lacking from the groups that lack too many. `may_be_more` says that it isn't
-// known yet where the data ends, so the groups after the highest that has a packet are left out.
+// The packets that are lacking from the groups that lack too many, except any that would be refused
+// as too large. `may_be_more` says that it isn't known yet where the data ends, so the groups after
+// the highest that has a packet are left out.
 pub data Missing { ranges: List<NumberRange>, may_be_more: Bool }
 
 // The packet numbers from `first` to `last`, including both.
@@ -242,6 +243,7 @@ fn is_full(groups: Map<Int, Group>, index: Int, shape: Layout) -> Bool {
 
 // How many packets the largest data that's accepted takes.
 fn Collector.number_limit(self) -> Int {
+  claim not @is_too_high(result - 1)
   claim every size: Size {
     if is_within(size, @max_size) { min(@settings.packets_for(size), 1 << 24) <= result }
   } by {
@@ -334,30 +336,37 @@ pub fn Collector.missing(self) -> Missing {
   end = known_end else ((indexes.last() else -1) + 1) * shape.group_size
 
   // A range is what lies between the packets that are held or aren't needed.
+  limit = @number_limit()
   var ranges = List<NumberRange>(), next = 0
   for index in indexes {
+    invariant every range in ranges { range.last < limit }
+
     if index >= shape.group_count(end) { break }
     group = @groups[index]
     first = index * shape.span()
     size = shape.size_of(index, end)
     if group.has_enough(size, shape.spares) {
-      add_range(edit ranges, next, first)
+      add_range(edit ranges, next, first, limit)
       next = first + size + shape.spares
     } else {
       for member in group.members {
+        invariant every range in ranges { range.last < limit }
+
         if member.place >= size + shape.spares { break }
-        add_range(edit ranges, next, first + member.place)
+        add_range(edit ranges, next, first + member.place, limit)
         next = first + member.place + 1
       }
     }
   }
 
-  add_range(edit ranges, next, shape.packet_count(end))
+  add_range(edit ranges, next, shape.packet_count(end), limit)
   Missing { ranges, may_be_more: known_end is none }
 }
 
-fn add_range(edit ranges: List<NumberRange>, first: Int, end: Int) {
-  if first < end { ranges.push(NumberRange { first, last: end - 1 }) }
+// Adds the numbers from `first` that are below both `end` and `limit`.
+fn add_range(edit ranges: List<NumberRange>, first: Int, end: Int, limit: Int) {
+  stop = min(end, limit)
+  if first < stop { ranges.push(NumberRange { first, last: stop - 1 }) }
 }
 
 // Of two ends that may be known, the one that comes first.
