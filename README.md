@@ -123,7 +123,7 @@ Every packet begins with your `prefix` and ends with your `suffix`, such as a pa
 | `settings.packet_length()` | Says how many symbols every packet has, with its prefix, its bridge and its suffix. |
 | `Collector(settings, max_size)` | Makes a Collector, which owns its settings and their Code. The size is optional. |
 | `collector.add(packet)` | Returns the packet's `number`, and whether it `is_new`. It fails with `BadPacket`, as `wrong_length`, `damaged`, `too_large` or `conflict`. A refusal or a repeat changes nothing, so go on. |
-| `collector.data()` | Returns the data, or none while some group lacks more packets than it has spares. It fails with `BadData`, as `mixed` or `too_large`. It's quick while it returns none, so you can ask after each packet. |
+| `collector.data()` | Returns the data, or none while some group lacks more packets than it has spares. It fails with `BadData`, as `mixed` or `too_large`. It rebuilds nothing, so you can ask after each packet, even after a failure. |
 | `collector.missing()` | Returns the `ranges` of numbers that are missing from those groups, except any that it would refuse as too large. Until it knows where the data ends, it leaves out the groups after the highest that it has a packet of, and sets `may_be_more`. If it holds the packets that give the data's length, without having to rebuild any, that length decides where the data ends. It looks at every group that it has a packet of. |
 
 - **Each packet travels alone, so don't join them.** A forbidden sequence can form where two meet, or next to a header that you paste on, and a Collector takes exactly one packet at a time.
@@ -134,7 +134,11 @@ Every packet begins with your `prefix` and ends with your `suffix`, such as a pa
 - **Without labels, you can still get another lot's data, with no warning.** That happens when there are enough strays to make up their own data, and no more than half of the packets held lie past its end. One stray is enough if its data fits in one packet: ask right after packet 0 of "Hello, world", before yours have come, and that's what you get. It stays so if your data takes too few packets to outnumber the strays, or if `max_size` refuses those that would.
 - **Give a Collector a largest size.** Its memory is in proportion to the packets that it holds, whatever they declare, but without `max_size` it takes up to 2^24 of them. With one, it refuses a packet whose number data of that size wouldn't reach, and `data` fails as `too_large` as soon as the length is known to be over it.
 
-With the settings above, test/large_packets.stet splits about 6 MB/s and collects about 8 MB/s, on one core, once it's built by `stet build`. Both are about a fifth faster without the primers. Spares take time in proportion to their number, and large groups are slow if a packet has room for only a few bytes. Making settings with a short suffix usually takes about as long as making the code. But it can take a very long time if the constraints have many separate cycles of different lengths, so put a time limit on it if they come from outside.
+With the settings above, test/large_packets.stet splits about 6 MB/s and collects about 8 MB/s, on one core, once it's built by `stet build`. Both are about a fifth faster without the primers. Spares take time in proportion to their number, and large groups are slow if a packet has room for only a few bytes.
+
+A Collector rebuilds the data in the `add` that gives it enough packets. After that, `add` compares each new packet with it, and only rebuilds that packet's group if they disagree. If strays have changed it more than 255 times, as when two lots are shuffled together, each call of `data` has to make the check of the whole again, which takes about 0.1 ms for each MB.
+
+Making settings with a short suffix usually takes about as long as making the code. But it can take a very long time if the constraints have many separate cycles of different lengths, so put a time limit on it if they come from outside.
 
 ## Capacity
 A block carries the most whole bits that every reachable state has enough blocks for. If that's less than one bit, the constraints are refused:
@@ -209,10 +213,10 @@ The first two rules assume that your data isn't over the Collector's largest siz
 - Your data comes back exactly once no group lacks more packets than it has spares, and until then `data` returns none. That's so whatever their order, and whatever repeats and refused packets come between.
 - The Collector takes each of your packets under its own number, and says rightly whether it's new.
 - A refusal or a repeat changes nothing, whatever a Collector has been given.
-- It never returns data that's over its largest size, or that fails the check of the whole. It checks both on every call.
+- It never returns data that's over its largest size, or that fails the check of the whole. It checks the size on every call. It keeps the check's answer between calls, and that's always the answer for the packets that it holds now.
 - It never returns data when most of the packets that it holds lie past that data's end, whatever it has been given.
 - It never lists as missing a packet that it would refuse as too large.
-- It keeps nothing for a group that it has no packet of, and keeps one room's worth of data for each packet, whatever the packet declares.
+- It keeps nothing for a group that it has no packet of, and keeps one room's worth of data for each packet, whatever the packet declares. Once it has enough packets, it also keeps the pieces that they give, which take at most as much again.
 - Making settings or a Collector, `packet_count`, `packet_length`, `split`, `add`, `data` and `missing` end without a panic, whatever data or symbols they're given.
 
 ## What's only tested
@@ -222,4 +226,4 @@ The first two rules assume that your data isn't over the Collector's largest siz
 - That a packet is refused if it has the wrong length, is damaged, has another label, prefix, bridge or suffix, conflicts, or has a number that's too large, and which of these is named. So is which fault of the settings is named. No 32-bit check can catch all damage.
 - Which other packets `missing` lists or leaves out, when else `data` fails as mixed, and how soon it fails as too large. Tests compare a Collector with a plain list, on one lot of data and on mixtures, and give it packets that were made up to pass their checks.
 - That regular data gives varied symbols, and that stored packets stay readable, which includes that packets with no prefix and no suffix are as they always were. tests/packet_format.tests pins packets that a separate program worked out.
-- That a Receiver isn't slow on a large stream, and that packets aren't slow for large data. Nothing else checks time, and nothing checks how much memory is allocated.
+- That a Receiver isn't slow on a large stream, that packets aren't slow for large data, and that asking for the data isn't slow among strays. Nothing else checks time, and nothing checks how much memory is allocated.

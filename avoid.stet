@@ -21,12 +21,13 @@ import ./blocks { Blocks, block_of_number, count_is_right, number_of_block }
 import ./bridges { Bridges }
 import ./erasure
 import ./frame { is_within, starts_like }
-import ./group { Group, Member, Pieces, members_are_counted }
+import ./group { Group, Member, Pieces, members_are_counted, only_one_is_given }
 import ./layout { Layout }
 import ./limbs
 import ./machine { Machine }
 import ./rules { Stream }
-import ./seal { Contents, overhead }
+import ./seal { Contents, Extent, overhead }
+import ./whole { Whole, have_enough, piece_at }
 
 pub type Rules = rules.Rules
 

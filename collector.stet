@@ -20,6 +20,9 @@ pub type Collector {
 
   // The fewest pieces that a packet of a last group has said there are.
   marked_end: Int? = none,
+
+  // The pieces up to the end that the length gives, once no group there lacks too many packets.
+  whole: Whole? = none,
 }
   // Every entry has a packet, and no packet takes more than its room.
   claim every index, group in @groups { 0 <= index < 1 << 24 and group.fits(@settings.layout) }
@@ -29,6 +32,12 @@ pub type Collector {
   claim every index in 0..@first_short_group { is_full(@groups, index, @settings.layout) }
   claim not is_full(@groups, @first_short_group, @settings.layout)
   claim if @marked_end is some(end) { 1 <= end <= 1 << 32 }
+
+  // The whole is never out of date.
+  claim @whole?.piece_count == @settings.complete_end(@groups, @first_short_group, @size)
+  claim if @whole is some(whole) {
+    whole.layout == @settings.layout and whole.key == @settings.key and whole.is_from(@groups)
+  }
 
 // A packet that was taken. If it isn't new, it's a repeat.
 pub data Receipt { number: Int, is_new: Bool }
@@ -212,6 +221,9 @@ fn Collector.keep(edit self, index: Int, take member: Member) {
   claim terminates
 
   last_size = member.last_size
+  is_stale = @whole is some(whole)
+    and index < @settings.layout.group_count(whole.piece_count)
+    and not whole.agrees_with(index, @groups[index], member)
   @groups.get_or_insert(index, Group()).add(member)
   @held_count += 1
   prove has_one_more(old @groups, @groups, index, kept)
@@ -235,6 +247,34 @@ fn Collector.keep(edit self, index: Int, take member: Member) {
   first_piece = index * @settings.layout.group_size
   if first_piece < leb128.max_size { @size = @settings.find_size(@groups) }
   if last_size > 0 { @marked_end = earlier(@marked_end, first_piece + last_size) }
+
+  end = @settings.complete_end(@groups, @first_short_group, @size)
+  if @whole?.piece_count != end {
+    @whole = end.map(count => Whole(@groups, @settings.layout, @settings.key, count))
+  } else if is_stale and edit @whole is some(whole) {
+    whole.rebuild(index, @groups[index])
+  }
+}
+
+// Returns how many pieces data of this size has, if none of its groups lacks too many packets.
+fn PacketSettings.complete_end(
+  self,
+  groups: Map<Int, Group>,
+  first_short_group: Int,
+  size: u64?,
+) -> Int? {
+  end = try @layout.piece_count(try size)
+  if are_enough(groups, first_short_group, @layout, end) { end } else { none }
+}
+
+// Whether no group of data with this many pieces lacks more packets than it has spares.
+fn are_enough(groups: Map<Int, Group>, first_short_group: Int, shape: Layout, end: Int) -> Bool {
+  require 1 <= end <= 1 << 32
+
+  last = shape.group_count(end) - 1
+  last <= first_short_group
+    and groups.get(last) is some(group)
+    and group.has_enough(shape.size_of(last, end), shape.spares)
 }
 
 fn is_full(groups: Map<Int, Group>, index: Int, shape: Layout) -> Bool {
@@ -260,7 +300,10 @@ pub fn Collector.data(self) -> List<u8>? fails BadData {
   claim if succeeds and result is some(data) {
     @end_by_size() is some(end)
       and @has_enough(end)
-      and seal.wrapped(data, @settings.key).is_prefix_of(@join_pieces(end))
+      and @whole is some(whole)
+      and whole.piece_count == end
+      and whole.is_from(@groups)
+      and seal.wrapped(data, @settings.key).is_prefix_of(whole.bytes)
   }
 
   claim if succeeds and result is some(data) { is_within(data.size, @max_size) }
@@ -280,16 +323,17 @@ pub fn Collector.data(self) -> List<u8>? fails BadData {
   } by {
     lacking_is_counted(self, data)
     none_is_past(@settings, @groups, data, 1 << 24)
+    if @whole is some(whole) { whole_is_the_data(@settings, @groups, whole, data) }
   }
 
   claim never panics
   claim terminates
 
-  if @end_by_size() is some(end) and @has_enough(end) {
-    data = seal.unwrap(@join_pieces(end), @settings.key) else fail :mixed
-    if @max_size is some(largest) and data.size > largest { fail :too_large }
-    if @is_outnumbered(data.size) { fail :mixed }
-    return data
+  if @whole is some(whole) {
+    Extent { start, end } = whole.find_data() else fail :mixed
+    if @max_size is some(largest) and end - start > largest { fail :too_large }
+    if @is_outnumbered(end - start) { fail :mixed }
+    return whole.bytes[start..end]
   }
 
   // A length that's worked out from mixed packets can be anything, so don't wait for what it says.
@@ -388,7 +432,6 @@ fn Collector.held_end(self) -> Int? {
   @end_by_size()
 }
 
-// Whether no group of data with this many pieces lacks more packets than it has spares.
 fn Collector.has_enough(self, end: Int) -> Bool {
   require 1 <= end <= 1 << 32
   claim every data: List<u8> {
@@ -402,66 +445,7 @@ fn Collector.has_enough(self, end: Int) -> Bool {
   claim never panics
   claim terminates
 
-  shape = @settings.layout
-  last = shape.group_count(end) - 1
-  last <= @first_short_group
-    and @groups.get(last) is some(group)
-    and group.has_enough(shape.size_of(last, end), shape.spares)
-}
-
-fn Collector.join_pieces(self, end: Int) -> List<u8> {
-  require 1 <= end <= 1 << 24, @has_enough(end)
-  claim result.size == end * @settings.layout.room
-  claim every data: List<u8> {
-    if @settings.are_from(@groups, data) and end == @settings.layout.pieces_for(data.size) {
-      result == @settings.whole_of(data)
-    }
-  }
-
-  claim never panics
-  claim terminates
-
-  shape = @settings.layout
-  var whole = List<u8>()
-  for index in 0..shape.group_count(end) {
-    invariant whole.size == min(index * shape.group_size, end) * shape.room
-    invariant every data: List<u8> {
-      if @settings.are_from(@groups, data) and end == shape.pieces_for(data.size) {
-        @settings.are_first_pieces(whole, data, min(index * shape.group_size, end))
-      }
-    }
-
-    size = shape.size_of(index, end)
-    pieces = @groups[index].pieces(size, size, shape.room)
-    prove every data: List<u8> {
-      if @settings.are_from(@groups, data) and end == shape.pieces_for(data.size) {
-        pieces == @settings.pieces_of(data, index)
-      }
-    } by {
-      group_is_from(@settings, @groups, data, index)
-    }
-
-    for at, piece in pieces {
-      invariant whole.size == (index * shape.group_size + at) * shape.room
-      invariant every data: List<u8> {
-        if @settings.are_from(@groups, data) and end == shape.pieces_for(data.size) {
-          @settings.are_first_pieces(whole, data, index * shape.group_size + at)
-        }
-      }
-
-      prove every data: List<u8> {
-        if @settings.are_from(@groups, data) and end == shape.pieces_for(data.size) {
-          @settings.are_first_pieces(whole + piece, data, index * shape.group_size + at + 1)
-        }
-      } by {
-        next_piece_follows(@settings, whole, data, index * shape.group_size + at)
-      }
-
-      whole.extend(piece)
-    }
-  }
-
-  whole
+  are_enough(@groups, @first_short_group, @settings.layout, end)
 }
 
 // Returns none if a piece of the length can't be had yet, or the length is malformed.

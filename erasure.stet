@@ -71,6 +71,16 @@ pub fn rows_below(count: Int, places: [u8], rows: [List<u8>], width: Size) -> Li
   found
 }
 
+// Returns the row at a place that isn't one of `places`.
+pub fn row_at(place: u8, places: [u8], rows: [List<u8>], width: Size) -> List<u8> {
+  proved require places.size == rows.size and not places.has(place)
+  proved require every row in rows { row.size == width }
+  claim result.size == width and if are_distinct(places) { is_row(result, place, places, rows) }
+  claim never panics
+
+  interpolate(places, places.map(known => spread(places, known)), rows, width, place)
+}
+
 // Lagrange's formula, for a place that isn't one of `places`.
 fn interpolate(places: [u8], spreads: [u8], rows: [List<u8>], width: Size, place: u8) -> List<u8> {
   proved require places.size == rows.size and are_spreads(spreads, places) and not places.has(place)

@@ -34,6 +34,13 @@ pub spec fn Group.is_made_from(self, pieces: [List<u8>], room: Int) -> Bool {
     and every member in @members { member.is_made_from(pieces, room) }
 }
 
+// Whether it's rebuilt as these pieces, which only its lowest packets decide.
+pub spec fn Group.gives(self, pieces: [List<u8>], room: Int) -> Bool {
+  pieces.size <= @members.size
+    and (every piece in pieces { piece.size == room })
+    and every at in 0..pieces.size { @members[at].is_made_from(pieces, room) }
+}
+
 pub fn Group.new() -> Group { Group {} }
 
 pub fn Group.get(self, place: u8) -> read Member? {
@@ -47,6 +54,17 @@ pub fn Group.add(edit self, take member: Member) {
     @members.has(other) == (other == old member or (old @members).has(other))
   }
 
+  claim every pieces: Pieces {
+    every room: Int {
+      if pieces.list.size >= 1
+          and (old self).gives(pieces.list, room)
+          and (not (old self).would_use(old member.place, pieces.list.size)
+            or (old member).is_made_from(pieces.list, room)) {
+        @gives(pieces.list, room)
+      }
+    }
+  }
+
   at = @members.find_where(other => other.place > member.place) else @members.size
   @members.insert(at, member)
 }
@@ -56,6 +74,13 @@ pub fn Group.has_enough(self, size: Int, spares: Int) -> Bool {
   require 1 <= size <= layout.max_group, 0 <= spares <= layout.max_group
 
   size <= @members.size and @members[size - 1].place < size + spares
+}
+
+// Whether a new packet at this place would be among those that this many pieces are rebuilt from.
+pub fn Group.would_use(self, place: u8, size: Int) -> Bool {
+  require 1 <= size <= @members.size
+
+  place < size or place < @members[size - 1].place
 }
 
 // How many of its packets come before this place.
@@ -72,6 +97,7 @@ pub fn Group.pieces(self, count: Int, size: Int, room: Size) -> List<List<u8>> {
   require 0 <= count <= 256, 0 <= size <= @members.size
   proved require every member in @members { member.piece.size == room }
   claim result.size == count and every piece in result { piece.size == room }
+  claim if count == size { @gives(result, room) }
   claim every pieces: Pieces {
     if @is_made_from(pieces.list, room) and pieces.list.size == size and count <= size <= 256 {
       result == pieces.list[..count]
@@ -95,6 +121,14 @@ pub fn Group.pieces(self, count: Int, size: Int, room: Size) -> List<List<u8>> {
     prove every at in 0..count { found[at] == pieces.list[at] } by {
       erasure.any_rows_restore(erasure.first_places(size), pieces.list, places, rows, at, found[at])
     }
+  }
+
+  prove every at in 0..size {
+    if count == size {
+      erasure.is_row(rows[at], places[at], erasure.first_places(size), found)
+    }
+  } by {
+    erasure.rows_give_each_other(places, rows, erasure.first_places(size), found, at)
   }
 
   found

@@ -37,11 +37,19 @@ pub fn wrap(data: [u8], key: u64) -> List<u8> {
   bytes
 }
 
-// Returns the data, if these bytes begin with what `wrap` gives for it.
-pub fn unwrap(take bytes: List<u8>, key: u64) -> List<u8>? {
-  claim if result is some(data) { wrapped(data, key).is_prefix_of(old bytes) }
+// Where some data is among other bytes.
+pub data Extent { start: Size, end: Size } where start <= end
+
+// Finds the data, if these bytes begin with what `wrap` gives for it.
+pub fn find_data(bytes: [u8], key: u64) -> Extent? {
+  claim if result is some(found) {
+    found.end <= bytes.size and wrapped(bytes[found.start..found.end], key).is_prefix_of(bytes)
+  }
+
   claim every data: List<u8> {
-    if wrapped(data, key).is_prefix_of(old bytes) { result == some(data) }
+    if wrapped(data, key).is_prefix_of(bytes) {
+      result is some(found) and bytes[found.start..found.end] == data
+    }
   }
 
   claim never panics
@@ -50,9 +58,7 @@ pub fn unwrap(take bytes: List<u8>, key: u64) -> List<u8>? {
   if size > bytes.size - start { return none }
   end = start + Int(size)
   if bytes.le32(end) != check_of(bytes[..end], key) { return none }
-  bytes.truncate(end)
-  bytes.remove_range(0, start)
-  bytes
+  Extent { start, end }
 }
 
 spec fn body_of(contents: Contents) -> [u8] { header_of(contents).le_bytes()[..] + contents.piece }

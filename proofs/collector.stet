@@ -225,3 +225,50 @@ proof fn none_is_past(settings: PacketSettings, groups: Map<Int, Group>, data: [
 
   if limit > end { none_is_past(settings, groups, data, limit - 1) }
 }
+
+proof fn first_pieces_match(
+  settings: PacketSettings,
+  groups: Map<Int, Group>,
+  whole: Whole,
+  data: [u8],
+  count: Int,
+) {
+  spec shape = settings.layout
+
+  require settings.are_from(groups, data), whole.layout == shape, whole.is_from(groups)
+  require whole.piece_count == shape.pieces_for(data.size), 0 <= count <= whole.piece_count
+
+  claim settings.are_first_pieces(whole.bytes[..count * shape.room], data, count)
+
+  decreases count
+
+  if count > 0 {
+    spec at = count - 1
+    spec index = at / shape.group_size
+    first_pieces_match(settings, groups, whole, data, at)
+    prove settings.has_piece(data, at)
+    group_is_from(settings, groups, data, index)
+    only_one_is_given(
+      groups[index],
+      whole.pieces_of(index),
+      settings.pieces_of(data, index),
+      shape.room,
+    )
+    prove whole.pieces_of(index)[at % shape.group_size] == settings.piece_of(data, at)
+    prove piece_at(whole.bytes, shape, at) == settings.piece_of(data, at)
+    next_piece_follows(settings, whole.bytes[..at * shape.room], data, at)
+  }
+}
+
+proof fn whole_is_the_data(
+  settings: PacketSettings,
+  groups: Map<Int, Group>,
+  whole: Whole,
+  data: [u8],
+) {
+  require settings.are_from(groups, data), whole.layout == settings.layout, whole.is_from(groups)
+  require whole.piece_count == settings.layout.pieces_for(data.size)
+  claim whole.bytes == settings.whole_of(data)
+
+  first_pieces_match(settings, groups, whole, data, whole.piece_count)
+}

@@ -301,3 +301,30 @@ pub proof fn any_rows_restore(
     one_term_counts(places, rows, column, at, places.size)
   }
 }
+
+spec fn row_of(place: u8, places: [u8], rows: [List<u8>], width: Int) -> [u8] {
+  claim result.size == max(width, 0) and is_row(result, place, places, rows)
+
+  range_list(0, max(width, 0)).map(column => lagrange(places, rows, column, place, places.size))
+}
+
+// If some rows give as many others, those give them back.
+pub proof fn rows_give_each_other(
+  places: [u8],
+  rows: [List<u8>],
+  other_places: [u8],
+  others: [List<u8>],
+  at: Int,
+) {
+  require places.size <= 256
+  require are_distinct(places), rows.size == places.size, 0 <= at < places.size
+  require are_distinct(other_places), other_places.size == places.size, others.size == places.size
+  require every i, row in others {
+    row.size == rows[at].size and is_row(row, other_places[i], places, rows)
+  }
+
+  claim is_row(rows[at], places[at], other_places, others)
+
+  spec found = row_of(places[at], other_places, others, rows[at].size)
+  any_rows_restore(places, rows, other_places, others, at, found)
+}

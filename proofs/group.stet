@@ -31,3 +31,16 @@ pub proof fn members_are_counted(group: Group, limit: Int) {
 
   places_are_counted(group.members, group.members.size, limit)
 }
+
+pub proof fn only_one_is_given(group: Group, a: [List<u8>], b: [List<u8>], room: Int) {
+  require a.size == b.size, a.size <= 256, group.gives(a, room), group.gives(b, room)
+  claim a == b
+
+  spec places = group.members[..a.size].map(member => member.place)
+  spec rows = group.members[..a.size].map(member => member.piece)
+  prove erasure.are_distinct(places)
+  prove every at in 0..a.size { a[at] == b[at] } by {
+    erasure.rows_give_each_other(erasure.first_places(a.size), a, places, rows, at)
+    erasure.any_rows_restore(erasure.first_places(a.size), b, places, rows, at, a[at])
+  }
+}

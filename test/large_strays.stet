@@ -81,11 +81,11 @@ fn check_each_answer() {
 
   check_asking("a stray spare", settings, [b[30]] + shuffled(a[..20] + a[21..]), mixed)
   check_asking("a stray and repeats", settings, [b[5]] + shuffled(a + a + a + a), mixed)
-  check_asking("two lots", settings, shuffled(a + b), mixed)
   check_asking("one byte too large", settings, shuffled(a), :failure(:too_large), 999_999)
 
   short = lot(settings, 'c', 300_000)
   check_asking("outnumbered", settings, a[short.size..] + shuffled(short), mixed)
+  check_asking("two lots", settings, shuffled(short + lot(settings, 'd', 300_000)), mixed)
   check_asking("no stray", settings, shuffled(short), :bytes(300_000))
 }
 

@@ -1,6 +1,6 @@
 // A Collector that has taken packets of more than one lot of data, in chosen cases.
 import avoid { Collector }
-import ../packet_samples { collect, dna_packets, missing, thousand }
+import ../packet_samples { collect, dna_packets, hex_packets, missing, thousand }
 
 // These take 32, 11, 64 and 3 packets.
 fn a() -> List<List<u8>> { dna_packets().split(thousand('a')) }
@@ -63,4 +63,37 @@ test "a length that had to be rebuilt doesn't overrule an earlier end" {
   expect collector.missing() == missing([(12, 21)])
   _ = collector.add(a()[0])
   expect collector.missing() == missing([(12, 21), (23, 31)])
+}
+
+test "data comes back once its own packets have replaced the strays, however many those are" {
+  // Each piece is a group, with one spare.
+  settings = hex_packets(9, 1, 1)
+  size = each(3, 250, 251, 252, 600)
+  data = List.filled(size, u8('a'))
+  own = settings.split(data)
+  strays = settings.split(List.filled(size, u8('b')))
+  var collector = Collector(settings)
+  for number in 1..own.size by 2 { _ = collector.add(strays[number]) }
+  expect collector.data() == some(List.filled(size, u8('b')))
+
+  // The two lots have the same length, in one piece or two.
+  first = if size < 128 { 2 } else { 4 }
+  for number in first..own.size - 2 by 2 {
+    _ = collector.add(own[number])
+    expect collector.data() fails :mixed
+  }
+
+  _ = collector.add(own[own.size - 2])
+  expect collector.data() == some(data)
+}
+
+test "a stray spare only spoils a group while the group is rebuilt from it" {
+  settings = dna_packets(spares: 3)
+  own = settings.split(thousand('a'))
+  var collector = collect(settings, own, lost: [15, 23, 24])
+  expect collector.data() == some(thousand('a'))
+  _ = collector.add(settings.split(thousand('b'))[24])
+  expect collector.data() fails :mixed
+  _ = collector.add(own[each(15, 23)])
+  expect collector.data() == some(thousand('a'))
 }
