@@ -138,7 +138,7 @@ With the settings above, test/large_packets.stet splits about 6 MB/s and collect
 
 A Collector rebuilds the data in the `add` that gives it enough packets. After that, `add` compares each new packet with it, and only rebuilds that packet's group if they disagree. If strays have changed it more than 255 times, as when two lots are shuffled together, each call of `data` has to make the check of the whole again, which takes about 0.1 ms for each MB.
 
-Making settings with a short suffix usually takes about as long as making the code. But it can take a very long time if the constraints have many separate cycles of different lengths, so put a time limit on it if they come from outside.
+Making settings with a short suffix takes about as long as making the code, however long the packets and the forbidden sequences are, unless thousands of lengths have to be tried for the bridge. It can take a very long time if the constraints have many separate cycles of different lengths, so put a time limit on it if they come from outside.
 
 ## Capacity
 A block carries the most whole bits that every reachable state has enough blocks for. If that's less than one bit, the constraints are refused:
@@ -226,4 +226,4 @@ The first two rules assume that your data isn't over the Collector's largest siz
 - That a packet is refused if it has the wrong length, is damaged, has another label, prefix, bridge or suffix, conflicts, or has a number that's too large, and which of these is named. So is which fault of the settings is named. No 32-bit check can catch all damage.
 - Which other packets `missing` lists or leaves out, when else `data` fails as mixed, and how soon it fails as too large. Tests compare a Collector with a plain list, on one lot of data and on mixtures, and give it packets that were made up to pass their checks.
 - That regular data gives varied symbols, and that stored packets stay readable, which includes that packets with no prefix and no suffix are as they always were. tests/packet_format.tests pins packets that a separate program worked out.
-- That a Receiver isn't slow on a large stream, that packets aren't slow for large data, and that asking for the data isn't slow among strays. Nothing else checks time, and nothing checks how much memory is allocated.
+- That a Receiver isn't slow on a large stream, that packets aren't slow for large data, that asking for the data isn't slow among strays, and that settings aren't slow with a long forbidden sequence. Nothing else checks time, and nothing checks how much memory is allocated.

@@ -6,6 +6,7 @@
 
 part proofs/bridges, proofs/nodes
 
+import ./frontier
 import ./machine { Move }
 import ./matcher { Matcher, root }
 import ./reach

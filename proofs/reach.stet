@@ -2,12 +2,6 @@
 // longer by the same amount.
 part of reach
 
-pub spec fn stay_inside(moves: [List<Move>]) -> Bool {
-  every own in moves {
-    every move in own { move.target < moves.size }
-  }
-}
-
 // Whether exactly this many moves can lead from one node to another.
 pub spec fn has_path(moves: [List<Move>], from: Int, length: Int, to: Int) -> Bool {
   decreases length
@@ -16,10 +10,6 @@ pub spec fn has_path(moves: [List<Move>], from: Int, length: Int, to: Int) -> Bo
   any node in 0..moves.size {
     has_path(moves, from, length - 1, node) and lead_to(moves[node], to)
   }
-}
-
-pub spec fn lead_to(moves: [Move], node: Int) -> Bool {
-  any move in moves { move.target == node }
 }
 
 pub spec fn are_ends(nodes: [Bool], moves: [List<Move>], from: Int, length: Int) -> Bool {
