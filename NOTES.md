@@ -1,7 +1,7 @@
 # Notes
 
 ## Open questions
-- Should packets be steered to suit a suffix? A suffix is refused unless bridges of one length lead to it from wherever a packet's blocks could end, since rule 9 outranks the wish for any suffix. Under unusual constraints, such as two kinds of symbol that have to take turns, some of those suffixes would fit if the blocks kept to certain states. I chose not to steer, as with capacity. A prefix that leads to those states often does the same job.
+None.
 
 ## Rules that must always hold
 1. No forbidden sequence appears anywhere in the output, even across blocks.
@@ -13,7 +13,7 @@
 7. A Receiver with a largest size never delivers a longer message, and what it keeps of an unfinished message is bounded by that size and the block length, whatever it's sent.
 8. On a stream where no message declares more than that size, it answers just as a Receiver without one does.
 9. Every packet has only symbols of my alphabet, and no forbidden sequence, even in or next to its prefix and its suffix.
-10. My data, unless too large, comes back exactly from its packets whenever no group lacks more packets than it has spares, whatever their order, and whatever repeats and refused packets come between.
+10. My data, unless too large, comes back exactly from a Collector that has taken only its packets, just when no group lacks more packets than it has spares, whatever their order, and whatever repeats and refused packets come between.
 11. A Collector never returns data that fails the check of the whole, or that's over its largest size, and nothing that it's given crashes my program.
 12. A packet that's refused or repeated changes nothing, and a Collector's memory is in proportion to the packets that it holds, whatever they declare.
 13. The same data and settings always give the same packets, and stored packets stay readable.
@@ -40,6 +40,7 @@
 - A Sender may be copied, so that a caller can go back after a failed write.
 - Packet settings are also refused if a packet would have 2^48 symbols or bits, or more, since no list could hold it.
 - If settings have several faults, the first of these is named: no room, blocks that are too long for a packet, the group size, negative spares, too many in a group, the prefix, the suffix, no bridge, a packet that's too long with its prefix, bridge and suffix.
+- Packets aren't steered to suit a suffix. Settings are refused unless bridges of one length lead to it from wherever the blocks could end, even if it would fit were the blocks kept to certain states.
 - A packet is damaged if its bridge isn't the one that `split` writes, even if it's clean.
 - The limit of 2^24 packets counts the spares. Asking how many packets too much data takes fails just as splitting it does.
 - If a packet has several faults, the first of these is named: the wrong length, damage, too large, a conflict.
