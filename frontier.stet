@@ -48,12 +48,6 @@ pub fn Frontier.new(moves: [List<Move>], from: Size) -> Frontier {
     unsure: [],
   }
 
-  prove every target in 0..moves.size {
-    count_moves(moves, set.nodes, target, moves.size) == 0
-  } by {
-    count_finds_moves(moves, set.nodes, target, moves.size)
-  }
-
   set.put(moves, from, true)
   Frontier.of_copies(proof_only(moves), set, 1)
 }
@@ -123,14 +117,7 @@ fn NodeSet.apply(edit self, moves: [List<Move>], changes: [Change], wanted: Proo
   claim @is_counted(moves) and @nodes == wanted and @notes_changes_since(old self)
   claim never panics
 
-  for at, change in changes {
-    invariant @is_counted(moves) and @notes_changes_since(old self)
-    invariant every node in 0..moves.size {
-      @nodes[node] == wanted[node] or any later in at..changes.size { changes[later].node == node }
-    }
-
-    @put(moves, change.node, change.is_in)
-  }
+  for change in changes { @put(moves, change.node, change.is_in) }
 }
 
 fn NodeSet.put(edit self, moves: [List<Move>], node: Size, is_in: Bool) {
@@ -145,13 +132,9 @@ fn NodeSet.put(edit self, moves: [List<Move>], node: Size, is_in: Bool) {
   prove every target in 0..moves.size {
     count_moves(moves, @nodes, target, moves.size)
       == (old @counts)[target] + signed(count_to(moves[node], target), is_in)
-  } by {
-    one_node_changes(moves, old @nodes, node, target, moves.size)
   }
 
   for at, move in moves[node] {
-    invariant @counts.size == moves.size and @notes_changes_since(old self)
-    invariant every other in @unsure { other < moves.size }
     invariant every target in 0..moves.size {
       @counts[target] == (old @counts)[target] + signed(count_to(moves[node][..at], target), is_in)
     }

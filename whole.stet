@@ -153,8 +153,6 @@ fn write_group(edit bytes: [u8], shape: Layout, piece_count: Int, index: Int, gr
 
     write_piece(edit bytes, shape, first + place, piece)
   }
-
-  prove pieces_in(bytes, shape, piece_count, index) == pieces
 }
 
 fn write_piece(edit bytes: [u8], shape: Layout, at: Int, piece: [u8]) {

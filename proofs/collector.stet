@@ -246,17 +246,13 @@ proof fn first_pieces_match(
     spec at = count - 1
     spec index = at / shape.group_size
     first_pieces_match(settings, groups, whole, data, at)
-    prove settings.has_piece(data, at)
-    group_is_from(settings, groups, data, index)
     only_one_is_given(
       groups[index],
       whole.pieces_of(index),
       settings.pieces_of(data, index),
       shape.room,
     )
-    prove whole.pieces_of(index)[at % shape.group_size] == settings.piece_of(data, at)
     prove piece_at(whole.bytes, shape, at) == settings.piece_of(data, at)
-    next_piece_follows(settings, whole.bytes[..at * shape.room], data, at)
   }
 }
 

@@ -76,13 +76,3 @@ proof fn count_finds_moves(moves: [List<Move>], nodes: [Bool], target: Int, limi
 
   if limit > 0 { count_finds_moves(moves, nodes, target, limit - 1) }
 }
-
-proof fn one_node_changes(moves: [List<Move>], nodes: [Bool], node: Int, target: Int, limit: Int) {
-  require nodes.size == moves.size, 0 <= node < moves.size, 0 <= limit <= moves.size
-  claim count_moves(moves, nodes.with_item_at(node, not nodes[node]), target, limit)
-    == count_moves(moves, nodes, target, limit)
-      + if node < limit { signed(count_to(moves[node], target), not nodes[node]) } else { 0 }
-  decreases limit
-
-  if limit > 0 { one_node_changes(moves, nodes, node, target, limit - 1) }
-}

@@ -38,7 +38,6 @@ pub proof fn only_one_is_given(group: Group, a: [List<u8>], b: [List<u8>], room:
 
   spec places = group.members[..a.size].map(member => member.place)
   spec rows = group.members[..a.size].map(member => member.piece)
-  prove erasure.are_distinct(places)
   prove every at in 0..a.size { a[at] == b[at] } by {
     erasure.rows_give_each_other(erasure.first_places(a.size), a, places, rows, at)
     erasure.any_rows_restore(erasure.first_places(a.size), b, places, rows, at, a[at])

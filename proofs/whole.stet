@@ -56,8 +56,4 @@ proof fn other_group_is_kept(
 proof fn earlier_group_is_kept(was: [u8], now: [u8], shape: Layout, piece_count: Int, index: Int) {
   require was.is_prefix_of(now), 0 <= index, (index + 1) * shape.group_size * shape.room <= was.size
   claim pieces_in(now, shape, piece_count, index) == pieces_in(was, shape, piece_count, index)
-
-  prove every at in 0..(index + 1) * shape.group_size {
-    piece_at(now, shape, at) == piece_at(was, shape, at)
-  }
 }
