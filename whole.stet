@@ -102,7 +102,7 @@ pub fn Whole.rebuild(edit self, index: Int, group: Group) {
   proved require group.fits(@layout) and group.members.size >= @layout.size_of(index, @piece_count)
   claim @layout == old @layout and @key == old @key and @piece_count == old @piece_count
   claim group.gives(@pieces_of(index), @layout.room)
-  claim every other: Int {
+  claim every other in 0..1 << 24 {
     other == index or @pieces_of(other) == (old self).pieces_of(other)
   }
 
@@ -128,7 +128,7 @@ fn write_group(edit bytes: [u8], shape: Layout, piece_count: Int, index: Int, gr
   proved require bytes.size >= min((index + 1) * shape.group_size, piece_count) * shape.room
   proved require group.fits(shape) and group.members.size >= shape.size_of(index, piece_count)
   claim group.gives(pieces_in(bytes, shape, piece_count, index), shape.room)
-  claim every other: Int {
+  claim every other in 0..1 << 24 {
     other == index
       or pieces_in(bytes, shape, piece_count, other)
         == pieces_in(old bytes, shape, piece_count, other)

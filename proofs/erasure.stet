@@ -134,8 +134,19 @@ proof fn values_combine(a: [u8], b: [u8], factor: u8, x: u8) {
     field.distributes_left(value(rest, x), product(value(b[1..], x), factor), x)
     field.distributes_left(b[0], product(value(b[1..], x), x), factor)
     factors_swap(value(b[1..], x), x, factor)
+
+    // The prover finds this step only by a long search, which can fail in a program that imports
+    // it.
+    terms_regroup(
+      byte_or_zero(a, 0),
+      product(b[0], factor),
+      product(value(rest, x), x),
+      product(product(value(b[1..], x), factor), x),
+    )
   }
 }
+
+proof fn terms_regroup(a: u8, b: u8, c: u8, d: u8) { claim (a ^ b) ^ (c ^ d) == (a ^ c) ^ (b ^ d) }
 
 // The polynomial whose values are `differences`.
 spec fn basis(places: [u8], skipped: u8) -> [u8] {

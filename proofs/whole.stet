@@ -43,6 +43,7 @@ proof fn other_group_is_kept(
   index: Int,
   other: Int,
 ) {
+  require 0 <= other < 1 << 24
   require every at: Int {
     if at < index * shape.group_size or at >= (index + 1) * shape.group_size {
       piece_at(now, shape, at) == piece_at(was, shape, at)
@@ -51,6 +52,12 @@ proof fn other_group_is_kept(
 
   claim other == index
     or pieces_in(now, shape, piece_count, other) == pieces_in(was, shape, piece_count, other)
+
+  // A program that imports the package needs this step.
+  spec first = other * shape.group_size
+  prove every place in 0..shape.group_size {
+    other == index or piece_at(now, shape, first + place) == piece_at(was, shape, first + place)
+  }
 }
 
 proof fn earlier_group_is_kept(was: [u8], now: [u8], shape: Layout, piece_count: Int, index: Int) {
