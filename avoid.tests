@@ -13,6 +13,18 @@ test "the report, worked by hand" {
     """
 }
 
+test "the tightest state may be one that takes several symbols to reach" {
+  report = Code("01", ["000"], 5).report()
+  expect report.states == 3 and report.bits_per_block == 3
+  expect report.fewest_blocks == Nat.from_u64(13) and report.fewest_after == "00"
+}
+
+test "a character of two bytes is two symbols" {
+  code = Code("abcé", [], 8)
+  expect code.alphabet.size == 5 and code.bits_per_block == 18
+  expect code.report().fewest_blocks == Nat.from_u64(390_625)
+}
+
 test "the capacity is the tightest state's, and not the start's" {
   // Any four symbols but a run of one may start a stream, but "AAA" can't go on with an A.
   report = dna(4).report()
@@ -56,6 +68,13 @@ test "mistakes in the constraints are refused" {
   expect Code("αβ", [], 8) fails :repeated_symbol(0xce)
   expect Code("ab", ["aaa", ""], 8) fails :empty_sequence(1)
   expect Code("ACGT", ["AAAA", "cccc"], 8) fails :sequence_outside_alphabet(1)
+}
+
+test "of several mistakes, the block length is named, then a repeat, then the earliest sequence" {
+  expect Code("aa", [""], 0) fails :bad_block_length(0)
+  expect Code("aa", [""], 8) fails :repeated_symbol('a')
+  expect Code("ab", ["c", ""], 8) fails :sequence_outside_alphabet(0)
+  expect Code("ab", ["", "c"], 8) fails :empty_sequence(0)
 }
 
 test "a refusal's message shows any symbol safely" {

@@ -1,5 +1,6 @@
 import avoid { Code, Receiver, Sender }
 import ../model { Model }
+import ../packet_samples { dna }
 import ../samples { ShortBlock, ShortData, Words, spell_all }
 
 type Messages = List<ShortData> where it.size <= 3
@@ -66,4 +67,16 @@ test "messages before the damage are delivered, and none after it" {
   expect receiver.next() == some("")
   for _ in 0..3 { expect receiver.next() fails :bad_padding(11) }
   expect receiver.finish() fails :bad_padding(11)
+}
+
+test "a copy of a Sender goes on from where it was made" {
+  var sender = Sender(dna()), receiver = Receiver(dna())
+  receiver.push(sender.encode("four"))
+  var saved = copy sender
+  _ = sender.encode("one")
+
+  symbols = saved.encode("two")
+  expect symbols == "AACAAACAAACAAACAGACGCACATGTCGTTG"
+  receiver.push(symbols)
+  expect receiver.finish() == ["four", "two"]
 }

@@ -35,6 +35,34 @@ test "refused packets don't count against the data" {
   expect collector.data() == some("Hello, world")
 }
 
+test "one stray wins just while the largest size refuses the packets that would outnumber it" {
+  (max_size, first_refused) = each((150, 6), (151, 7))
+  var collector = Collector(dna_packets(), max_size)
+  for packet in hello()[..1] + a()[1..first_refused] { expect collector.add(packet).is_new }
+  for number in first_refused..32 { expect collector.add(a()[number]) fails :too_large(number) }
+
+  expect collector.missing() == missing([])
+  if max_size == 150 {
+    expect collector.data() == some("Hello, world")
+  } else {
+    expect collector.data() fails :mixed
+  }
+}
+
+test "a stray that takes a lost packet's number spoils data that had come back, for good" {
+  strays = dna_packets().split(thousand('b'))
+  var collector = collect(dna_packets(), a(), lost: [5])
+  expect collector.data() == some(thousand('a'))
+  expect collector.add(strays[4]) fails :conflict(4)
+  expect collector.data() == some(thousand('a'))
+
+  expect collector.add(strays[5]).is_new
+  expect collector.data() fails :mixed
+  expect collector.add(a()[5]) fails :conflict(5)
+  expect collector.data() fails :mixed
+  expect collector.missing() == missing([])
+}
+
 test "data that's outnumbered comes back once more of its packets do" {
   expect after(a() + c()[32..]).data() == some(thousand('a'))
   var collector = after(a()[1..] + c()[32..])

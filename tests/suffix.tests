@@ -63,6 +63,12 @@ test "a strand whose primers are changed or cut off is refused" {
   expect collector.data() == some("Hello, world")
 }
 
+test "a strand whose primers were pasted on by hand is refused, since it has no bridge" {
+  bare = PacketSettings(dna(), 6, 10, 2).split("Hello, world")[0]
+  var collector = Collector(primed_packets())
+  expect collector.add(concat([forward_primer, bare, reverse_primer])) fails :wrong_length(232)
+}
+
 test "the prefix and the suffix mean nothing special inside a packet" {
   settings = PacketSettings(hex(), 9, 10, 0, prefix: "0", suffix: "0")
   packets = settings.split(thousand('a'))
@@ -106,9 +112,13 @@ test "a suffix that isn't clean is refused, after a prefix that isn't" {
     == "the suffix has a symbol outside the alphabet or a forbidden sequence"
 }
 
+// Purines and pyrimidines take turns.
+fn turns(block_length: Int) -> Code {
+  Code("ACGT", ["AA", "AG", "GA", "GG", "CC", "CT", "TC", "TT"], block_length)
+}
+
 test "a suffix is refused if bridges of no one length would do, and a prefix can help" {
-  // Purines and pyrimidines take turns.
-  code = Code("ACGT", ["AA", "AG", "GA", "GG", "CC", "CT", "TC", "TT"], 8)
+  code = turns(8)
   expect PacketSettings(code, 9, 10, 2, suffix: "AC") fails :no_bridge
   expect "{BadSettings.no_bridge}"
     == "some packets couldn't reach the suffix without a forbidden sequence"
@@ -125,6 +135,14 @@ test "the limit on a packet's symbols counts its prefix, its bridge and its suff
   expect PacketSettings(code, most - 3, 10, 2, prefix: "a", suffix: "a").packet_length() == most
   expect PacketSettings(code, most - 2, 10, 2, prefix: "a", suffix: "a") fails :packet_too_long
   expect PacketSettings(code, most, 10, 2, prefix: "a") fails :packet_too_long
+}
+
+test "a bad suffix is named before no bridge, and that before a packet that they make too long" {
+  code = turns(1)
+  most = (1 << 48) - 1
+  expect PacketSettings(code, most, 10, 2, suffix: "AA") fails :bad_suffix
+  expect PacketSettings(code, most, 10, 2, suffix: "AC") fails :no_bridge
+  expect PacketSettings(code, most, 10, 2, prefix: "C", suffix: "AC") fails :packet_too_long
 }
 
 test "whatever settings are made, their packets are clean and give the data back" (
