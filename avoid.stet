@@ -24,6 +24,7 @@ import ./frame { is_within, starts_like }
 import ./group { Group, Member, Pieces, members_are_counted, only_one_is_given }
 import ./layout { Layout }
 import ./limbs
+import ./lot { Lot }
 import ./machine { Machine }
 import ./rules { Stream }
 import ./seal { Contents, Extent, overhead }

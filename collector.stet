@@ -212,7 +212,7 @@ fn Collector.keep(edit self, index: Int, take member: Member) {
   }
 
   claim every data: List<u8> {
-    if (old self).is_collecting(data) and @settings.has_member(data, index, kept) {
+    if (old self).is_collecting(data) and @settings.lot_of(data).has_member(index, kept) {
       @is_collecting(data)
     }
   }
@@ -229,7 +229,7 @@ fn Collector.keep(edit self, index: Int, take member: Member) {
   prove has_one_more(old @groups, @groups, index, kept)
   proof one_more_is_held(old @groups, @groups, shape, index, kept, 1 << 24)
   prove every data: List<u8> {
-    if @settings.are_from(old @groups, data) and @settings.has_member(data, index, kept) {
+    if @settings.are_from(old @groups, data) and @settings.lot_of(data).has_member(index, kept) {
       @settings.are_from(@groups, data)
     }
   } by {
@@ -476,7 +476,7 @@ fn PacketSettings.find_size(self, groups: Map<Int, Group>) -> u64? {
     prove every data: List<u8> {
       if @are_from(groups, data) {
         if next is some(piece) {
-          piece == @piece_of(data, at)
+          piece == @lot_of(data).piece(at)
         } else {
           not @has_enough_in(groups, data, at / @layout.group_size)
         }

@@ -49,42 +49,7 @@ spec fn PacketSettings.carries(self, packet: [u8], contents: Contents) -> Bool {
   packet == head + @code.rules().bridge(head, @bridge_length(), @suffix) + @suffix
 }
 
-// What's cut into pieces, with the zeros that fill up the last.
-spec fn PacketSettings.whole_of(self, data: [u8]) -> [u8] {
-  claim result.size == @layout.pieces_for(data.size) * @layout.room
-
-  wrapped = seal.wrapped(data, @key)
-  wrapped + repeated_byte(0, @layout.pieces_for(data.size) * @layout.room - wrapped.size)
-}
-
-spec fn PacketSettings.piece_of(self, data: [u8], index: Int) -> [u8] {
-  opaque
-
-  claim result.size == @layout.room
-
-  if not (0 <= index < @layout.pieces_for(data.size)) { return repeated_byte(0, @layout.room) }
-  @whole_of(data)[index * @layout.room..(index + 1) * @layout.room]
-}
-
-// The pieces of one group, without its spares.
-spec fn PacketSettings.pieces_of(self, data: [u8], group: Int) -> [List<u8>] {
-  opaque
-
-  claim result.size == max(@layout.pieces_in(data.size, group), 0)
-  claim every at, piece in result { piece == @piece_of(data, group * @layout.group_size + at) }
-
-  range_list(0, max(@layout.pieces_in(data.size, group), 0))
-    .map(at => @piece_of(data, group * @layout.group_size + at))
-}
-
-// Whether one of the packets of this data, in this group, says just this.
-spec fn PacketSettings.has_member(self, data: [u8], group: Int, member: Member) -> Bool {
-  size = @layout.pieces_in(data.size, group)
-  0 <= group < @layout.groups_for(data.size)
-    and member.place < size + @layout.spares
-    and member.last_size == (if group == @layout.groups_for(data.size) - 1 { size } else { 0 })
-    and member.is_made_from(@pieces_of(data, group), @layout.room)
-}
+spec fn PacketSettings.lot_of(self, data: [u8]) -> Lot { Lot { data, layout: @layout, key: @key } }
 
 spec fn PacketSettings.has_contents(self, data: [u8], contents: Contents) -> Bool {
   span = @layout.group_size + @layout.spares
@@ -94,7 +59,7 @@ spec fn PacketSettings.has_contents(self, data: [u8], contents: Contents) -> Boo
     piece: contents.piece,
   }
 
-  @has_member(data, contents.number / span, member)
+  @lot_of(data).has_member(contents.number / span, member)
 }
 
 // Whether these symbols are the packet with this number, of this data.

@@ -202,7 +202,7 @@ pub fn PacketSettings.split(self, data: [u8]) -> List<List<u8>> fails TooManyPac
   piece_count = @layout.piece_count(u64(data.size)) else fail TooManyPackets {}
   var whole = seal.wrap(data, @key)
   whole.grow_to(piece_count * @layout.room, 0)
-  prove whole == @whole_of(data)
+  prove whole == @lot_of(data).whole()
 
   var packets = List<List<u8>>()
   for group in 0..@layout.group_count(piece_count) {
@@ -213,7 +213,7 @@ pub fn PacketSettings.split(self, data: [u8]) -> List<List<u8>> fails TooManyPac
     last_size = if group == @layout.group_count(piece_count) - 1 { u8(size) } else { 0 }
     pieces = List.filled_by(size, at => copy @layout.piece(whole, group * @layout.group_size + at))
     places = List.filled_by(size, at => u8(at))
-    prove pieces == @pieces_of(data, group) and places == erasure.first_places(size)
+    prove pieces == @lot_of(data).pieces_of(group) and places == erasure.first_places(size)
     rows = erasure.rows_below(size + @layout.spares, places, pieces, @layout.room)
     for place, piece in take rows {
       invariant packets.size == group * @layout.span() + place

@@ -4,7 +4,7 @@ part of avoid
 // Whether all these packets are of this data.
 spec fn PacketSettings.are_from(self, groups: Map<Int, Group>, data: [u8]) -> Bool {
   @layout.packets_for(data.size) <= 1 << 24 and every index, group in groups {
-    every member in group.members { @has_member(data, index, member) }
+    every member in group.members { @lot_of(data).has_member(index, member) }
   }
 }
 
@@ -31,7 +31,7 @@ spec fn PacketSettings.is_size_of(self, size: u64?, groups: Map<Int, Group>, dat
 }
 
 spec fn PacketSettings.are_first_pieces(self, bytes: [u8], data: [u8], count: Int) -> Bool {
-  bytes.size == count * @layout.room and bytes.is_prefix_of(@whole_of(data))
+  bytes.size == count * @layout.room and bytes.is_prefix_of(@lot_of(data).whole())
 }
 
 // Whether the data has this piece, and so the group and the place for it.
@@ -80,7 +80,7 @@ proof fn one_more_is_from(
 ) {
   require has_one_more(was, now, index, member),
     settings.are_from(was, data),
-    settings.has_member(data, index, member)
+    settings.lot_of(data).has_member(index, member)
   claim settings.are_from(now, data)
 }
 
@@ -94,14 +94,14 @@ proof fn length_has_piece(settings: PacketSettings, start: [u8], data: [u8], at:
 proof fn next_piece_follows(settings: PacketSettings, bytes: [u8], data: [u8], at: Int) {
   require 0 <= at < settings.layout.pieces_for(data.size),
     settings.are_first_pieces(bytes, data, at)
-  claim settings.are_first_pieces(bytes + settings.piece_of(data, at), data, at + 1)
+  claim settings.are_first_pieces(bytes + settings.lot_of(data).piece(at), data, at + 1)
 }
 
 proof fn group_is_from(settings: PacketSettings, groups: Map<Int, Group>, data: [u8], index: Int) {
   require settings.are_from(groups, data), groups.has(index), groups[index].members.size > 0
 
   spec shape = settings.layout
-  spec pieces = Pieces { list: settings.pieces_of(data, index) }
+  spec pieces = Pieces { list: settings.lot_of(data).pieces_of(index) }
 
   claim groups[index].is_made_from(pieces.list, shape.room)
   claim pieces.list.size == shape.pieces_in(data.size, index)
@@ -249,10 +249,10 @@ proof fn first_pieces_match(
     only_one_is_given(
       groups[index],
       whole.pieces_of(index),
-      settings.pieces_of(data, index),
+      settings.lot_of(data).pieces_of(index),
       shape.room,
     )
-    prove piece_at(whole.bytes, shape, at) == settings.piece_of(data, at)
+    prove piece_at(whole.bytes, shape, at) == settings.lot_of(data).piece(at)
   }
 }
 
@@ -264,7 +264,7 @@ proof fn whole_is_the_data(
 ) {
   require settings.are_from(groups, data), whole.layout == settings.layout, whole.is_from(groups)
   require whole.piece_count == settings.layout.pieces_for(data.size)
-  claim whole.bytes == settings.whole_of(data)
+  claim whole.bytes == settings.lot_of(data).whole()
 
   first_pieces_match(settings, groups, whole, data, whole.piece_count)
 }
