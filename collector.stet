@@ -5,15 +5,7 @@ part of avoid
 pub type Collector {
   pub readonly settings: PacketSettings,
   pub readonly max_size: MessageSize?,
-
-  // Only a group with a packet has an entry, so a high number takes no more memory than a low one.
-  groups: Map<Int, Group> = Map(),
-
-  // The rest save `data` from looking at every packet, so that it can be asked after each one.
-  held_count: Int = 0,
-
-  // All the groups before this one have at least as many packets as a full group has pieces.
-  first_short_group: Int = 0,
+  held: Held,
 
   // The data's length, once the pieces that have it are held or can be worked out.
   size: u64? = none,
@@ -24,19 +16,13 @@ pub type Collector {
   // The pieces up to the end that the length gives, once no group there lacks too many packets.
   whole: Whole? = none,
 }
-  // Every entry has a packet, and no packet takes more than its room.
-  claim every index, group in @groups { 0 <= index < 1 << 24 and group.fits(@settings.layout) }
-
-  claim @held_count == held_below(@groups, @settings.layout, 1 << 24)
-  claim 0 <= @first_short_group <= 1 << 24
-  claim every index in 0..@first_short_group { is_full(@groups, index, @settings.layout) }
-  claim not is_full(@groups, @first_short_group, @settings.layout)
+  claim @held.layout == @settings.layout
   claim if @marked_end is some(end) { 1 <= end <= 1 << 32 }
 
   // The whole is never out of date.
-  claim @whole?.piece_count == @settings.complete_end(@groups, @first_short_group, @size)
+  claim @whole?.piece_count == complete_end(@held, @size)
   claim if @whole is some(whole) {
-    whole.layout == @settings.layout and whole.key == @settings.key and whole.is_from(@groups)
+    whole.layout == @settings.layout and whole.key == @settings.key and whole.is_from(@held.groups)
   }
 
 // A packet that was taken. If it isn't new, it's a repeat.
@@ -84,11 +70,7 @@ pub data NumberRange { first: Int, last: Int }
 
 pub spec fn Collector.holds(self, number: Int) -> Bool {
   span = @settings.layout.group_size + @settings.layout.spares
-  number >= 0 and has_place(@groups, number / span, number % span)
-}
-
-spec fn has_place(groups: Map<Int, Group>, index: Int, place: Int) -> Bool {
-  groups.get(index) is some(group) and group.members.any(member => member.place == place)
+  number >= 0 and has_place(@held.groups, number / span, number % span)
 }
 
 // Whether no group of data of this size lacks more packets than it has spares.
@@ -111,23 +93,14 @@ pub spec fn Collector.is_too_high(self, number: Int) -> Bool {
 }
 
 // Whether most of the packets that it holds lie past the end of data of this size.
-pub spec fn Collector.is_mostly_past(self, size: Size) -> Bool {
-  within = held_below(@groups, @settings.layout, @settings.packets_for(size))
-  held_below(@groups, @settings.layout, 1 << 24) - within > within
-}
-
-// How many of the numbers below a limit have a packet.
-spec fn held_below(groups: Map<Int, Group>, shape: Layout, limit: Int) -> Int {
-  span = shape.group_size + shape.spares
-  range_list(0, limit).count(number => has_place(groups, number / span, number % span))
-}
+pub spec fn Collector.is_mostly_past(self, size: Size) -> Bool { @held.is_mostly_past(size) }
 
 // Whether all that it has taken were packets of this data.
 pub spec fn Collector.is_collecting(self, data: [u8]) -> Bool {
   opaque
 
-  @settings.are_from(@groups, data)
-    and @settings.is_size_of(@size, @groups, data)
+  @held.is_from(@settings.lot_of(data))
+    and @held.is_size_of(@size, @settings.lot_of(data))
     and if @marked_end is some(end) { end == @settings.layout.pieces_for(data.size) }
 }
 
@@ -142,7 +115,7 @@ pub fn Collector.new(take settings: PacketSettings, max_size: MessageSize? = non
   claim never panics
   claim terminates
 
-  Collector { settings, max_size }
+  Collector { held: Held(settings.layout), settings, max_size }
 }
 
 // A refusal or a repeat changes nothing.
@@ -185,8 +158,8 @@ pub fn Collector.add(edit self, packet: [u8]) -> Receipt fails BadPacket {
   if number >= @number_limit() { fail :too_large(number) }
   (index, place) = @settings.layout.locate(number)
   member = Member { place, last_size, piece }
-  if @groups.get(index) is some(group) and group.get(place) is some(held) {
-    if held != member { fail :conflict(number) }
+  if @held.get(index, place) is some(known) {
+    if known != member { fail :conflict(number) }
     return Receipt { number, is_new: false }
   }
 
@@ -198,17 +171,15 @@ fn Collector.keep(edit self, index: Int, take member: Member) {
   spec shape = (old self).settings.layout
   spec kept = old member
 
-  proved require 0 <= index < 1 << 24 and not has_place(@groups, index, member.place)
+  proved require 0 <= index < 1 << 24 and not has_place(@held.groups, index, member.place)
   proved require member.place < shape.span() and index * shape.span() + member.place < 1 << 24
   proved require member.piece.size == shape.room and member.last_size <= shape.group_size
   claim identical(@settings, old @settings) and @max_size == old @max_size
   claim every other: Int {
     every place in 0..256 {
-      has_place(@groups, other, place)
-        == (has_place(old @groups, other, place) or (other == index and place == kept.place))
+      has_place(@held.groups, other, place)
+        == (has_place(old @held.groups, other, place) or (other == index and place == kept.place))
     }
-  } by {
-    one_more_place(old @groups, @groups, index, kept, other)
   }
 
   claim every data: List<u8> {
@@ -223,62 +194,25 @@ fn Collector.keep(edit self, index: Int, take member: Member) {
   last_size = member.last_size
   is_stale = @whole is some(whole)
     and index < @settings.layout.group_count(whole.piece_count)
-    and not whole.agrees_with(index, @groups[index], member)
-  @groups.get_or_insert(index, Group()).add(member)
-  @held_count += 1
-  prove has_one_more(old @groups, @groups, index, kept)
-  proof one_more_is_held(old @groups, @groups, shape, index, kept, 1 << 24)
-  prove every data: List<u8> {
-    if @settings.are_from(old @groups, data) and @settings.lot_of(data).has_member(index, kept) {
-      @settings.are_from(@groups, data)
-    }
-  } by {
-    one_more_is_from(@settings, old @groups, @groups, index, kept, data)
-  }
-
-  while is_full(@groups, @first_short_group, @settings.layout) {
-    invariant 0 <= @first_short_group <= 1 << 24
-    invariant every full in 0..@first_short_group { is_full(@groups, full, shape) }
-    decreases (1 << 24) - @first_short_group
-
-    @first_short_group += 1
-  }
+    and not whole.agrees_with(index, @held.groups[index], member)
+  @held.add(index, member)
 
   first_piece = index * @settings.layout.group_size
-  if first_piece < leb128.max_size { @size = @settings.find_size(@groups) }
+  if first_piece < leb128.max_size { @size = @held.find_size() }
   if last_size > 0 { @marked_end = earlier(@marked_end, first_piece + last_size) }
 
-  end = @settings.complete_end(@groups, @first_short_group, @size)
+  end = complete_end(@held, @size)
   if @whole?.piece_count != end {
-    @whole = end.map(count => Whole(@groups, @settings.layout, @settings.key, count))
+    @whole = end.map(count => Whole(@held.groups, @settings.layout, @settings.key, count))
   } else if is_stale and edit @whole is some(whole) {
-    whole.rebuild(index, @groups[index])
+    whole.rebuild(index, @held.groups[index])
   }
 }
 
 // Returns how many pieces data of this size has, if none of its groups lacks too many packets.
-fn PacketSettings.complete_end(
-  self,
-  groups: Map<Int, Group>,
-  first_short_group: Int,
-  size: u64?,
-) -> Int? {
-  end = try @layout.piece_count(try size)
-  if are_enough(groups, first_short_group, @layout, end) { end } else { none }
-}
-
-// Whether no group of data with this many pieces lacks more packets than it has spares.
-fn are_enough(groups: Map<Int, Group>, first_short_group: Int, shape: Layout, end: Int) -> Bool {
-  require 1 <= end <= 1 << 32
-
-  last = shape.group_count(end) - 1
-  last <= first_short_group
-    and groups.get(last) is some(group)
-    and group.has_enough(shape.size_of(last, end), shape.spares)
-}
-
-fn is_full(groups: Map<Int, Group>, index: Int, shape: Layout) -> Bool {
-  groups.get(index) is some(group) and group.members.size >= shape.group_size
+fn complete_end(held: Held, size: u64?) -> Int? {
+  end = try held.layout.piece_count(try size)
+  if held.has_enough(end) { end } else { none }
 }
 
 // How many packets the largest data that's accepted takes.
@@ -299,10 +233,10 @@ pub fn Collector.data(self) -> List<u8>? fails BadData {
   // What it returns is what the pieces hold, between its own length and its own check.
   claim if succeeds and result is some(data) {
     @end_by_size() is some(end)
-      and @has_enough(end)
+      and @held.has_enough(end)
       and @whole is some(whole)
       and whole.piece_count == end
-      and whole.is_from(@groups)
+      and whole.is_from(@held.groups)
       and seal.wrapped(data, @settings.key).is_prefix_of(whole.bytes)
   }
 
@@ -322,8 +256,8 @@ pub fn Collector.data(self) -> List<u8>? fails BadData {
     }
   } by {
     lacking_is_counted(self, data)
-    none_is_past(@settings, @groups, data, 1 << 24)
-    if @whole is some(whole) { whole_is_the_data(@settings, @groups, whole, data) }
+    none_is_past(@held, @settings.lot_of(data), 1 << 24)
+    if @whole is some(whole) { whole_is_the_data(@held, whole, @settings.lot_of(data)) }
   }
 
   claim never panics
@@ -332,36 +266,14 @@ pub fn Collector.data(self) -> List<u8>? fails BadData {
   if @whole is some(whole) {
     Extent { start, end } = whole.find_data() else fail :mixed
     if @max_size is some(largest) and end - start > largest { fail :too_large }
-    if @is_outnumbered(end - start) { fail :mixed }
+    if @held.outnumbers(end - start) { fail :mixed }
     return whole.bytes[start..end]
   }
 
   // A length that's worked out from mixed packets can be anything, so don't wait for what it says.
-  if @marked_end is some(end) and @has_enough(end) { fail :mixed }
+  if @marked_end is some(end) and @held.has_enough(end) { fail :mixed }
   if (@size, @max_size) is (some(size), some(largest)) and size > largest { fail :too_large }
   none
-}
-
-// Whether it holds more packets past the end of data of this size than up to it. Short data fits in
-// a few packets, so a few strays can pass the check of the whole.
-fn Collector.is_outnumbered(self, size: Size) -> Bool {
-  proved require @settings.packets_for(size) <= 1 << 24
-  claim result == @is_mostly_past(size)
-  claim never panics
-
-  shape = @settings.layout
-  end = shape.piece_count(u64(size)) else panic("the data isn't too long for packets")
-  var within = 0
-  for index in 0..shape.group_count(end) {
-    invariant within
-      == held_below(@groups, shape, min(index * shape.span(), shape.packet_count(end)))
-
-    places = shape.size_of(index, end) + shape.spares
-    proof held_in_group(@groups, shape, index, places)
-    if @groups.get(index) is some(group) { within += group.count_before(places) }
-  }
-
-  @held_count - within > within
 }
 
 // The ranges are in order, and no two of them touch.
@@ -375,7 +287,7 @@ pub fn Collector.missing(self) -> Missing {
   claim terminates
 
   shape = @settings.layout
-  indexes = @groups.keys().sorted()
+  indexes = @held.groups.keys().sorted()
   known_end = @held_end() else earlier(@end_by_size(), @marked_end)
   end = known_end else ((indexes.last() else -1) + 1) * shape.group_size
 
@@ -386,7 +298,7 @@ pub fn Collector.missing(self) -> Missing {
     invariant every range in ranges { range.last < limit }
 
     if index >= shape.group_count(end) { break }
-    group = @groups[index]
+    group = @held.groups[index]
     first = index * shape.span()
     size = shape.size_of(index, end)
     if group.has_enough(size, shape.spares) {
@@ -425,80 +337,9 @@ fn Collector.end_by_size(self) -> Int? { @settings.layout.piece_count(try @size)
 fn Collector.held_end(self) -> Int? {
   shape = @settings.layout
   for at in 0..shape.length_pieces(try @size) {
-    group = try @groups.get(at / shape.group_size)
+    group = try @held.groups.get(at / shape.group_size)
     if group.get(u8(at % shape.group_size)) is none { return none }
   }
 
   @end_by_size()
-}
-
-fn Collector.has_enough(self, end: Int) -> Bool {
-  require 1 <= end <= 1 << 32
-  claim every data: List<u8> {
-    if @settings.are_from(@groups, data) and end == @settings.layout.pieces_for(data.size) {
-      result == @settings.all_have_enough(@groups, data)
-    }
-  } by {
-    enough_is_found(self, data)
-  }
-
-  claim never panics
-  claim terminates
-
-  are_enough(@groups, @first_short_group, @settings.layout, end)
-}
-
-// Returns none if a piece of the length can't be had yet, or the length is malformed.
-fn PacketSettings.find_size(self, groups: Map<Int, Group>) -> u64? {
-  proved require every _, group in groups { group.fits(@layout) }
-  claim every data: List<u8> {
-    if @are_from(groups, data) { @is_size_of(result, groups, data) }
-  }
-
-  claim never panics
-
-  var start = List<u8>()
-  for at in 0..leb128.max_size {
-    invariant every data: List<u8> {
-      if @are_from(groups, data) {
-        @are_first_pieces(start, data, at) and at <= start.size < leb128.encoding(data.size).size
-      }
-    }
-
-    prove every data: List<u8> {
-      if @are_from(groups, data) { @has_piece(data, at) }
-    } by {
-      length_has_piece(self, start, data, at)
-    }
-
-    group = try groups.get(at / @layout.group_size)
-    next = group.piece(u8(at % @layout.group_size), @layout)
-    prove every data: List<u8> {
-      if @are_from(groups, data) {
-        if next is some(piece) {
-          piece == @lot_of(data).piece(at)
-        } else {
-          not @has_enough_in(groups, data, at / @layout.group_size)
-        }
-      }
-    } by {
-      group_is_from(self, groups, data, at / @layout.group_size)
-    }
-
-    piece = try next
-    prove every data: List<u8> {
-      if @are_from(groups, data) {
-        @are_first_pieces(start + piece, data, at + 1)
-          and starts_like(start + piece, leb128.encoding(data.size))
-      }
-    } by {
-      next_piece_follows(self, start, data, at)
-    }
-
-    start.extend(piece)
-    found = frame.read_size(start) catch _ { return none }
-    if found is some((_, size)) { return size }
-  }
-
-  none
 }

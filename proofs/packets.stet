@@ -53,8 +53,3 @@ spec fn PacketSettings.are_first_packets(self, packets: [List<u8>], data: [u8]) 
       and packet.ends_with(@suffix)
   }
 }
-
-proof fn number_is_located(group: Int, span: Int, place: Int) {
-  require 0 <= group, 0 <= place < span
-  claim (group * span + place) / span == group and (group * span + place) % span == place
-}
