@@ -19,6 +19,7 @@ import leb128
 import cursor/low_bits
 import ./blocks { Blocks, block_of_number, count_is_right, number_of_block }
 import ./bridges { Bridges }
+import ./ends { Ends }
 import ./erasure
 import ./frame { is_within, starts_like }
 import ./group { Group, Member, Pieces, members_are_counted, only_one_is_given }
@@ -28,8 +29,8 @@ import ./limbs
 import ./lot { Lot }
 import ./machine { Machine }
 import ./rules { Stream }
-import ./seal { Contents, Extent, overhead }
-import ./whole { Whole, have_enough, piece_at }
+import ./seal { Contents, overhead }
+import ./whole { Whole, piece_at, refresh }
 
 pub type Rules = rules.Rules
 

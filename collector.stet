@@ -6,21 +6,15 @@ pub type Collector {
   pub readonly settings: PacketSettings,
   pub readonly max_size: MessageSize?,
   held: Held,
+  ends: Ends = Ends(),
 
-  // The data's length, once the pieces that have it are held or can be worked out.
-  size: u64? = none,
-
-  // The fewest pieces that a packet of a last group has said there are.
-  marked_end: Int? = none,
-
-  // The pieces up to the end that the length gives, once no group there lacks too many packets.
+  // The pieces up to `ends.for_data`. Keeping them lets `data` be asked after each packet.
   whole: Whole? = none,
 }
   claim @held.layout == @settings.layout
-  claim if @marked_end is some(end) { 1 <= end <= 1 << 32 }
 
   // The whole is never out of date.
-  claim @whole?.piece_count == complete_end(@held, @size)
+  claim @whole?.piece_count == @ends.for_data(@held)
   claim if @whole is some(whole) {
     whole.layout == @settings.layout and whole.key == @settings.key and whole.is_from(@held.groups)
   }
@@ -99,9 +93,7 @@ pub spec fn Collector.is_mostly_past(self, size: Size) -> Bool { @held.is_mostly
 pub spec fn Collector.is_collecting(self, data: [u8]) -> Bool {
   opaque
 
-  @held.is_from(@settings.lot_of(data))
-    and @held.is_size_of(@size, @settings.lot_of(data))
-    and if @marked_end is some(end) { end == @settings.layout.pieces_for(data.size) }
+  @held.is_from(@settings.lot_of(data)) and @ends.are_of(@settings.lot_of(data), @held)
 }
 
 // `max_size` counts the bytes of data. Without one, it takes and holds up to 2^24 packets.
@@ -167,6 +159,7 @@ pub fn Collector.add(edit self, packet: [u8]) -> Receipt fails BadPacket {
   Receipt { number, is_new: true }
 }
 
+// Stores a new packet, and passes it on to what's worked out from the packets.
 fn Collector.keep(edit self, index: Int, take member: Member) {
   spec shape = (old self).settings.layout
   spec kept = old member
@@ -192,27 +185,10 @@ fn Collector.keep(edit self, index: Int, take member: Member) {
   claim terminates
 
   last_size = member.last_size
-  is_stale = @whole is some(whole)
-    and index < @settings.layout.group_count(whole.piece_count)
-    and not whole.agrees_with(index, @held.groups[index], member)
+  stale = @whole?.group_changed_by(@held, index, member)
   @held.add(index, member)
-
-  first_piece = index * @settings.layout.group_size
-  if first_piece < leb128.max_size { @size = @held.find_size() }
-  if last_size > 0 { @marked_end = earlier(@marked_end, first_piece + last_size) }
-
-  end = complete_end(@held, @size)
-  if @whole?.piece_count != end {
-    @whole = end.map(count => Whole(@held.groups, @settings.layout, @settings.key, count))
-  } else if is_stale and edit @whole is some(whole) {
-    whole.rebuild(index, @held.groups[index])
-  }
-}
-
-// Returns how many pieces data of this size has, if none of its groups lacks too many packets.
-fn complete_end(held: Held, size: u64?) -> Int? {
-  end = try held.layout.piece_count(try size)
-  if held.has_enough(end) { end } else { none }
+  @ends.update(@held, index, last_size)
+  refresh(edit @whole, @held, @settings.key, @ends.for_data(@held), stale)
 }
 
 // How many packets the largest data that's accepted takes.
@@ -232,7 +208,7 @@ fn Collector.number_limit(self) -> Int {
 pub fn Collector.data(self) -> List<u8>? fails BadData {
   // What it returns is what the pieces hold, between its own length and its own check.
   claim if succeeds and result is some(data) {
-    @end_by_size() is some(end)
+    @ends.by_length(@settings.layout) is some(end)
       and @held.has_enough(end)
       and @whole is some(whole)
       and whole.piece_count == end
@@ -264,15 +240,15 @@ pub fn Collector.data(self) -> List<u8>? fails BadData {
   claim terminates
 
   if @whole is some(whole) {
-    Extent { start, end } = whole.find_data() else fail :mixed
-    if @max_size is some(largest) and end - start > largest { fail :too_large }
-    if @held.outnumbers(end - start) { fail :mixed }
-    return whole.bytes[start..end]
+    found = whole.data() else fail :mixed
+    if @max_size is some(largest) and found.size > largest { fail :too_large }
+    if @held.outnumbers(found.size) { fail :mixed }
+    return found
   }
 
   // A length that's worked out from mixed packets can be anything, so don't wait for what it says.
-  if @marked_end is some(end) and @held.has_enough(end) { fail :mixed }
-  if (@size, @max_size) is (some(size), some(largest)) and size > largest { fail :too_large }
+  if @ends.is_mark_reached(@held) { fail :mixed }
+  if (@ends.size, @max_size) is (some(size), some(largest)) and size > largest { fail :too_large }
   none
 }
 
@@ -288,7 +264,7 @@ pub fn Collector.missing(self) -> Missing {
 
   shape = @settings.layout
   indexes = @held.groups.keys().sorted()
-  known_end = @held_end() else earlier(@end_by_size(), @marked_end)
+  known_end = @ends.for_missing(@held)
   end = known_end else ((indexes.last() else -1) + 1) * shape.group_size
 
   // A range is what lies between the packets that are held or aren't needed.
@@ -319,27 +295,8 @@ pub fn Collector.missing(self) -> Missing {
   Missing { ranges, may_be_more: known_end is none }
 }
 
-// Adds the numbers from `first` that are below both `end` and `limit`.
-fn add_range(edit ranges: List<NumberRange>, first: Int, end: Int, limit: Int) {
-  stop = min(end, limit)
-  if first < stop { ranges.push(NumberRange { first, last: stop - 1 }) }
-}
-
-// Of two ends that may be known, the one that comes first.
-fn earlier(a: Int?, b: Int?) -> Int? {
-  if (a, b) is (some(first), some(second)) { min(first, second) } else { a else b }
-}
-
-// How many pieces there are, according to the data's length.
-fn Collector.end_by_size(self) -> Int? { @settings.layout.piece_count(try @size) }
-
-// The same, if no piece of the length had to be rebuilt, so no stray spare can have garbled it.
-fn Collector.held_end(self) -> Int? {
-  shape = @settings.layout
-  for at in 0..shape.length_pieces(try @size) {
-    group = try @held.groups.get(at / shape.group_size)
-    if group.get(u8(at % shape.group_size)) is none { return none }
-  }
-
-  @end_by_size()
+// Adds the packet numbers from `first` that are below both `stop` and `limit`.
+fn add_range(edit ranges: List<NumberRange>, first: Int, stop: Int, limit: Int) {
+  last = min(stop, limit) - 1
+  if first <= last { ranges.push(NumberRange { first, last }) }
 }

@@ -41,6 +41,13 @@ pub spec fn Group.gives(self, pieces: [List<u8>], room: Int) -> Bool {
     and every at in 0..pieces.size { @members[at].is_made_from(pieces, room) }
 }
 
+// Whether it gives these pieces, and a new packet either isn't used or agrees with them.
+pub spec fn Group.keeps(self, pieces: [List<u8>], room: Int, member: Member) -> Bool {
+  pieces.size >= 1
+    and @gives(pieces, room)
+    and (not @would_use(member.place, pieces.size) or member.is_made_from(pieces, room))
+}
+
 pub fn Group.new() -> Group { Group {} }
 
 pub fn Group.get(self, place: u8) -> read Member? {
@@ -56,12 +63,7 @@ pub fn Group.add(edit self, take member: Member) {
 
   claim every pieces: Pieces {
     every room: Int {
-      if pieces.list.size >= 1
-          and (old self).gives(pieces.list, room)
-          and (not (old self).would_use(old member.place, pieces.list.size)
-            or (old member).is_made_from(pieces.list, room)) {
-        @gives(pieces.list, room)
-      }
+      if (old self).keeps(pieces.list, room, old member) { @gives(pieces.list, room) }
     }
   }
 

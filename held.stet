@@ -44,9 +44,10 @@ pub spec fn Held.is_mostly_past(self, size: Size) -> Bool {
   held_below(@groups, @layout, 1 << 24) - within > within
 }
 
-// Whether all the packets are of this lot.
+// Whether all the packets are of this lot, and its data is no longer than a List can be.
 pub spec fn Held.is_from(self, lot: Lot) -> Bool {
   lot.layout == @layout
+    and lot.data.size <= Size.largest()
     and @layout.packets_for(lot.data.size) <= 1 << 24
     and every index, group in @groups {
       every member in group.members { lot.has_member(index, member) }
@@ -81,6 +82,7 @@ pub fn Held.add(edit self, index: Int, take member: Member) {
   proved require 0 <= index < 1 << 24 and not has_place(@groups, index, member.place)
   proved require member.place < @layout.span() and index * @layout.span() + member.place < 1 << 24
   proved require member.piece.size == @layout.room and member.last_size <= @layout.group_size
+  claim @is_after(old self, index, kept)
   claim every other: Int {
     every place in 0..256 {
       has_place(@groups, other, place)
@@ -160,6 +162,15 @@ pub fn Held.outnumbers(self, size: Size) -> Bool {
   @packet_count - within > within
 }
 
+// Whether this many of the first pieces are there themselves, so that none has to be rebuilt.
+pub fn Held.has_first_pieces(self, count: Int) -> Bool {
+  for at in 0..count {
+    if @get(at / @layout.group_size, u8(at % @layout.group_size)) is none { return false }
+  }
+
+  true
+}
+
 // Returns the data's length, or none if a piece of it can't be had yet, or it's malformed.
 pub fn Held.find_size(self) -> u64? {
   claim every lot: Lot {
@@ -208,6 +219,12 @@ pub fn Held.find_size(self) -> u64? {
 
     start.extend(piece)
     found = frame.read_size(start) catch _ { return none }
+    prove every lot: Lot {
+      if @is_from(lot) { is_size_read(found, start, lot.data.size) }
+    } by {
+      prove starts_like(start, leb128.encoding(u64(lot.data.size)))
+    }
+
     if found is some((_, size)) { return size }
   }
 

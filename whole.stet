@@ -4,7 +4,8 @@
 part proofs/whole
 
 import ./erasure
-import ./group { Group, Member }
+import ./group { Group, Member, Pieces }
+import ./held { Held }
 import ./layout { Layout }
 import ./seal { Extent }
 
@@ -37,7 +38,33 @@ pub spec fn Whole.is_from(self, groups: Map<Int, Group>) -> Bool {
   }
 }
 
-pub fn Whole.new(groups: Map<Int, Group>, shape: Layout, key: u64, piece_count: Int) -> Whole {
+// Makes it the whole that these packets give up to an end, or none if there's no end. If the end
+// hasn't moved, only the group that's `stale` is rebuilt.
+pub fn refresh(edit whole: Whole?, held: Held, key: u64, end: Int?, stale: Int?) {
+  proved require if end is some(count) {
+    1 <= count <= 1 << 24 and have_enough(held.groups, held.layout, count)
+  }
+
+  proved require if whole is some(was) {
+    was.layout == held.layout and was.key == key and was.is_from_except(held.groups, stale)
+  }
+
+  claim whole?.piece_count == end
+  claim if whole is some(now) {
+    now.layout == held.layout and now.key == key and now.is_from(held.groups)
+  }
+
+  claim never panics
+  claim terminates
+
+  if whole?.piece_count != end {
+    whole = end.map(count => Whole(held.groups, held.layout, key, count))
+  } else if stale is some(index) and edit whole is some(kept) {
+    kept.rebuild(index, held.groups[index])
+  }
+}
+
+fn Whole.new(groups: Map<Int, Group>, shape: Layout, key: u64, piece_count: Int) -> Whole {
   proved require 1 <= piece_count <= 1 << 24 and have_enough(groups, shape, piece_count)
   claim result.layout == shape and result.key == key and result.piece_count == piece_count
   claim result.is_from(groups)
@@ -66,9 +93,22 @@ pub fn Whole.new(groups: Map<Int, Group>, shape: Layout, key: u64, piece_count: 
   Whole { layout: shape, key, piece_count, bytes, checked }
 }
 
-// Whether it stays as it is when one of its groups gets this packet. Only a stray, or a packet that
-// shows one up, can change it.
-pub fn Whole.agrees_with(self, index: Int, group: Group, member: Member) -> Bool {
+// Returns the group that would have to be rebuilt if this packet were added. Only a stray, or a
+// packet that shows one up, changes any.
+pub fn Whole.group_changed_by(self, held: Held, index: Int, member: Member) -> Int? {
+  proved require 0 <= index and @is_from(held.groups) and @layout == held.layout
+  claim every now: Held {
+    if now.is_after(held, index, member) { @is_from_except(now.groups, result) }
+  } by {
+    prove Pieces { list: @pieces_of(index) }.list == @pieces_of(index)
+  }
+
+  is_past = index >= @layout.group_count(@piece_count)
+  if is_past or @agrees_with(index, held.groups[index], member) { none } else { index }
+}
+
+// Whether it stays as it is when one of its groups gets this packet.
+fn Whole.agrees_with(self, index: Int, group: Group, member: Member) -> Bool {
   proved require 0 <= index < @layout.group_count(@piece_count)
   proved require group.gives(@pieces_of(index), @layout.room)
   claim result
@@ -97,7 +137,7 @@ fn Whole.piece(self, at: Int) -> [u8] {
   @layout.piece(@bytes, at)
 }
 
-pub fn Whole.rebuild(edit self, index: Int, group: Group) {
+fn Whole.rebuild(edit self, index: Int, group: Group) {
   proved require 0 <= index < @layout.group_count(@piece_count)
   proved require group.fits(@layout) and group.members.size >= @layout.size_of(index, @piece_count)
   claim @layout == old @layout and @key == old @key and @piece_count == old @piece_count
@@ -116,11 +156,16 @@ pub fn Whole.rebuild(edit self, index: Int, group: Group) {
   }
 }
 
-// Returns where the data is in the bytes, or none if they fail the check of the whole.
-pub fn Whole.find_data(self) -> Extent? {
-  claim result == seal.find_data(@bytes, @key)
+// Returns the data among the bytes, or none if they fail the check of the whole.
+pub fn Whole.data(self) -> [u8]? {
+  claim if seal.find_data(@bytes, @key) is some(found) {
+    result == some(@bytes[found.start..found.end])
+  } else {
+    result is none
+  }
 
-  if @checked is some(checked) { checked.data } else { seal.find_data(@bytes, @key) }
+  found = try if @checked is some(checked) { checked.data } else { seal.find_data(@bytes, @key) }
+  @bytes[found.start..found.end]
 }
 
 fn write_group(edit bytes: [u8], shape: Layout, piece_count: Int, index: Int, group: Group) {

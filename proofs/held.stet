@@ -28,6 +28,18 @@ spec fn has_one_more(
     }
 }
 
+// Whether it's what `was` becomes with this packet. The packet's group still gives the same pieces,
+// unless the packet is used and disagrees with them.
+pub spec fn Held.is_after(self, was: Held, index: Int, member: Member) -> Bool {
+  @layout == was.layout
+    and has_one_more(was.groups, @groups, index, member)
+    and every pieces: Pieces {
+      if was.groups.get(index) is some(group) and group.keeps(pieces.list, @layout.room, member) {
+        @groups[index].gives(pieces.list, @layout.room)
+      }
+    }
+}
+
 pub proof fn number_is_located(group: Int, span: Int, place: Int) {
   require 0 <= group, 0 <= place < span
   claim (group * span + place) / span == group and (group * span + place) % span == place
@@ -94,6 +106,14 @@ proof fn held_in_group(groups: Map<Int, Group>, shape: Layout, index: Int, count
   }
 }
 
+proof fn place_is_within(shape: Layout, size: Int, index: Int, place: Int) {
+  require size >= 0
+  claim if 0 <= index < shape.groups_for(size)
+      and place < shape.pieces_in(size, index) + shape.spares {
+    index * (shape.group_size + shape.spares) + place < shape.packets_for(size)
+  }
+}
+
 pub proof fn none_is_past(held: Held, lot: Lot, limit: Int) {
   spec count = held.layout.packets_for(lot.data.size)
 
@@ -103,7 +123,15 @@ pub proof fn none_is_past(held: Held, lot: Lot, limit: Int) {
 
   decreases limit - count
 
-  if limit > count { none_is_past(held, lot, limit - 1) }
+  if limit > count {
+    spec span = held.layout.group_size + held.layout.spares
+    none_is_past(held, lot, limit - 1)
+
+    // This saves a long search, which could fail in a program that imports the package.
+    prove not has_place(held.groups, (limit - 1) / span, (limit - 1) % span) by {
+      place_is_within(held.layout, lot.data.size, (limit - 1) / span, (limit - 1) % span)
+    }
+  }
 }
 
 // Only the last group has to be looked at, since `first_short_group` speaks for the others.
@@ -117,6 +145,13 @@ proof fn enough_is_found(held: Held, lot: Lot) {
 
   // A short group before the last one is a group that lacks too many.
   if held.first_short_group < last { prove not held.has_enough_in(lot, held.first_short_group) }
+}
+
+// Whether what was found in these bytes is the size, or else they have only part of its varint.
+spec fn is_size_read(found: (Size, u64)?, bytes: [u8], size: Int) -> Bool {
+  require size >= 0
+
+  if found is some((_, known)) { known == size } else { bytes.size < leb128.encoding(size).size }
 }
 
 proof fn length_has_piece(start: [u8], lot: Lot, at: Int) {

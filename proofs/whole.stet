@@ -14,6 +14,15 @@ pub spec fn have_enough(groups: Map<Int, Group>, shape: Layout, piece_count: Int
   }
 }
 
+// Whether it's what these packets give, except perhaps in one of its groups.
+pub spec fn Whole.is_from_except(self, groups: Map<Int, Group>, stale: Int?) -> Bool {
+  count = @piece_count.ceil_div(@layout.group_size)
+  (if stale is some(index) { 0 <= index < count }) and every index in 0..count {
+    stale == index
+      or (groups.get(index) is some(group) and group.gives(@pieces_of(index), @layout.room))
+  }
+}
+
 pub spec fn piece_at(bytes: [u8], shape: Layout, at: Int) -> [u8] {
   opaque
 
