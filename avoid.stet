@@ -6,6 +6,7 @@ part channel
 part collector
 part format
 part messages
+part missing
 part packets
 part proofs/avoid
 part proofs/channel

@@ -9,10 +9,10 @@
 // otherwise whichever end comes first.
 
 import leb128
+import ./group { Member }
 import ./held { Held }
 import ./layout { Layout }
 import ./lot { Lot }
-import ./group { Member }
 
 // What the packets have said so far, which saves looking at them all again.
 pub type Ends {
