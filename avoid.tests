@@ -1,7 +1,6 @@
 import ./model { Model }
-import ./samples { ShortBlock, Words, every_byte, spell_all }
-
-fn dna(block_length: Int) -> Code { Code("ACGT", ["AAAA", "CCCC", "GGGG", "TTTT"], block_length) }
+import ./samples { ShortBlock, Words, spell_all }
+import ./test/fixtures { dna, every_byte }
 
 test "the report, worked by hand" {
   // Without "11", five symbols make 13 blocks. After a 1 the first must be 0, which leaves 8.

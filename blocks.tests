@@ -1,5 +1,6 @@
 import ./model { Model }
-import ./samples { ShortBlock, Words, every_byte, spell_all }
+import ./samples { ShortBlock, Words, spell_all }
+import ./test/fixtures { every_byte }
 
 fn built(alphabet: [u8], forbidden: [List<u8>], length: Size) -> Blocks {
   Blocks(Machine(alphabet, forbidden) else panic("there are only dead ends"), length)

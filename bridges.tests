@@ -1,10 +1,9 @@
 import ./model { Model }
 import ./samples { Constraints, ShortData, Word, Words, spell, spell_all }
-
-const runs: List<List<u8>> = ["AAAA", "CCCC", "GGGG", "TTTT"]
+import ./test/fixtures { dna_runs }
 
 test "a bridge is the first that keeps the suffix from completing a sequence" {
-  bridges = Bridges("TGCA", runs, "", 3, "AG")
+  bridges = Bridges("TGCA", dna_runs, "", 3, "AG")
   expect bridges.length() == 1
   expect ["CCC", "CCA", "CAA", "AAA"].map(stream => bridges.after(stream)) == ["A", "A", "C", "C"]
 }
@@ -15,7 +14,7 @@ test "a suffix that can follow anything needs no bridge" {
 }
 
 test "a suffix that isn't clean has no bridge" {
-  expect Bridges("ACGT", runs, "", 3, each("N", "ACGn", "CAAAAC")) fails :unclean_suffix
+  expect Bridges("ACGT", dna_runs, "", 3, each("N", "ACGn", "CAAAAC")) fails :unclean_suffix
 }
 
 test "a bridge and its suffix may run into a dead end" {

@@ -2,8 +2,9 @@
 import codec
 import ./avoid { Collector, Receipt }
 import ./layout { Layout }
-import ./packet_samples { hex_packets, missing }
+import ./packet_samples { missing }
 import ./seal { Contents }
+import ./test/fixtures { hex_packets }
 
 // The groups are of 3, with 2 spares.
 fn new_collector(room: Int) -> Collector { Collector(hex_packets(8 + room, 3, 2)) }

@@ -1,5 +1,6 @@
 import ./model { Model }
-import ./samples { Words, every_byte, spell_all }
+import ./samples { Words, spell_all }
+import ./test/fixtures { every_byte }
 
 fn Machine.symbols_after(self, stream: [u8]) -> List<u8> {
   var state = start

@@ -1,29 +1,5 @@
-// Settings for the tests of packets.
-import ./avoid { Code, Collector, Missing, NumberRange, PacketSettings }
-
-pub const forward_primer = "ACACGACGCTCTTCCGATCT"
-pub const reverse_primer = "AGATCGGAAGAGCACACGTC"
-
-pub fn dna() -> Code { Code("ACGT", ["AAAA", "CCCC", "GGGG", "TTTT"], 32) }
-
-pub fn hex() -> Code { Code("0123456789abcdef", [], 2) }
-
-// A packet has 192 symbols, and room for 39 bytes.
-pub fn dna_packets(group_size: Int = 10, spares: Int = 2, label: Str = "") -> PacketSettings {
-  PacketSettings(dna(), 6, group_size, spares, label)
-}
-
-pub fn primed_packets() -> PacketSettings {
-  PacketSettings(dna(), 6, 10, 2, prefix: forward_primer, suffix: reverse_primer)
-}
-
-// A block carries one byte.
-pub fn hex_packets(blocks_per_packet: Int, group_size: Int, spares: Int) -> PacketSettings {
-  PacketSettings(hex(), blocks_per_packet, group_size, spares)
-}
-
-// 1,000 bytes of one letter.
-pub fn thousand(letter: u8) -> List<u8> { List.filled(1_000, letter) }
+// Helpers for the tests of packets.
+import ./avoid { Collector, Missing, NumberRange, PacketSettings }
 
 // Returns a Collector that has taken the packets whose numbers aren't among those that are lost.
 pub fn collect(settings: PacketSettings, packets: [List<u8>], lost: [Int] = []) -> Collector {

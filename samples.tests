@@ -11,8 +11,6 @@ pub fn spell(letters: [Letter]) -> List<u8> { letters.map(letter => letter.name[
 
 pub fn spell_all(words: [Word]) -> List<List<u8>> { words.map(word => spell(word)) }
 
-pub fn every_byte() -> List<u8> { List.filled_by(256, byte => u8(byte)) }
-
 // Bytes at both ends of the range and around its middle, some with neighbors and some without.
 const spread: List<u8> = [0, 1, 3, 127, 128, 129, 200, 254, 255]
 

@@ -3,6 +3,7 @@
 import avoid { Code, MessageSize, Receiver, Sender }
 import random
 import extra/multi_search
+import ./fixtures { dna_runs, every_byte }
 
 data Channel { name: Text, alphabet: List<u8>, forbidden: List<List<u8>> }
 
@@ -70,13 +71,12 @@ fn main() {
   var rng = random.new(1)
   data = List.filled(50_000, u8(0)) + List.filled_by(4_000_000, _ => u8(rng.below(256)))
 
-  dna = Channel { name: "DNA", alphabet: "ACGT", forbidden: ["AAAA", "CCCC", "GGGG", "TTTT"] }
+  dna = Channel { name: "DNA", alphabet: "ACGT", forbidden: dna_runs }
   check(dna, 32, data)
   check(dna, 200, data)
   check(dna, 4_000, data[..200_000])
 
-  bytes = List.filled_by(256, byte => u8(byte))
-  modem = Channel { name: "modem", alphabet: bytes, forbidden: ["+++"] }
+  modem = Channel { name: "modem", alphabet: every_byte(), forbidden: ["+++"] }
   check(modem, 8, data)
   check(modem, 64, data)
 

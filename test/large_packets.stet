@@ -1,13 +1,12 @@
 // Runs large data through the built package's packets, and prints how long each part takes.
 import avoid { Code, Collector, NumberRange, PacketSettings }
 import random
-
-fn dna() -> Code { Code("ACGT", ["AAAA", "CCCC", "GGGG", "TTTT"], 32) }
+import ./fixtures { dna_packets, every_byte, hex_packets, primed_packets }
 
 // A tenth of the packets are lost, a fiftieth are damaged, and the rest come in any order.
 fn check_loss_and_damage(data: [u8], edit rng: random.Rng) {
   started = Clock.monotonic()
-  settings = PacketSettings(dna(), 6, 200, 30)
+  settings = dna_packets(200, 30)
   var packets = settings.split(data)
   if packets.size != 29_512 { panic("there are {packets.size} packets") }
 
@@ -57,7 +56,7 @@ fn check_asking(name: Str, settings: PacketSettings, span: Int, data: [u8]) {
 }
 
 fn check_most_packets(data: [u8]) {
-  settings = PacketSettings(Code("0123456789abcdef", [], 2), 9, 10, 0)
+  settings = hex_packets(9, 10, 0)
   started = Clock.monotonic()
   packets = settings.split(data)
   if packets.size != 1 << 24 { panic("there are {packets.size} packets") }
@@ -74,13 +73,12 @@ fn main() {
   var rng = random.new(1)
   data = List.filled_by(16_777_208, _ => u8(rng.below(256)))
   check_loss_and_damage(data[..1_000_000], edit rng)
-  check_asking("DNA in groups of 10", PacketSettings(dna(), 6, 10, 2), 12, data[..10_000_000])
-  primed = PacketSettings(dna(), 6, 10, 2, "", "ACACGACGCTCTTCCGATCT", "AGATCGGAAGAGCACACGTC")
-  check_asking("DNA with primers", primed, 12, data[..10_000_000])
+  check_asking("DNA in groups of 10", dna_packets(10, 2), 12, data[..10_000_000])
+  check_asking("DNA with primers", primed_packets(), 12, data[..10_000_000])
 
   // The gate runs a development build, where working out many spares is up to 85 times slower.
-  check_asking("DNA in groups of 200", PacketSettings(dna(), 6, 200, 30), 230, data[..2_000_000])
-  modem = Code(List.filled_by(256, byte => u8(byte)), ["+++"], 8)
+  check_asking("DNA in groups of 200", dna_packets(200, 30), 230, data[..2_000_000])
+  modem = Code(every_byte(), ["+++"], 8)
   check_asking("datagrams", PacketSettings(modem, 150, 128, 127), 255, data[..1_000_000])
   check_most_packets(data)
 }

@@ -1,8 +1,7 @@
 // Makes settings with a suffix for large sets of forbidden sequences, and prints how long it takes.
 import avoid { Code, Collector, PacketSettings }
 import random
-
-fn every_byte() -> List<u8> { List.filled_by(256, byte => u8(byte)) }
+import ./fixtures { every_byte }
 
 // At least one of them ends in "\r", so "\r\n" needs a bridge.
 fn random_sequences() -> List<List<u8>> {

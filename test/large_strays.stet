@@ -1,10 +1,7 @@
 // Gives a Collector large data with strays among its packets, and asks for the data after each.
-import avoid { BadData, Code, Collector, MessageSize, PacketSettings }
+import avoid { BadData, Collector, MessageSize, PacketSettings }
 import random
-
-fn dna_packets(group_size: Int, spares: Int) -> PacketSettings {
-  PacketSettings(Code("ACGT", ["AAAA", "CCCC", "GGGG", "TTTT"], 32), 6, group_size, spares)
-}
+import ./fixtures { dna_packets }
 
 fn lot(settings: PacketSettings, letter: u8, size: Size = 1_000_000) -> List<List<u8>> {
   settings.split(List.filled(size, letter))

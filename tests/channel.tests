@@ -1,7 +1,7 @@
 import avoid { Code, Receiver, Sender }
 import ../model { Model }
-import ../packet_samples { dna }
 import ../samples { ShortBlock, ShortData, Words, spell_all }
+import ../test/fixtures { dna }
 
 type Messages = List<ShortData> where it.size <= 3
 type PieceSize = Int where 1 <= it <= 40

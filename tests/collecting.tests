@@ -1,6 +1,7 @@
 // Getting data back from packets, in chosen cases.
 import avoid { BadData, Collector }
-import ../packet_samples { collect, dna_packets, hex_packets, thousand }
+import ../packet_samples { collect }
+import ../test/fixtures { dna_packets, hex_packets, thousand }
 
 test "any one packet of short data gives it back" {
   settings = dna_packets()

@@ -3,11 +3,7 @@
 import avoid { Code, Receiver, Sender }
 import codec
 import sha256
-import ../samples { every_byte }
-
-fn dna(block_length: Int) -> Code { Code("ACGT", ["AAAA", "CCCC", "GGGG", "TTTT"], block_length) }
-
-fn pattern(size: Size) -> List<u8> { List.filled_by(size, i => u8((i * i + 7 * i + 3) % 251)) }
+import ../test/fixtures { dna, every_byte, pattern }
 
 fn expect_message(code: Code, data: [u8], symbols: [u8]) {
   expect code.encode(data) == symbols

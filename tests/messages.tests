@@ -1,6 +1,7 @@
 import avoid { Code }
 import ../model { Model }
-import ../samples { Letter, ShortBlock, ShortData, Words, every_byte, spell, spell_all }
+import ../samples { Letter, ShortBlock, ShortData, Words, spell, spell_all }
+import ../test/fixtures { dna, every_byte }
 
 type LongBlock = Int where 2 <= it <= 150
 
@@ -51,7 +52,7 @@ test "the output is clean and decodes to the data" (
 }
 
 test "a message that's cut short anywhere, or has more after it, is refused" {
-  code = Code("ACGT", ["AAAA", "CCCC", "GGGG", "TTTT"], 7)
+  code = dna(7)
   symbols = code.encode("some data")
   for size in 0..symbols.size { expect code.decode(symbols[..size]) fails :truncated }
   expect code.decode(symbols + "A".bytes) fails avoid.Damaged.trailing_symbols(symbols.size)

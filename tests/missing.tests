@@ -1,6 +1,7 @@
 // Which packets a Collector says are missing, in chosen cases.
 import avoid { Collector }
-import ../packet_samples { collect, dna_packets, missing, thousand }
+import ../packet_samples { collect, missing }
+import ../test/fixtures { dna_packets, thousand }
 
 // The groups are 0 to 11, 12 to 23 and 24 to 31.
 fn packets() -> List<List<u8>> { dna_packets().split(thousand('a')) }

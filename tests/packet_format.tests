@@ -3,9 +3,8 @@
 import avoid { Code, PacketSettings }
 import codec
 import sha256
-import ../packet_samples { collect, dna, hex, primed_packets, thousand }
-
-fn pattern(size: Size) -> List<u8> { List.filled_by(size, i => u8((i * i + 7 * i + 3) % 251)) }
+import ../packet_samples { collect }
+import ../test/fixtures { dna, hex, pattern, primed_packets, thousand }
 
 fn expect_packets(settings: PacketSettings, data: [u8], packets: [List<u8>]) {
   expect settings.split(data) == packets

@@ -2,7 +2,7 @@
 // README.md and calls none of the package's code.
 import avoid { Code, Collector, Missing, PacketSettings, Receipt }
 import random
-import ../packet_samples { hex_packets }
+import ../test/fixtures { hex_packets }
 
 // Each packet's group, by its number.
 fn groups_of(size: Int, room: Int, group_size: Int, spares: Int) -> List<Int> {

@@ -1,7 +1,7 @@
 // Packet settings, and splitting data.
 import avoid { Code, PacketSettings, TooManyPackets }
-import ../packet_samples { dna_packets, hex_packets, thousand }
 import ../model { Model }
+import ../test/fixtures { dna_packets, hex_packets, thousand }
 
 test "data fills as few packets as it can, with its length and its check" {
   settings = dna_packets()

@@ -1,6 +1,7 @@
 // A Collector with a largest size, in chosen cases.
 import avoid { BadData, Collector, MessageSize }
-import ../packet_samples { dna_packets, missing, thousand }
+import ../packet_samples { missing }
+import ../test/fixtures { dna_packets, thousand }
 
 fn packets(letter: u8 = 'a') -> List<List<u8>> { dna_packets().split(thousand(letter)) }
 

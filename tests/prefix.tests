@@ -1,8 +1,9 @@
 // Packets that begin with a prefix.
 import avoid { BadSettings, Code, Collector, PacketSettings }
 import ../model { Model }
-import ../packet_samples { collect, dna, forward_primer, hex, thousand }
+import ../packet_samples { collect }
 import ../samples { Letter, Words, spell, spell_all }
+import ../test/fixtures { dna, forward_primer, hex, thousand }
 
 test "a prefix takes none of a packet's room" {
   settings = PacketSettings(hex(), 9, 10, 0, prefix: "cafe")

@@ -1,6 +1,7 @@
 // A Collector that has taken packets of more than one lot of data, in chosen cases.
 import avoid { Collector }
-import ../packet_samples { collect, dna_packets, hex_packets, missing, thousand }
+import ../packet_samples { collect, missing }
+import ../test/fixtures { dna_packets, hex_packets, thousand }
 
 // These take 32, 11, 64 and 3 packets.
 fn a() -> List<List<u8>> { dna_packets().split(thousand('a')) }

@@ -1,10 +1,11 @@
 // Packets that end with a suffix, with or without a prefix.
 import avoid { BadSettings, Code, Collector, PacketSettings, Receipt }
 import ../model { Model }
-import ../packet_samples {
-  changes_to, collect, dna, forward_primer, hex, missing, primed_packets, reverse_primer, thousand,
+import ../packet_samples { changes_to, collect, missing }
+import ../samples { Constraints, ShortData }
+import ../test/fixtures {
+  dna, dna_packets, every_byte, forward_primer, hex, primed_packets, reverse_primer, thousand,
 }
-import ../samples { Constraints, ShortData, every_byte }
 
 test "a packet is longer by just its prefix and suffix, if nothing is forbidden" {
   (prefix, suffix, length) =
@@ -64,7 +65,7 @@ test "a strand whose primers are changed or cut off is refused" {
 }
 
 test "a strand whose primers were pasted on by hand is refused, since it has no bridge" {
-  bare = PacketSettings(dna(), 6, 10, 2).split("Hello, world")[0]
+  bare = dna_packets().split("Hello, world")[0]
   var collector = Collector(primed_packets())
   expect collector.add(concat([forward_primer, bare, reverse_primer])) fails :wrong_length(232)
 }

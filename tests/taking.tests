@@ -1,6 +1,7 @@
 // Which packets a Collector takes, and which it refuses.
 import avoid { BadPacket, Code, Collector, PacketSettings, Receipt }
-import ../packet_samples { changes_to, dna_packets, hex_packets, thousand }
+import ../packet_samples { changes_to }
+import ../test/fixtures { dna_packets, hex_packets, thousand }
 
 test "each packet is new once, and then a repeat" {
   settings = dna_packets()

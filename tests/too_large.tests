@@ -1,9 +1,6 @@
 // A Receiver with a largest message size, on chosen streams. damage.tests has generated ones.
 import avoid { Code, MessageSize, Receiver, Sender }
-
-fn hex(block_length: Int = 2) -> Code { Code("0123456789abcdef", [], block_length) }
-
-fn dna() -> Code { Code("ACGT", ["AAAA", "CCCC", "GGGG", "TTTT"], 32) }
+import ../test/fixtures { dna, hex }
 
 fn receiver_after(code: Code, max_size: MessageSize?, symbols: [u8]) -> Receiver {
   var receiver = Receiver(code, max_size)
