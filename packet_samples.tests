@@ -1,9 +1,21 @@
 // Helpers for the tests of packets.
-import ./avoid { Collector, Missing, NumberRange, PacketSettings }
+import ./avoid { Collector, MessageSize, Missing, NumberRange, PacketSettings }
+import ./test/fixtures { dna_packets }
 
-// Returns a Collector that has taken the packets whose numbers aren't among those that are lost.
-pub fn collect(settings: PacketSettings, packets: [List<u8>], lost: [Int] = []) -> Collector {
-  var collector = Collector(settings)
+// The packets of one letter, repeated. For 1,000 bytes, the groups are 0 to 11, 12 to 23 and 24 to
+// 31.
+pub fn dna_lot(letter: u8, size: Size = 1_000) -> List<List<u8>> {
+  dna_packets().split(List.filled(size, letter))
+}
+
+// Returns a Collector that has taken these packets, except those at the positions that are lost.
+pub fn collect(
+  settings: PacketSettings,
+  packets: [List<u8>],
+  lost: [Int] = [],
+  max_size: MessageSize? = none,
+) -> Collector {
+  var collector = Collector(settings, max_size)
   for number, packet in packets {
     if not lost.has(number) { _ = collector.add(packet) }
   }

@@ -1,46 +1,43 @@
 // A Collector that has taken packets of more than one lot of data, in chosen cases.
 import avoid { Collector }
-import ../packet_samples { collect, missing }
+import ../packet_samples { collect, dna_lot, missing }
 import ../test/fixtures { dna_packets, hex_packets, thousand }
 
-// These take 32, 11, 64 and 3 packets.
-fn a() -> List<List<u8>> { dna_packets().split(thousand('a')) }
-
-fn b() -> List<List<u8>> { dna_packets().split(List.filled(330, u8('b'))) }
-
-fn c() -> List<List<u8>> { dna_packets().split(List.filled(2_000, u8('b'))) }
-
+// This takes one piece and two spares.
 fn hello() -> List<List<u8>> { dna_packets().split("Hello, world") }
 
-fn after(packets: [List<u8>]) -> Collector { collect(dna_packets(), packets) }
-
 test "one stray that's all of its data doesn't win over a lot of packets" {
-  var collector = after(hello()[..1])
+  var collector = collect(dna_packets(), hello()[..1])
   expect collector.data() == some("Hello, world")
-  if each(true, false) { expect collector.add(a()[0]) fails :conflict(0) }
-  for packet in a()[1..] { _ = collector.add(packet) }
+  if each(true, false) { expect collector.add(dna_lot('a')[0]) fails :conflict(0) }
+  for packet in dna_lot('a')[1..] { _ = collector.add(packet) }
   expect collector.data() fails :mixed
 }
 
 test "a tie returns the data, and spares count but repeats don't" {
-  var collector = after(hello() + a()[3..6] + a()[3..6])
+  var collector = collect(dna_packets(), hello() + dna_lot('a')[3..6] + dna_lot('a')[3..6])
   expect collector.data() == some("Hello, world")
-  _ = collector.add(a()[6])
+  _ = collector.add(dna_lot('a')[6])
   expect collector.data() fails :mixed
 }
 
 test "refused packets don't count against the data" {
   var collector = Collector(dna_packets(), max_size: 12)
   _ = collector.add(hello()[0])
-  for packet in a()[3..] { expect collector.add(packet) fails :too_large(_) }
+  for packet in dna_lot('a')[3..] { expect collector.add(packet) fails :too_large(_) }
   expect collector.data() == some("Hello, world")
 }
 
 test "one stray wins just while the largest size refuses the packets that would outnumber it" {
   (max_size, first_refused) = each((150, 6), (151, 7))
   var collector = Collector(dna_packets(), max_size)
-  for packet in hello()[..1] + a()[1..first_refused] { expect collector.add(packet).is_new }
-  for number in first_refused..32 { expect collector.add(a()[number]) fails :too_large(number) }
+  for packet in hello()[..1] + dna_lot('a')[1..first_refused] {
+    expect collector.add(packet).is_new
+  }
+
+  for number in first_refused..32 {
+    expect collector.add(dna_lot('a')[number]) fails :too_large(number)
+  }
 
   expect collector.missing() == missing([])
   if max_size == 150 {
@@ -51,46 +48,48 @@ test "one stray wins just while the largest size refuses the packets that would 
 }
 
 test "a stray that takes a lost packet's number spoils data that had come back, for good" {
-  strays = dna_packets().split(thousand('b'))
-  var collector = collect(dna_packets(), a(), lost: [5])
+  strays = dna_lot('b')
+  var collector = collect(dna_packets(), dna_lot('a'), lost: [5])
   expect collector.data() == some(thousand('a'))
   expect collector.add(strays[4]) fails :conflict(4)
   expect collector.data() == some(thousand('a'))
 
   expect collector.add(strays[5]).is_new
   expect collector.data() fails :mixed
-  expect collector.add(a()[5]) fails :conflict(5)
+  expect collector.add(dna_lot('a')[5]) fails :conflict(5)
   expect collector.data() fails :mixed
   expect collector.missing() == missing([])
 }
 
 test "data that's outnumbered comes back once more of its packets do" {
-  expect after(a() + c()[32..]).data() == some(thousand('a'))
-  var collector = after(a()[1..] + c()[32..])
+  strays = dna_lot('b', 2_000)[32..64]
+  expect collect(dna_packets(), dna_lot('a') + strays).data() == some(thousand('a'))
+  var collector = collect(dna_packets(), dna_lot('a')[1..] + strays)
   expect collector.data() fails :mixed
-  _ = collector.add(a()[0])
+  _ = collector.add(dna_lot('a')[0])
   expect collector.data() == some(thousand('a'))
 }
 
 test "a stray that ends early doesn't hide what's missing" {
-  var collector = after(a()[..10] + [b()[10]])
+  // The stray is the last of 11 packets.
+  var collector = collect(dna_packets(), dna_lot('a')[..10] + [dna_lot('b', 330)[10]])
   expect collector.data() fails :mixed
   expect collector.missing() == missing([(12, 31)])
 
-  for packet in a()[12..24] { _ = collector.add(packet) }
+  for packet in dna_lot('a')[12..24] { _ = collector.add(packet) }
   expect collector.missing() == missing([(24, 31)])
 
-  for packet in a()[24..] { _ = collector.add(packet) }
+  for packet in dna_lot('a')[24..] { _ = collector.add(packet) }
   expect collector.data() == some(thousand('a'))
   expect collector.missing() == missing([])
 }
 
 test "a length that had to be rebuilt doesn't overrule an earlier end" {
   // The stray is packet 22 of 23, and isn't needed to rebuild the length.
-  stray = dna_packets().split(List.filled(720, u8('b')))[22]
-  var collector = after(a()[1..11] + [stray])
+  stray = dna_lot('b', 720)[22]
+  var collector = collect(dna_packets(), dna_lot('a')[1..11] + [stray])
   expect collector.missing() == missing([(12, 21)])
-  _ = collector.add(a()[0])
+  _ = collector.add(dna_lot('a')[0])
   expect collector.missing() == missing([(12, 21), (23, 31)])
 }
 
