@@ -1,5 +1,5 @@
-// Getting data back from packets, in chosen cases.
-import avoid { BadData, Collector }
+// Getting data back from its own packets, in chosen cases. strays.tests mixes in others.
+import avoid { Collector }
 import ../packet_samples { collect }
 import ../test/fixtures { dna_packets, hex_packets, thousand }
 
@@ -40,58 +40,3 @@ test "a length that takes several pieces or groups is worked out" {
   data = List.filled_by(16_384, at => u8.wrap(at))
   expect collect(settings, settings.split(data), lost: [0, 4]).data() == some(data)
 }
-
-test "a conflict doesn't stop the data from coming back" {
-  settings = dna_packets(spares: 0)
-  a = settings.split(thousand('a'))
-  var collector = collect(settings, a[..1])
-  expect collector.add(settings.split(thousand('b'))[0]) fails :conflict(0)
-  for packet in a[1..] { _ = collector.add(packet) }
-  expect collector.data() == some(thousand('a'))
-}
-
-test "a label picks out its own data" {
-  var collector = Collector(dna_packets(label: "two"))
-  for packet in dna_packets(label: "one").split(thousand('a')) {
-    expect collector.add(packet) fails :damaged
-  }
-
-  for packet in dna_packets(label: "two").split(thousand('b')) { _ = collector.add(packet) }
-  expect collector.data() == some(thousand('b'))
-}
-
-test "packets of two lots of data fail as mixed, whichever is longer" {
-  settings = dna_packets(spares: 0)
-  a = settings.split(thousand('a'))
-  b = settings.split(List.filled(each(600, 1_000, 1_164, 2_000), u8('b')))
-  expect collect(settings, a[..13] + b[13..]).data() fails :mixed
-  expect collect(settings, b[..13] + a[13..]).data() fails :mixed
-  expect collect(settings, a[..13] + b[13..], lost: [5]).data() is none
-}
-
-test "a length that's worked out from another's spare fails as mixed, until the true one comes" {
-  // The last group is short, or full.
-  size = each(1_000, 1_164)
-  settings = dna_packets()
-  data = List.filled(size, u8('a'))
-  packets = settings.split(data)
-  for letter in 'b'..='z' {
-    var collector = collect(settings, packets, lost: [0, 10, 11])
-    _ = collector.add(settings.split(List.filled(size, u8(letter)))[10])
-    expect collector.data() fails :mixed
-    _ = collector.add(packets[0])
-    expect collector.data() == some(data)
-  }
-}
-
-test "data comes back despite a stray spare, and as many strays past its end as it has packets" {
-  settings = dna_packets()
-  longer = settings.split(List.filled(2_000, u8('b')))
-  shorter = settings.split(List.filled(340, u8('b')))
-  strays = longer[31..] + [shorter[10]]
-  collector =
-    collect(settings, strays + settings.split(thousand('a'))[..31], lost: [strays.size + 10])
-  expect collector.data() == some(thousand('a'))
-}
-
-expect "{BadData.mixed}" == "the packets aren't all from the same data"

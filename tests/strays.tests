@@ -1,10 +1,63 @@
-// A Collector that has taken packets of more than one lot of data, in chosen cases.
-import avoid { Collector }
+// A Collector that's given packets of more than one lot of data, in chosen cases.
+import avoid { BadData, Collector }
 import ../packet_samples { collect, dna_lot, missing }
 import ../test/fixtures { dna_packets, hex_packets, thousand }
 
 // This takes one piece and two spares.
 fn hello() -> List<List<u8>> { dna_packets().split("Hello, world") }
+
+test "a conflict doesn't stop the data from coming back" {
+  settings = dna_packets(spares: 0)
+  a = settings.split(thousand('a'))
+  var collector = collect(settings, a[..1])
+  expect collector.add(settings.split(thousand('b'))[0]) fails :conflict(0)
+  for packet in a[1..] { _ = collector.add(packet) }
+  expect collector.data() == some(thousand('a'))
+}
+
+test "a label picks out its own data" {
+  var collector = Collector(dna_packets(label: "two"))
+  for packet in dna_packets(label: "one").split(thousand('a')) {
+    expect collector.add(packet) fails :damaged
+  }
+
+  for packet in dna_packets(label: "two").split(thousand('b')) { _ = collector.add(packet) }
+  expect collector.data() == some(thousand('b'))
+}
+
+test "packets of two lots of data fail as mixed, whichever is longer" {
+  settings = dna_packets(spares: 0)
+  a = settings.split(thousand('a'))
+  b = settings.split(List.filled(each(600, 1_000, 1_164, 2_000), u8('b')))
+  expect collect(settings, a[..13] + b[13..]).data() fails :mixed
+  expect collect(settings, b[..13] + a[13..]).data() fails :mixed
+  expect collect(settings, a[..13] + b[13..], lost: [5]).data() is none
+}
+
+test "a length that's worked out from another's spare fails as mixed, until the true one comes" {
+  // The last group is short, or full.
+  size = each(1_000, 1_164)
+  settings = dna_packets()
+  data = List.filled(size, u8('a'))
+  packets = settings.split(data)
+  for letter in 'b'..='z' {
+    var collector = collect(settings, packets, lost: [0, 10, 11])
+    _ = collector.add(settings.split(List.filled(size, u8(letter)))[10])
+    expect collector.data() fails :mixed
+    _ = collector.add(packets[0])
+    expect collector.data() == some(data)
+  }
+}
+
+test "data comes back despite a stray spare, and as many strays past its end as it has packets" {
+  settings = dna_packets()
+  longer = settings.split(List.filled(2_000, u8('b')))
+  shorter = settings.split(List.filled(340, u8('b')))
+  strays = longer[31..] + [shorter[10]]
+  collector =
+    collect(settings, strays + settings.split(thousand('a'))[..31], lost: [strays.size + 10])
+  expect collector.data() == some(thousand('a'))
+}
 
 test "one stray that's all of its data doesn't win over a lot of packets" {
   var collector = collect(dna_packets(), hello()[..1])
@@ -125,3 +178,5 @@ test "a stray spare only spoils a group while the group is rebuilt from it" {
   _ = collector.add(own[each(15, 23)])
   expect collector.data() == some(thousand('a'))
 }
+
+expect "{BadData.mixed}" == "the packets aren't all from the same data"

@@ -1,4 +1,5 @@
-// Compares the package with the counting model, on scattered alphabets and long blocks.
+// The capacity, the report and the encoding against the counting model, on scattered alphabets and
+// long blocks.
 import avoid { Code, Sender }
 import random
 import ../counting_model { CountingModel }
