@@ -58,33 +58,50 @@ test "a length that's malformed, or that no packets could hold, isn't believed" 
 type Number = Int where 0 <= it < 15
 type Small = u8 where it <= 3
 
-test "whatever packets say, some are missing just when there's no answer, or a length wants more" (
+// Two of these are a length by themselves, and two begin a longer one.
+const first_bytes: [u8; 4] = [0, 85, 170, 255]
+
+// What a first piece of two bytes says of the data's length.
+type Length = unknown | unfinished | known(Int)
+
+fn length_in(piece: [u8]) -> Length {
+  if piece[0] < 128 { return :known(piece[0]) }
+  match piece[1] {
+    0 => :unknown  // It's malformed, since it isn't the shortest varint.
+    1..=127 => :known(Int(piece[0]) - 128 + 128 * Int(piece[1]))
+    else => :unfinished
+  }
+}
+
+// Whether some group of data of this size has fewer packets than pieces, at two bytes to a piece.
+fn lacks_too_many(held: [Int], size: Int) -> Bool {
+  pieces = ((if size < 128 { 1 } else { 2 }) + size + 4).ceil_div(2)
+  for group in 0..pieces.ceil_div(3) {
+    needed = min(pieces - 3 * group, 3)
+    if held.count(number => 0 <= number - 5 * group < needed + 2) < needed { return true }
+  }
+
+  false
+}
+
+test "whatever packets say, some are missing if a length wants more, or else if there's no answer" (
   packets: List<(Number, Small, Small, u8)>,
 ) {
-  var collector = new_collector(2), held = List<Int>(), declared: Int? = none
-  for (number, last_size, first, second) in packets {
-    receipt = collector.add(forge(number, last_size, [first * 85, second])) catch _ { continue }
+  var collector = new_collector(2), held = List<Int>(), length = Length.unknown
+  for (number, last_size, pick, second) in packets {
+    piece = [first_bytes[pick], second]
+    receipt = collector.add(forge(number, last_size, piece)) catch _ { continue }
     if not receipt.is_new { continue }
     held.push(number)
-
-    // A length's second byte can't be 0.
-    if number == 0 and (first < 2 or second > 0) { declared = first * 85 }
+    if number == 0 { length = length_in(piece) }
 
     is_waiting = (collector.data() is none) catch :mixed { false }
     has_missing = collector.missing() != missing([])
-    match declared {
-      // Data of 85 bytes or more needs packets that never come.
-      some(85) => expect has_missing
-
-      // Empty data has three pieces.
-      some(0) => {
-        expect has_missing == (held.count(other => other < 5) < 3)
-        expect has_missing or not is_waiting
-      }
-
-      // The length has a second byte, and may have more.
-      some(_) => expect has_missing or not is_waiting
-      none => expect is_waiting == has_missing
+    if is_waiting { expect has_missing }
+    match length {
+      :known(size) => expect has_missing == lacks_too_many(held, size)
+      :unknown => expect has_missing == is_waiting
+      :unfinished => {}  // It may be either, depending on later pieces.
     }
   }
 }
