@@ -2,6 +2,7 @@
 
 pub module
 
+part bits
 part channel
 part collector
 part format

@@ -71,12 +71,8 @@ fn Code.write_message(self, edit state: Size, sent: ProofOnly<List<u8>>, data: [
     invariant symbols + @blocks_from(sent + symbols, framed, first_bit) == @message(sent, data)
 
     spec before = symbols
-    spec from = state
-    proof number_fits(framed, first_bit, @bits_per_block)
-    frame.cut(framed, first_bit, @bits_per_block, edit number)
-    state = @blocks.write(state, edit number, edit symbols)
+    state = @write_bits(state, framed, first_bit, sent, edit symbols, edit number)
     proof machine.walks_join(@blocks.machine, old state, before, symbols[before.size..])
-    proof block_is_written(self, sent, before, symbols, from, framed, first_bit)
   }
 
   symbols
@@ -198,12 +194,7 @@ inline fn Code.read_block(
   }
 
   offset = progress.offset
-  progress.state = @blocks.read(progress.state, block, edit number) catch stray {
-    fail :unexpected_symbol(offset + stray.at)
-  }
-
-  if limbs.bit_length(number) > @bits_per_block { fail :unused_block(offset) }
-  proof fits_in_bits(big.limbs_value(number), limbs.bit_length(number), @bits_per_block)
+  progress.state = @read_bits(progress.state, block, offset, edit number)
   data = progress.assembly.add(number, @bits_per_block, max_size) catch problem {
     match problem {
       :bad_size => fail :bad_size(offset)

@@ -307,13 +307,8 @@ fn Code.write_blocks(self, edit symbols: List<u8>, first_state: Size, bytes: [u8
     invariant symbols == @first_blocks(prefix, bytes, block)
       and state < @blocks.machine.state_count()
 
-    spec before = symbols
-    spec from = state
-    proof number_fits(bytes, block * @bits_per_block, @bits_per_block)
-    frame.cut(bytes, block * @bits_per_block, @bits_per_block, edit number)
-    state = @blocks.write(state, edit number, edit symbols)
-    proof machine.walks_join(@blocks.machine, machine.start, before, symbols[before.size..])
-    proof block_of_number(@blocks, @rules(), before, from, symbols[before.size..])
+    first_bit = block * @bits_per_block
+    state = @write_bits(state, bytes, first_bit, proof_only([]), edit symbols, edit number)
   }
 }
 
@@ -366,12 +361,10 @@ fn Code.read_blocks(
     }
 
     proof machine.walks_join(@blocks.machine, machine.start, symbols[..start], next)
-    state = @blocks.read(state, symbols[start..start + @blocks.length], edit number) catch _ {
+    state = @read_bits(state, symbols[start..start + @blocks.length], start, edit number) catch _ {
       return none
     }
 
-    if limbs.bit_length(number) > @bits_per_block { return none }
-    proof fits_in_bits(big.limbs_value(number), limbs.bit_length(number), @bits_per_block)
     assembly.append(number, @bits_per_block)
   }
 

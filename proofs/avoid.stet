@@ -29,31 +29,3 @@ proof fn tightest_has_fewest(blocks: Blocks, rules: Rules, tightest: Size) {
 proof fn number_fits(framed: [u8], first_bit: Int, bits: Int) {
   claim low_bits.number_at(framed, first_bit, bits) < big.power(2, bits)
 }
-
-// Writing a frame's next number takes a block off what's left of the message.
-proof fn block_is_written(
-  code: Code,
-  sent: [u8],
-  before: [u8],
-  after: [u8],
-  from: Int,
-  framed: [u8],
-  first_bit: Int,
-) {
-  require code.blocks.is_at(code.rules(), sent + before, from), first_bit < 8 * framed.size
-  require after.size == before.size + code.blocks.length, after[..before.size] == before
-
-  spec block = after[before.size..]
-
-  require code.blocks.machine.state_after(from, block) is not none
-  require code.blocks.number_of(from, block)
-    == low_bits.number_at(framed, first_bit, code.bits_per_block)
-
-  claim code.blocks.machine.state_after(machine.start, sent + after)
-    == code.blocks.machine.state_after(from, block)
-  claim after + code.blocks_from(sent + after, framed, first_bit + code.bits_per_block)
-    == before + code.blocks_from(sent + before, framed, first_bit)
-
-  block_of_number(code.blocks, code.rules(), sent + before, from, block)
-  machine.walks_join(code.blocks.machine, machine.start, sent + before, block)
-}
