@@ -71,14 +71,26 @@ pub fn rows_below(count: Int, places: [u8], rows: [List<u8>], width: Size) -> Li
   found
 }
 
-// Returns the row at a place that isn't one of `places`.
-pub fn row_at(place: u8, places: [u8], rows: [List<u8>], width: Size) -> List<u8> {
-  proved require places.size == rows.size and not places.has(place)
-  proved require every row in rows { row.size == width }
-  claim result.size == width and if are_distinct(places) { is_row(result, place, places, rows) }
+// Returns a group's own rows, and then this many spares.
+pub fn with_spares(rows: [List<u8>], spares: Int, width: Size) -> List<List<u8>> {
+  rows_below(rows.size + spares, own_places(rows.size), rows, width)
+}
+
+// Returns the spare at one place, given a group's own rows.
+pub fn spare_at(place: u8, rows: [List<u8>], width: Size) -> List<u8> {
+  proved require place >= rows.size and every row in rows { row.size == width }
+  claim result.size == width and is_row(result, place, first_places(rows.size), rows)
   claim never panics
 
+  places = own_places(rows.size)
   interpolate(places, places.map(known => spread(places, known)), rows, width, place)
+}
+
+fn own_places(count: Size) -> List<u8> {
+  require count <= 256
+  claim result == first_places(count)
+
+  List.filled_by(count, at => u8(at))
 }
 
 // Lagrange's formula, for a place that isn't one of `places`.

@@ -75,6 +75,11 @@ pub fn Layout.piece(self, whole: [u8], index: Int) -> [u8] {
   whole[index * @room..(index + 1) * @room]
 }
 
+// Returns one group's pieces, of a whole that has `piece_count` in all.
+pub fn Layout.cut_group(self, whole: [u8], piece_count: Int, group: Int) -> List<List<u8>> {
+  List.filled_by(@size_of(group, piece_count), at => copy @piece(whole, group * @group_size + at))
+}
+
 // Returns the group that has the packet with this number, and the packet's place in it.
 pub fn Layout.locate(self, number: Int) -> (Int, u8) { (number / @span(), u8(number % @span())) }
 

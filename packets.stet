@@ -209,12 +209,10 @@ pub fn PacketSettings.split(self, data: [u8]) -> List<List<u8>> fails TooManyPac
     invariant packets.size == min(group * @layout.span(), @layout.packet_count(piece_count))
     invariant @are_first_packets(packets, data)
 
-    size = @layout.size_of(group, piece_count)
-    last_size = if group == @layout.group_count(piece_count) - 1 { u8(size) } else { 0 }
-    pieces = List.filled_by(size, at => copy @layout.piece(whole, group * @layout.group_size + at))
-    places = List.filled_by(size, at => u8(at))
-    prove pieces == @lot_of(data).pieces_of(group) and places == erasure.first_places(size)
-    rows = erasure.rows_below(size + @layout.spares, places, pieces, @layout.room)
+    pieces = @layout.cut_group(whole, piece_count, group)
+    last_size = if group == @layout.group_count(piece_count) - 1 { u8(pieces.size) } else { 0 }
+    prove pieces == @lot_of(data).pieces_of(group)
+    rows = erasure.with_spares(pieces, @layout.spares, @layout.room)
     for place, piece in take rows {
       invariant packets.size == group * @layout.span() + place
       invariant @are_first_packets(packets, data)

@@ -124,10 +124,9 @@ fn Whole.agrees_with(self, index: Int, group: Group, member: Member) -> Bool {
     return member.piece == @piece(first + member.place)
   }
 
-  pieces = List.filled_by(size, at => copy @piece(first + at))
-  places = List.filled_by(size, at => u8(at))
-  prove pieces == @pieces_of(index) and places == erasure.first_places(size)
-  member.piece == erasure.row_at(member.place, places, pieces, @layout.room)
+  pieces = @layout.cut_group(@bytes, @piece_count, index)
+  prove pieces == @pieces_of(index)
+  member.piece == erasure.spare_at(member.place, pieces, @layout.room)
 }
 
 fn Whole.piece(self, at: Int) -> [u8] {
