@@ -36,6 +36,10 @@ import ./whole { Whole, piece_at, refresh }
 
 pub type Rules = rules.Rules
 
+// A number of bytes of your own data, in one message or in one lot of packets. It doesn't count a
+// length, a check or padding, and is any Int from 0 up.
+pub type MessageSize = frame.MessageSize
+
 // A way to encode data under one set of constraints. Making one takes much longer than encoding a
 // short message, so keep it.
 pub type Code {

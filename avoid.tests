@@ -97,8 +97,8 @@ test "a Receiver lets go of the symbols that it has read" {
   code = dna(8)
   var sender = Sender(code), receiver = Receiver(code)
   for _ in 0..300 {
-    for piece in sender.encode("a message").chunks(7) {
-      receiver.push(piece)
+    for chunk in sender.encode("a message").chunks(7) {
+      receiver.push(chunk)
       _ = receiver.next()
       expect receiver.buffer.size <= 2 * 8 + 7
     }

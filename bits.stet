@@ -52,8 +52,8 @@ inline fn Code.read_bits(
     big.limbs_value(number) == value and value < pow2(@bits_per_block)
   }
 
-  state = @blocks.read(from, block, edit number) catch stray {
-    fail :unexpected_symbol(offset + stray.at)
+  state = @blocks.read(from, block, edit number) catch bad {
+    fail :unexpected_symbol(offset + bad.at)
   }
 
   if limbs.bit_length(number) > @bits_per_block { fail :unused_block(offset) }

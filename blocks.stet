@@ -117,10 +117,10 @@ inline fn choose_symbol(moves: [Move], onward: [Nat], edit number: List<u64>) ->
 }
 
 // The position in a block of a symbol that the machine has no move for.
-pub data Stray { at: Size }
+pub data BadSymbol { at: Size }
 
 // Sets `number` to a block's number, and returns the state after it.
-pub fn Blocks.read(self, from: Size, block: [u8], edit number: List<u64>) -> Size fails Stray {
+pub fn Blocks.read(self, from: Size, block: [u8], edit number: List<u64>) -> Size fails BadSymbol {
   require block.size == @length
   proved require from < @machine.state_count()
   claim succeeds == (@machine.state_after(from, block) is not none)
@@ -145,7 +145,7 @@ pub fn Blocks.read(self, from: Size, block: [u8], edit number: List<u64>) -> Siz
     proof machine.walks_join(@machine, from, block[..at + 1], block[at + 1..])
     onward = @counts[@length - at - 1]
     state = add_lower_paths(@machine.moves[state], onward, symbol, edit number)
-      else fail Stray { at }
+      else fail BadSymbol { at }
   }
 
   state

@@ -24,8 +24,8 @@ test "blocks are numbered in dictionary order" {
 test "reading says where a symbol has no move" {
   blocks = built("bd", ["dd"], 3)
   var number = List<u64>()
-  expect blocks.read(machine.start, "bdd", edit number) fails Stray { at: 2 }
-  expect blocks.read(machine.start, [each('a', 'c', 'e'), 'b', 'b'], edit number) fails Stray {
+  expect blocks.read(machine.start, "bdd", edit number) fails BadSymbol { at: 2 }
+  expect blocks.read(machine.start, [each('a', 'c', 'e'), 'b', 'b'], edit number) fails BadSymbol {
     at: 0,
   }
 }

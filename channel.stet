@@ -39,10 +39,7 @@ pub fn Sender.encode(edit self, data: [u8]) -> List<u8> {
   symbols
 }
 
-// A number of bytes of data in one message, without its length or padding. It's any Int from 0 up.
-pub type MessageSize = frame.MessageSize
-
-// Decodes a Sender's messages from symbols that arrive in pieces of any size.
+// Decodes a Sender's messages from symbols that arrive in chunks of any size.
 pub type Receiver {
   pub readonly code: Code,
   pub readonly max_message_size: MessageSize?,
@@ -85,8 +82,8 @@ pub type Receiver {
     @code.may_refuse(@delivered, @received, @max_message_size, damage)
   } else {
     @code.is_reading(@progress)
-      and @progress.whole == @code.stream_of(@delivered)
-      and @progress.whole + @progress.begun == @received[..@progress.offset]
+      and @progress.finished == @code.stream_of(@delivered)
+      and @progress.finished + @progress.begun == @received[..@progress.offset]
   }
 
 // An offset has to fit in a Size. At 100 MB/s, that lasts for over 20 years.
@@ -230,7 +227,7 @@ pub fn Receiver.finish(take self) -> List<List<u8>> fails Damaged {
 
   prove every rest: List<List<u8>> {
     if code.stream_of(old @delivered + rest) == @received {
-      rest == messages and @progress.whole == @received
+      rest == messages and @progress.finished == @received
     }
   } by {
     if messages.size < rest.size {

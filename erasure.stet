@@ -100,7 +100,7 @@ fn interpolate(places: [u8], spreads: [u8], rows: [List<u8>], width: Size, place
   claim result.size == width and if are_distinct(places) { is_row(result, place, places, rows) }
   claim never panics
 
-  whole = spread(places, place)
+  own_spread = spread(places, place)
   var sum = List.filled(width, u8(0))
   for at, row in rows {
     invariant if are_distinct(places) {
@@ -108,7 +108,7 @@ fn interpolate(places: [u8], spreads: [u8], rows: [List<u8>], width: Size, place
     }
 
     proof if are_distinct(places) { weight_is_right(places, places[at], place) }
-    weight = times(whole, inverse(times(spreads[at], place ^ places[at])))
+    weight = times(own_spread, inverse(times(spreads[at], place ^ places[at])))
     add_multiple(edit sum, row, weight)
   }
 

@@ -11,7 +11,7 @@ import cursor/low_bits { number_at }
 import ./limbs
 
 // Half a limb, which leaves room in a word for the bits of an unfinished byte.
-const piece_bits = 32
+const half_bits = 32
 
 pub spec fn framed(data: [u8]) -> [u8] { leb128.encoding(data.size) + data }
 
@@ -34,42 +34,41 @@ pub fn cut(frame: [u8], first_bit: Size, bits: Size, edit number: List<u64>) {
   for done in 0..bits by 64 {
     invariant 64 * number.size == done
 
-    low = piece_at(frame, first_bit + done, bits - done)
-    high = piece_at(frame, first_bit + done + piece_bits, bits - done - piece_bits)
-    proof pieces_make_limb(frame, first_bit + done, bits - done)
-    number.push(low + (high << piece_bits))
+    low = half_at(frame, first_bit + done, bits - done)
+    high = half_at(frame, first_bit + done + half_bits, bits - done - half_bits)
+    proof halves_make_limb(frame, first_bit + done, bits - done)
+    number.push(low + (high << half_bits))
   }
 }
 
-// Returns a piece of the frame, which is shorter if the number has fewer bits left.
-inline fn piece_at(frame: [u8], first_bit: Int, bits_left: Int) -> u64 {
+// Returns half a limb's worth of the frame, or less if the number has fewer bits left.
+inline fn half_at(frame: [u8], first_bit: Int, bits_left: Int) -> u64 {
   require first_bit >= 0
-  claim result == number_at(frame, first_bit, min(bits_left, piece_bits))
-    and result < 1 << piece_bits
+  claim result == number_at(frame, first_bit, min(bits_left, half_bits)) and result < 1 << half_bits
 
-  bits = bits_left.clamp(0, piece_bits)
+  bits = bits_left.clamp(0, half_bits)
   word = low_bits.peek_at(frame, first_bit)
   proof low_bits.buffer_has_number(word, frame, first_bit, 64 - (first_bit & 7), bits)
   word & ((u64(1) << bits) - 1)
 }
 
-// Part of a frame. `spare` has the bits that don't make a whole byte yet.
-pub type Assembly { bytes: List<u8>, spare: u64, spare_bits: Int } where 0 <= spare_bits < 8
-  claim @spare < pow2(@spare_bits)
+// Part of a frame. `odd_value` has the `odd_bits` bits that don't make a whole byte yet.
+pub type Assembly { bytes: List<u8>, odd_value: u64, odd_bits: Int } where 0 <= odd_bits < 8
+  claim @odd_value < pow2(@odd_bits)
 
-pub fn Assembly.new() -> Assembly { Assembly { bytes: [], spare: 0, spare_bits: 0 } }
+pub fn Assembly.new() -> Assembly { Assembly { bytes: [], odd_value: 0, odd_bits: 0 } }
 
-pub spec fn Assembly.bit_count(self) -> Int { 8 * @bytes.size + @spare_bits }
+pub spec fn Assembly.bit_count(self) -> Int { 8 * @bytes.size + @odd_bits }
 
 // Whether these are the first bits of a frame that's followed by zeros.
 pub spec fn Assembly.begins(self, frame: [u8]) -> Bool {
-  are_first_bits(@bytes, @spare, @spare_bits, frame)
+  are_first_bits(@bytes, @odd_value, @odd_bits, frame)
 }
 
 // The bytes that numbers were cut from. Unlike a List, this has no limit on its size.
 pub spec data Source { bytes: List<u8> }
 
-// A number of bytes of data in one frame.
+// A number of bytes of data, whether it travels as a message or in packets.
 pub type MessageSize = Int where it >= 0
 
 // Whether data of this size may be accepted. Without a `max_size`, any may.
@@ -129,14 +128,14 @@ pub fn Assembly.add(edit self, number: [u64], bits: Size, max_size: MessageSize?
     prove Source { bytes: framed(data) }.bytes == framed(data)
   }
 
-  (start, end) = try @find_data(max_size)
+  Extent { start, end } = try @data_extent(max_size)
   var data = replace(edit self, Assembly()).bytes
   data.truncate(end)
   data.remove_range(0, start)
   data
 }
 
-pub fn Assembly.is_empty(self) -> Bool { @bytes.is_empty() and @spare_bits == 0 }
+pub fn Assembly.is_empty(self) -> Bool { @bytes.is_empty() and @odd_bits == 0 }
 
 // Whether these are the bytes that hold this many bits, as `into_bytes` gives them.
 pub spec fn has_bits(bytes: [u8], count: Int) -> Bool {
@@ -149,12 +148,12 @@ pub fn Assembly.into_bytes(take self) -> List<u8> {
   claim every bytes: List<u8> {
     if (old self).begins(bytes) and has_bits(bytes, (old self).bit_count()) { result == bytes }
   } by {
-    odd_bits_make_byte(bytes, (old self).bytes.size, (old self).spare_bits)
+    odd_bits_make_byte(bytes, (old self).bytes.size, (old self).odd_bits)
   }
 
   claim never panics
 
-  @bytes.push(u8(@spare))
+  @bytes.push(u8(@odd_value))
   take @bytes
 }
 
@@ -169,11 +168,11 @@ pub fn Assembly.append(edit self, number: [u64], bits: Size) {
   claim every data: List<u8> {
     if @begins(framed(data)) { (old self).is_continued_by(number, bits, framed(data)) }
   } by {
-    pieces_make_number(number, bits.ceil_div(32), framed(data), (old self).bit_count(), bits)
+    halves_make_number(number, bits.ceil_div(32), framed(data), (old self).bit_count(), bits)
   }
 
-  var word = @spare, count = @spare_bits
-  for done in 0..bits by piece_bits {
+  var word = @odd_value, count = @odd_bits
+  for done in 0..bits by half_bits {
     invariant 0 <= count < 8 and 8 * @bytes.size + count == (old self).bit_count() + min(done, bits)
     invariant every source: Source {
       if (old self).is_continued_by(number, bits, source.bytes) {
@@ -181,47 +180,47 @@ pub fn Assembly.append(edit self, number: [u64], bits: Size) {
       }
     }
 
-    // The other way round, these bits only begin a frame if the pieces so far were its own.
+    // The other way round, these bits only begin a frame if the halves so far were its own.
     invariant every data: List<u8> {
       if are_first_bits(@bytes, word, count, framed(data)) {
         (old self).begins(framed(data))
-          and pieces_match(number, done / 32, framed(data), (old self).bit_count(), bits)
+          and halves_match(number, done / 32, framed(data), (old self).bit_count(), bits)
       }
     }
 
-    piece = (limbs.limb_at(number, done / 64) >> (done % 64)) & 0xffff_ffff
-    proof piece_fits(number, bits, done)
-    proof joined_word_fits(word, count, piece, min(piece_bits, bits - done))
+    half = (limbs.limb_at(number, done / 64) >> (done % 64)) & 0xffff_ffff
+    proof half_fits(number, bits, done)
+    proof joined_word_fits(word, count, half, min(half_bits, bits - done))
     prove every data: List<u8> {
       if are_first_bits(
         @bytes,
-        word | (piece << count),
-        count + min(piece_bits, bits - done),
+        word | (half << count),
+        count + min(half_bits, bits - done),
         framed(data),
       ) {
         (old self).begins(framed(data))
-          and pieces_match(number, done / 32 + 1, framed(data), (old self).bit_count(), bits)
+          and halves_match(number, done / 32 + 1, framed(data), (old self).bit_count(), bits)
       }
     } by {
-      piece_was_next(@bytes, word, count, piece, min(piece_bits, bits - done), framed(data))
+      half_was_next(@bytes, word, count, half, min(half_bits, bits - done), framed(data))
     }
 
     prove every source: Source {
       if (old self).is_continued_by(number, bits, source.bytes) {
         are_first_bits(
           @bytes,
-          word | (piece << count),
-          count + min(piece_bits, bits - done),
+          word | (half << count),
+          count + min(half_bits, bits - done),
           source.bytes,
         )
       }
     } by {
-      piece_of_number(number, source.bytes, (old self).bit_count(), bits, done)
-      piece_joins_word(@bytes, word, count, piece, min(piece_bits, bits - done), source.bytes)
+      half_of_number(number, source.bytes, (old self).bit_count(), bits, done)
+      half_joins_word(@bytes, word, count, half, min(half_bits, bits - done), source.bytes)
     }
 
-    word |= piece << count
-    count += min(piece_bits, bits - done)
+    word |= half << count
+    count += min(half_bits, bits - done)
     while count >= 8 {
       invariant word < pow2(count)
 
@@ -238,19 +237,22 @@ pub fn Assembly.append(edit self, number: [u64], bits: Size) {
     }
   }
 
-  @spare = word
-  @spare_bits = count
+  @odd_value = word
+  @odd_bits = count
 }
 
+// Where some data is among other bytes.
+pub data Extent { start: Size, end: Size } where start <= end
+
 // Returns where the data starts and ends, or none if the frame isn't complete.
-fn Assembly.find_data(self, max_size: MessageSize?) -> (Size, Size)? fails Malformed {
+fn Assembly.data_extent(self, max_size: MessageSize?) -> Extent? fails Malformed {
   claim every data: List<u8> {
     if @begins(framed(data)) {
       if succeeds {
         if @bytes.size < framed(data).size {
           result is none
         } else {
-          result is some((start, end))
+          result is some(Extent { start, end })
             and start <= end <= @bytes.size
             and @bytes[start..end] == data
         }
@@ -260,7 +262,7 @@ fn Assembly.find_data(self, max_size: MessageSize?) -> (Size, Size)? fails Malfo
     }
   }
 
-  claim if succeeds and result is some((start, end)) {
+  claim if succeeds and result is some(Extent { start, end }) {
     start <= end <= @bytes.size and @begins(framed(@bytes[start..end]))
   }
 
@@ -269,8 +271,8 @@ fn Assembly.find_data(self, max_size: MessageSize?) -> (Size, Size)? fails Malfo
   if size > @bytes.size - start { return none }
 
   end = start + Int(size)
-  if @spare != 0 or @bytes[end..].any(byte => byte != 0) { fail :bad_padding }
-  (start, end)
+  if @odd_value != 0 or @bytes[end..].any(byte => byte != 0) { fail :bad_padding }
+  Extent { start, end }
 }
 
 // Returns where the data starts and its size, or none if more bytes are needed to tell.

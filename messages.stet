@@ -84,8 +84,8 @@ data Progress {
   offset: Size = 0,
   assembly: frame.Assembly = frame.Assembly(),
 
-  // Those symbols are some whole messages, and then the beginning of the next.
-  whole: ProofOnly<List<u8>> = proof_only([]),
+  // Those symbols are some finished messages, and then the beginning of the next.
+  finished: ProofOnly<List<u8>> = proof_only([]),
   begun: ProofOnly<List<u8>> = proof_only([]),
 }
 
@@ -114,9 +114,9 @@ fn Code.read_message(
   // Symbols that agree with a message are only refused for its size, and otherwise give its data
   // once they're all there.
   claim every data: List<u8> {
-    if starts_like(old progress.begun + unread, @message(old progress.whole, data)) {
+    if starts_like(old progress.begun + unread, @message(old progress.finished, data)) {
       if succeeds {
-        if old progress.begun.size + unread.size < @message(old progress.whole, data).size {
+        if old progress.begun.size + unread.size < @message(old progress.finished, data).size {
           result is none
         } else {
           result == some(data)
@@ -131,12 +131,12 @@ fn Code.read_message(
   while rest.size >= @blocks.length {
     invariant progress.offset + rest.size == old progress.offset + unread.size
     invariant rest.size <= unread.size and rest == unread[unread.size - rest.size..]
-    invariant @is_reading(progress) and progress.whole == old progress.whole
+    invariant @is_reading(progress) and progress.finished == old progress.finished
     invariant progress.begun == old progress.begun + unread[..unread.size - rest.size]
 
     prove every data: List<u8> {
-      if starts_like(old progress.begun + unread, @message(progress.whole, data)) {
-        starts_like(progress.begun + rest[..@blocks.length], @message(progress.whole, data))
+      if starts_like(old progress.begun + unread, @message(progress.finished, data)) {
+        starts_like(progress.begun + rest[..@blocks.length], @message(progress.finished, data))
       }
     }
 
@@ -146,8 +146,8 @@ fn Code.read_message(
   }
 
   prove every data: List<u8> {
-    if starts_like(old progress.begun + unread, @message(progress.whole, data)) {
-      old progress.begun.size + unread.size < @message(progress.whole, data).size
+    if starts_like(old progress.begun + unread, @message(progress.finished, data)) {
+      old progress.begun.size + unread.size < @message(progress.finished, data).size
     }
   } by {
     next_block(self, progress, data)
@@ -176,7 +176,7 @@ inline fn Code.read_block(
   }
 
   claim every data: List<u8> {
-    if starts_like(old progress.begun + block, @message(old progress.whole, data)) {
+    if starts_like(old progress.begun + block, @message(old progress.finished, data)) {
       if succeeds {
         if result is some(found) { found == data }
       } else {
@@ -186,7 +186,7 @@ inline fn Code.read_block(
   }
 
   prove every data: List<u8> {
-    if starts_like(progress.begun + block, @message(progress.whole, data)) {
+    if starts_like(progress.begun + block, @message(progress.finished, data)) {
       @is_next_block(progress, block, data)
     }
   } by {
@@ -206,7 +206,7 @@ inline fn Code.read_block(
   progress.offset += block.size
   progress.begun = proof_only(progress.begun + block)
   if data is some(complete) {
-    progress.whole = proof_only(progress.whole + progress.begun)
+    progress.finished = proof_only(progress.finished + progress.begun)
     progress.begun = proof_only([])
     proof message_ends(self, old progress, block, progress, complete)
   } else {

@@ -104,9 +104,9 @@ fn receive(
 
     match step {
       :push(size) => {
-        piece = symbols[pushed..].first_items(size)
-        receiver.push(piece)
-        pushed += piece.size
+        chunk = symbols[pushed..].first_items(size)
+        receiver.push(chunk)
+        pushed += chunk.size
       }
       :next => if receiver.next() is some(message) { messages.push(message) }
     }

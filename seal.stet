@@ -4,7 +4,7 @@ part proofs/seal
 
 import splitmix
 import xxh
-import ./frame
+import ./frame { Extent }
 import ./layout { Layout, check_size, max_packets }
 
 // The bytes that a packet uses itself: its check, its number and its `last_size`.
@@ -36,9 +36,6 @@ pub fn wrap(data: [u8], key: u64) -> List<u8> {
   bytes.put_le32(check_of(bytes, key))
   bytes
 }
-
-// Where some data is among other bytes.
-pub data Extent { start: Size, end: Size } where start <= end
 
 // Finds the data, if these bytes begin with what `wrap` gives for it.
 pub fn find_data(bytes: [u8], key: u64) -> Extent? {

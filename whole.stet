@@ -4,10 +4,11 @@
 part proofs/whole
 
 import ./erasure
+import ./frame { Extent }
 import ./group { Group, Member, Pieces }
 import ./held { Held }
 import ./layout { Layout }
-import ./seal { Extent }
+import ./seal
 
 pub type Whole {
   pub readonly layout: Layout,

@@ -23,8 +23,8 @@ fn talk_through_a_modem() {
 
   // Without a size, a peer or a damaged length could make it wait for, and hold, data without end.
   var receiver = Receiver(code, max_message_size: 1_000)
-  for piece in line.chunks(5) {
-    receiver.push(piece)
+  for chunk in line.chunks(5) {
+    receiver.push(chunk)
     while receiver.next() is some(message) { Console.print(message.utf8_lossy()) }
   }
 

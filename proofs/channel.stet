@@ -53,13 +53,13 @@ proof fn unread_symbols_fit(
   begun: [u8],
   unread: [u8],
 ) {
-  spec whole = code.stream_of(delivered)
+  spec finished = code.stream_of(delivered)
 
-  require received == whole + begun + unread
+  require received == finished + begun + unread
 
   claim every data: List<u8> {
-    code.stream_of(delivered + [data]) == whole + code.message(whole, data)
+    code.stream_of(delivered + [data]) == finished + code.message(finished, data)
       and starts_like(received, code.stream_of(delivered + [data]))
-        == starts_like(begun + unread, code.message(whole, data))
+        == starts_like(begun + unread, code.message(finished, data))
   }
 }

@@ -1,12 +1,12 @@
-// Why the pieces of a frame go back together. Each number, limb, piece and byte is described by
-// where its bits are in the frame, which counts as being followed by zeros.
+// Why a frame that was cut goes back together. Each number, limb, half limb and byte is described
+// by where its bits are in the frame, which counts as being followed by zeros.
 part of frame
 
 spec fn limb_of(frame: [u8], first_bit: Int, bits: Int, index: Int) -> Int {
   number_at(frame, first_bit + 64 * index, min(bits - 64 * index, 64))
 }
 
-proof fn pieces_make_limb(frame: [u8], first_bit: Int, bits: Int) {
+proof fn halves_make_limb(frame: [u8], first_bit: Int, bits: Int) {
   claim number_at(frame, first_bit, min(bits, 64))
     == number_at(frame, first_bit, min(bits, 32))
       + (1 << 32) * number_at(frame, first_bit + 32, min(bits - 32, 32))
@@ -49,13 +49,13 @@ proof fn limb_of_number(number: [u64], frame: [u8], first_bit: Int, bits: Int, i
   }
 }
 
-proof fn piece_of_number(number: [u64], frame: [u8], first_bit: Int, bits: Int, done: Int) {
+proof fn half_of_number(number: [u64], frame: [u8], first_bit: Int, bits: Int, done: Int) {
   require 0 <= done, done % 32 == 0, limbs_value(number) == number_at(frame, first_bit, bits)
   claim ((number.get(done / 64) else 0) >> (done % 64)) & 0xffff_ffff
     == number_at(frame, first_bit + done, min(bits - done, 32))
 
   limb_of_number(number, frame, first_bit, bits, done / 64)
-  pieces_make_limb(frame, first_bit + 64 * (done / 64), bits - 64 * (done / 64))
+  halves_make_limb(frame, first_bit + 64 * (done / 64), bits - 64 * (done / 64))
 }
 
 // Whether these bytes, and then `count` bits in a word, are the first of a frame.
@@ -68,14 +68,14 @@ pub spec fn Assembly.is_continued_by(self, number: [u64], bits: Int, frame: [u8]
   @begins(frame) and limbs_value(number) == number_at(frame, @bit_count(), bits)
 }
 
-proof fn piece_joins_word(bytes: [u8], word: u64, count: Int, piece: u64, bits: Int, frame: [u8]) {
-  require 0 <= count < 8, 0 <= bits, piece < 1 << 32, are_first_bits(bytes, word, count, frame)
-  require piece == number_at(frame, 8 * bytes.size + count, bits)
-  claim are_first_bits(bytes, word | (piece << count), count + bits, frame)
+proof fn half_joins_word(bytes: [u8], word: u64, count: Int, half: u64, bits: Int, frame: [u8]) {
+  require 0 <= count < 8, 0 <= bits, half < 1 << 32, are_first_bits(bytes, word, count, frame)
+  require half == number_at(frame, 8 * bytes.size + count, bits)
+  claim are_first_bits(bytes, word | (half << count), count + bits, frame)
 
   low_bits.number_splits(frame, 8 * bytes.size, count, bits)
   pow2_is_shift(count)
-  prove word | (piece << count) == word + pow2(count) * piece by { cases count }
+  prove word | (half << count) == word + pow2(count) * half by { cases count }
 }
 
 proof fn byte_leaves_word(bytes: [u8], word: u64, count: Int, frame: [u8]) {

@@ -7,8 +7,8 @@ spec fn Code.is_reading(self, progress: Progress) -> Bool {
 }
 
 spec fn Code.is_in_step(self, progress: Progress) -> Bool {
-  @blocks.is_at(@rules(), progress.whole + progress.begun, progress.state)
-    and progress.offset == progress.whole.size + progress.begun.size
+  @blocks.is_at(@rules(), progress.finished + progress.begun, progress.state)
+    and progress.offset == progress.finished.size + progress.begun.size
     and progress.begun.is_empty() == (progress.assembly.bit_count() == 0)
 }
 
@@ -19,10 +19,10 @@ spec fn Code.keeps_track_of(self, progress: Progress, data: [u8]) -> Bool {
   next_bit = progress.assembly.bit_count()
   if progress.assembly.begins(framed) {
     next_bit < 8 * framed.size
-      and @message(progress.whole, data)
-        == progress.begun + @blocks_from(progress.whole + progress.begun, framed, next_bit)
+      and @message(progress.finished, data)
+        == progress.begun + @blocks_from(progress.finished + progress.begun, framed, next_bit)
   } else {
-    not starts_like(progress.begun, @message(progress.whole, data))
+    not starts_like(progress.begun, @message(progress.finished, data))
   }
 }
 
@@ -30,11 +30,11 @@ spec fn Code.keeps_track_of(self, progress: Progress, data: [u8]) -> Bool {
 // any.
 spec fn Code.has_read(self, was: Progress, symbols: [u8], now: Progress, data: List<u8>?) -> Bool {
   if data is some(complete) {
-    was.begun + symbols == @message(was.whole, complete)
-      and now.whole == was.whole + was.begun + symbols
+    was.begun + symbols == @message(was.finished, complete)
+      and now.finished == was.finished + was.begun + symbols
       and now.begun.is_empty()
   } else {
-    now.whole == was.whole and now.begun == was.begun + symbols
+    now.finished == was.finished and now.begun == was.begun + symbols
   }
 }
 
@@ -56,16 +56,16 @@ proof fn fresh_is_reading(code: Code, progress: Progress) {
 // A message that may still come has at least one more block.
 proof fn next_block(code: Code, progress: Progress, data: List<u8>) {
   require code.is_in_step(progress), code.keeps_track_of(progress, data)
-  require starts_like(progress.begun, code.message(progress.whole, data))
+  require starts_like(progress.begun, code.message(progress.finished, data))
 
   spec framed = frame.framed(data)
   spec next_bit = progress.assembly.bit_count()
-  spec stream = progress.whole + progress.begun
+  spec stream = progress.finished + progress.begun
   spec block = code.block_at(stream, framed, next_bit)
 
   claim progress.assembly.begins(framed) and next_bit < 8 * framed.size
   claim block.size == code.blocks.length
-  claim code.message(progress.whole, data)
+  claim code.message(progress.finished, data)
     == progress.begun
       + block
       + code.blocks_from(stream + block, framed, next_bit + code.bits_per_block)
@@ -75,12 +75,12 @@ proof fn block_continues(code: Code, progress: Progress, block: [u8], data: List
   require code.is_in_step(progress),
     code.keeps_track_of(progress, data),
     block.size == code.blocks.length
-  require starts_like(progress.begun + block, code.message(progress.whole, data))
+  require starts_like(progress.begun + block, code.message(progress.finished, data))
   claim code.is_next_block(progress, block, data)
 
   spec framed = frame.framed(data)
   spec next_bit = progress.assembly.bit_count()
-  spec stream = progress.whole + progress.begun
+  spec stream = progress.finished + progress.begun
   next_block(code, progress, data)
   number_fits(framed, next_bit, code.bits_per_block)
   number_of_block(
@@ -96,16 +96,22 @@ proof fn block_continues(code: Code, progress: Progress, block: [u8], data: List
 proof fn number_continues(code: Code, progress: Progress, block: [u8], data: List<u8>) {
   require code.is_in_step(progress), code.keeps_track_of(progress, data)
   require block.size == code.blocks.length, code.is_next_block(progress, block, data)
-  claim code.message(progress.whole, data)
+  claim code.message(progress.finished, data)
     == progress.begun
       + block
       + code.blocks_from(
-        progress.whole + progress.begun + block,
+        progress.finished + progress.begun + block,
         frame.framed(data),
         progress.assembly.bit_count() + code.bits_per_block,
       )
 
-  block_of_number(code.blocks, code.rules(), progress.whole + progress.begun, progress.state, block)
+  block_of_number(
+    code.blocks,
+    code.rules(),
+    progress.finished + progress.begun,
+    progress.state,
+    block,
+  )
 }
 
 // Whether `now` is in the state and at the offset that this block leads to.
@@ -120,18 +126,18 @@ proof fn message_ends(code: Code, was: Progress, block: [u8], now: Progress, dat
   require code.is_in_step(was), code.keeps_track_of(was, data)
   require code.steps_over(was, block, now), code.is_next_block(was, block, data)
   require was.assembly.bit_count() + code.bits_per_block >= 8 * frame.framed(data).size
-  require now.whole == was.whole + was.begun + block,
+  require now.finished == was.finished + was.begun + block,
     now.begun.is_empty(),
     now.assembly.bit_count() == 0
-  claim code.is_reading(now) and was.begun + block == code.message(was.whole, data)
+  claim code.is_reading(now) and was.begun + block == code.message(was.finished, data)
 
   number_continues(code, was, block, data)
-  machine.walks_join(code.blocks.machine, machine.start, was.whole + was.begun, block)
+  machine.walks_join(code.blocks.machine, machine.start, was.finished + was.begun, block)
 }
 
 proof fn message_goes_on(code: Code, was: Progress, block: [u8], now: Progress) {
   require code.is_reading(was), code.steps_over(was, block, now)
-  require now.whole == was.whole, now.begun == was.begun + block
+  require now.finished == was.finished, now.begun == was.begun + block
   require now.assembly.bit_count() == was.assembly.bit_count() + code.bits_per_block
   require every data: List<u8> {
     now.assembly.begins(frame.framed(data)) == code.is_next_block(was, block, data)
@@ -142,10 +148,10 @@ proof fn message_goes_on(code: Code, was: Progress, block: [u8], now: Progress) 
 
   claim code.is_reading(now)
 
-  machine.walks_join(code.blocks.machine, machine.start, was.whole + was.begun, block)
+  machine.walks_join(code.blocks.machine, machine.start, was.finished + was.begun, block)
   prove every data: List<u8> { code.keeps_track_of(now, data) } by {
     if code.is_next_block(was, block, data) { number_continues(code, was, block, data) }
-    if starts_like(now.begun, code.message(now.whole, data)) {
+    if starts_like(now.begun, code.message(now.finished, data)) {
       block_continues(code, was, block, data)
     }
   }

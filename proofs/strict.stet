@@ -2,16 +2,16 @@
 // result begins a frame, then so did what came before, and the number was that frame's next.
 part of frame
 
-spec fn piece_of(number: [u64], done: Int) -> u64 {
+spec fn half_of(number: [u64], done: Int) -> u64 {
   require done >= 0
 
   ((number.get(done / 64) else 0) >> (done % 64)) & 0xffff_ffff
 }
 
-// Whether a number's first pieces are those of the frame's number at `first_bit`.
-spec fn pieces_match(number: [u64], count: Int, frame: [u8], first_bit: Int, bits: Int) -> Bool {
+// Whether a number's first half limbs are those of the frame's number at `first_bit`.
+spec fn halves_match(number: [u64], count: Int, frame: [u8], first_bit: Int, bits: Int) -> Bool {
   every i in 0..count {
-    piece_of(number, 32 * i) == number_at(frame, first_bit + 32 * i, min(bits - 32 * i, 32))
+    half_of(number, 32 * i) == number_at(frame, first_bit + 32 * i, min(bits - 32 * i, 32))
   }
 }
 
@@ -22,22 +22,22 @@ proof fn higher_limbs_fit(number: [u64], bits: Int) {
   if bits > 64 { pow2_of_sum(64, bits - 64) } else { pow2_grows(bits, 64) }
 }
 
-proof fn piece_fits(number: [u64], bits: Int, done: Int) {
+proof fn half_fits(number: [u64], bits: Int, done: Int) {
   require limbs_value(number) < pow2(bits), 0 <= done, done % 32 == 0
-  claim piece_of(number, done) < pow2(min(bits - done, 32))
+  claim half_of(number, done) < pow2(min(bits - done, 32))
   decreases done
 
   if done >= 64 {
     higher_limbs_fit(number, bits)
-    piece_fits(number[min(1, number.size)..], bits - 64, done - 64)
+    half_fits(number[min(1, number.size)..], bits - 64, done - 64)
   } else if done == 32 {
     if bits > 32 { pow2_of_sum(32, bits - 32) } else { pow2_grows(bits, 32) }
   }
 }
 
-proof fn pieces_make_number(number: [u64], count: Int, frame: [u8], first_bit: Int, bits: Int) {
+proof fn halves_make_number(number: [u64], count: Int, frame: [u8], first_bit: Int, bits: Int) {
   require limbs_value(number) < pow2(bits), bits <= 32 * count
-  require pieces_match(number, count, frame, first_bit, bits)
+  require halves_match(number, count, frame, first_bit, bits)
   claim limbs_value(number) == number_at(frame, first_bit, bits)
   decreases bits
 
@@ -45,28 +45,28 @@ proof fn pieces_make_number(number: [u64], count: Int, frame: [u8], first_bit: I
     higher = number[min(1, number.size)..]
     higher_limbs_fit(number, bits)
 
-    pieces_make_number(higher, count - 2, frame, first_bit + 64, bits - 64)
+    halves_make_number(higher, count - 2, frame, first_bit + 64, bits - 64)
     lowest_limb_splits(frame, first_bit, bits)
-    pieces_make_limb(frame, first_bit, bits)
+    halves_make_limb(frame, first_bit, bits)
   }
 }
 
-proof fn joined_word_fits(word: u64, count: Int, piece: u64, bits: Int) {
-  require 0 <= count < 8, 0 <= bits <= 32, word < pow2(count), piece < pow2(bits)
-  claim word | (piece << count) == word + pow2(count) * piece
-  claim word | (piece << count) < pow2(count + bits)
+proof fn joined_word_fits(word: u64, count: Int, half: u64, bits: Int) {
+  require 0 <= count < 8, 0 <= bits <= 32, word < pow2(count), half < pow2(bits)
+  claim word | (half << count) == word + pow2(count) * half
+  claim word | (half << count) < pow2(count + bits)
 
   pow2_is_shift(count)
   pow2_of_sum(count, bits)
 }
 
-proof fn piece_was_next(bytes: [u8], word: u64, count: Int, piece: u64, bits: Int, frame: [u8]) {
-  require 0 <= count < 8, 0 <= bits <= 32, word < pow2(count), piece < pow2(bits), piece < 1 << 32
-  require are_first_bits(bytes, word | (piece << count), count + bits, frame)
+proof fn half_was_next(bytes: [u8], word: u64, count: Int, half: u64, bits: Int, frame: [u8]) {
+  require 0 <= count < 8, 0 <= bits <= 32, word < pow2(count), half < pow2(bits), half < 1 << 32
+  require are_first_bits(bytes, word | (half << count), count + bits, frame)
   claim are_first_bits(bytes, word, count, frame)
-  claim piece == number_at(frame, 8 * bytes.size + count, bits)
+  claim half == number_at(frame, 8 * bytes.size + count, bits)
 
-  joined_word_fits(word, count, piece, bits)
+  joined_word_fits(word, count, half, bits)
   low_bits.number_splits(frame, 8 * bytes.size, count, bits)
 }
 

@@ -29,7 +29,7 @@ fn check(channel: Channel, block_length: Int, data: [u8]) {
 fn check_receiver(
   code: Code,
   messages: [List<u8>],
-  piece_size: Int,
+  chunk_size: Int,
   max_size: MessageSize? = none,
 ) {
   var sender = Sender(code), receiver = Receiver(code, max_size), received = List<List<u8>>()
@@ -38,8 +38,8 @@ fn check_receiver(
 
   started = Clock.monotonic()
   deadline = started + 60s
-  for piece in symbols.chunks(piece_size) {
-    receiver.push(piece)
+  for chunk in symbols.chunks(chunk_size) {
+    receiver.push(chunk)
     while receiver.next() is some(message) {
       received.push(message)
       receiver.push([])
@@ -51,7 +51,7 @@ fn check_receiver(
 
   time = Clock.monotonic() - started
   Console.print(
-    "{messages.size.with_noun("message", "messages")} in pieces of {piece_size}: received in {time}"
+    "{messages.size.with_noun("message", "messages")} in chunks of {chunk_size}: received in {time}"
   )
   if received + receiver.finish() != messages { panic("the messages didn't come back") }
 }

@@ -4,7 +4,7 @@ import ../samples { ShortBlock, ShortData, Words, spell_all }
 import ../test/fixtures { dna }
 
 type Messages = List<ShortData> where it.size <= 3
-type PieceSize = Int where 1 <= it <= 40
+type ChunkSize = Int where 1 <= it <= 40
 
 fn sent(code: Code, messages: [List<u8>]) -> List<u8> {
   var sender = Sender(code), symbols = List<u8>()
@@ -28,14 +28,14 @@ test "a sender encodes as the model does" (words: Words, length: ShortBlock, mes
 
 test "messages come back however the symbols are split" (
   messages: List<List<u8>>,
-  piece_size: PieceSize,
-  reads_per_piece: ShortBlock,
+  chunk_size: ChunkSize,
+  reads_per_chunk: ShortBlock,
 ) {
   code = Code("ACGT", ["AAA", "CCC", "GGG", "TTT", "GATC"], 9)
   var receiver = Receiver(code), received = List<List<u8>>()
-  for piece in sent(code, messages).chunks(piece_size) {
-    receiver.push(piece)
-    for _ in 1..reads_per_piece {
+  for chunk in sent(code, messages).chunks(chunk_size) {
+    receiver.push(chunk)
+    for _ in 1..reads_per_chunk {
       if receiver.next() is some(message) { received.push(message) }
     }
   }

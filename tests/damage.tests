@@ -85,8 +85,8 @@ type Faults = List<Fault> where it.size <= 2
 
 fn stream_of(model: CountingModel, alphabet: [u8], parts: [Part]) -> List<u8> {
   var stream = List<u8>(), sound = List<u8>()
-  for piece in parts {
-    symbols = match piece {
+  for section in parts {
+    symbols = match section {
       :message(data) => model.encode(sound, data)
       :bytes(bytes) => model.carry(sound, bytes)
       :long_size(run, last) => model.carry(sound, List.filled(run, u8(0x80)) + [last])
@@ -94,7 +94,7 @@ fn stream_of(model: CountingModel, alphabet: [u8], parts: [Part]) -> List<u8> {
     }
 
     stream.extend(symbols)
-    if piece is not :symbols(_) { sound.extend(symbols) }
+    if section is not :symbols(_) { sound.extend(symbols) }
   }
 
   stream
@@ -118,9 +118,9 @@ fn expect_receiver_to_read(code: Code, stream: [u8], reading: Reading, steps: [S
   var receiver = Receiver(code, reading.max_size), pushed = 0, delivered = 0
   for step in steps {
     if step is :push(size) {
-      piece = stream[pushed..].first_items(size)
-      receiver.push(piece)
-      pushed += piece.size
+      chunk = stream[pushed..].first_items(size)
+      receiver.push(chunk)
+      pushed += chunk.size
     } else if reading.messages.get(delivered) is some((end, data)) and end <= pushed {
       expect receiver.next() == some(data)
       delivered += 1
@@ -155,7 +155,7 @@ fn expect_decode_to_read(code: Code, stream: [u8], reading: Reading) {
   }
 }
 
-test "any stream, in any pieces, is read as the plain reader does" (
+test "any stream, in any chunks, is read as the plain reader does" (
   constraints: Constraints,
   length: Length,
   parts: Parts,
