@@ -55,29 +55,70 @@ pub fn Bridges.new(
   matcher = Matcher(forbidden)
   moves = machine.all_safe_moves(matcher, alphabet)
   prove is_graph(rules, matcher, moves)
-  takes_suffix = List.filled_by(moves.size, node => machine.follow(moves, node, suffix) is not none)
+  search: ProofOnly<Search> = proof_only(Search { rules, matcher, prefix, gap, suffix })
+  takes_suffix = nodes_taking(search, moves, suffix)
   proof allowed_is_clean(rules, prefix)
   proof beginning_is_clean(rules, [], prefix)
-  proof walk_keeps_clean(rules, matcher, moves, [], suffix)
   if not takes_suffix[root] { fail :unclean_suffix }
 
   ends = head_nodes(proof_only(rules), matcher, moves, prefix, gap)
-  proof first_row_follows(takes_suffix, rules, matcher, moves, suffix)
+  length = least_length(search, moves, takes_suffix, ends) else fail :no_common_length
+  fits = rows_up_to(search, moves, takes_suffix, length)
+  Bridges { matcher, moves, fits, rules: proof_only(rules), suffix: proof_only(suffix) }
+}
+
+// Says which nodes the suffix may follow with no bridge.
+fn nodes_taking(search: ProofOnly<Search>, moves: [List<Move>], suffix: [u8]) -> List<Bool> {
+  proved require is_graph(search.rules, search.matcher, moves) and suffix == search.suffix
+  claim search.has_row(result, 0)
+  claim if search.rules.is_clean([]) { result[root] == search.rules.is_clean(suffix) } by {
+    walk_keeps_clean(search.rules, search.matcher, moves, [], suffix)
+  }
+
+  claim never panics
+  claim terminates
+
+  row = List.filled_by(moves.size, node => machine.follow(moves, node, suffix) is not none)
+  proof first_row_follows(row, search.rules, search.matcher, moves, suffix)
+  row
+}
+
+// Returns the least length at which each of `ends` has a bridge, or none if there isn't one.
+fn least_length(
+  search: ProofOnly<Search>,
+  moves: [List<Move>],
+  takes_suffix: [Bool],
+  ends: [Int],
+) -> Size? {
+  spec rules = search.rules
+  spec matcher = search.matcher
+  spec prefix = search.prefix
+  spec gap = search.gap
+  spec suffix = search.suffix
+
+  proved require is_graph(rules, matcher, moves) and search.has_row(takes_suffix, 0)
+  proved require are_head_nodes(ends, rules, matcher, prefix, gap)
+  proved require every node in ends { 0 <= node < moves.size }
+  claim if result is some(least) {
+    least < 1 << 48 and rules.is_bridge_length(prefix, gap, least, suffix)
+  } else {
+    every tried in 0..1 << 48 { not rules.always_bridges(prefix, gap, tried, suffix) }
+  }
+
+  claim never panics
+  claim terminates
 
   // The search can be long and find nothing, so it keeps only two rows. Each row follows from the
   // one before, so nothing is new after a repeat, which Brent's algorithm finds.
   var row = copy takes_suffix, length = 0, marked = copy takes_suffix, marked_length = 0
   while not ends.all(node => row[node]) {
     invariant 0 <= marked_length <= length < 1 << 48
-    invariant is_row(row, rules, matcher, length, suffix)
-    invariant is_row(marked, rules, matcher, marked_length, suffix)
+    invariant search.has_row(row, length) and search.has_row(marked, marked_length)
     invariant every shorter in 0..length { not rules.always_bridges(prefix, gap, shorter, suffix) }
     decreases (1 << 48) - length
 
     proof row_decides(row, ends, rules, matcher, prefix, gap, length, suffix)
-    longer = sources_of(moves, row)
-    proof next_row_follows(longer, row, rules, matcher, moves, length, suffix)
-    row = longer
+    row = next_row(search, moves, row, proof_only(length))
     length += 1
     if row == marked {
       prove every other: Size { not rules.always_bridges(prefix, gap, other, suffix) } by {
@@ -85,11 +126,11 @@ pub fn Bridges.new(
         nothing_is_new(rules, prefix, gap, suffix, marked_length, length, other)
       }
 
-      fail :no_common_length
+      return none
     }
 
     // No list could hold such a bridge.
-    if length == Size.max_items() { fail :no_common_length }
+    if length == Size.max_items() { return none }
     if length > 2 * marked_length {
       marked = row
       marked_length = length
@@ -97,17 +138,48 @@ pub fn Bridges.new(
   }
 
   proof row_decides(row, ends, rules, matcher, prefix, gap, length, suffix)
+  length
+}
+
+// Returns a row for each length from 0 to this one, which says which nodes have such a bridge.
+fn rows_up_to(
+  search: ProofOnly<Search>,
+  moves: [List<Move>],
+  take takes_suffix: List<Bool>,
+  length: Size,
+) -> List<List<Bool>> {
+  proved require is_graph(search.rules, search.matcher, moves) and search.has_row(takes_suffix, 0)
+  claim result.size == length + 1 and every at, row in result { search.has_row(row, at) }
+  claim never panics
+  claim terminates
+
   var fits: List<List<Bool>> = [takes_suffix]
   for shorter in 0..length {
     invariant fits.size == shorter + 1
-    invariant every at, own in fits { is_row(own, rules, matcher, at, suffix) }
+    invariant every at, row in fits { search.has_row(row, at) }
 
-    longer = sources_of(moves, fits[shorter])
-    proof next_row_follows(longer, fits[shorter], rules, matcher, moves, shorter, suffix)
-    fits.push(longer)
+    fits.push(next_row(search, moves, fits[shorter], proof_only(shorter)))
   }
 
-  Bridges { matcher, moves, fits, rules: proof_only(rules), suffix: proof_only(suffix) }
+  fits
+}
+
+// Returns the row for bridges that are one symbol longer. It has the nodes with a move into `row`.
+fn next_row(
+  search: ProofOnly<Search>,
+  moves: [List<Move>],
+  row: [Bool],
+  length: ProofOnly<Int>,
+) -> List<Bool> {
+  proved require is_graph(search.rules, search.matcher, moves)
+  proved require length >= 0 and search.has_row(row, length)
+  claim search.has_row(result, length + 1)
+  claim never panics
+  claim terminates
+
+  longer = moves.map(own => own.any(move => row[move.target]))
+  proof next_row_follows(longer, row, search.rules, search.matcher, moves, length, search.suffix)
+  longer
 }
 
 // Lists the nodes that the allowed streams with `gap` symbols after the prefix lead to.
@@ -131,11 +203,6 @@ fn head_nodes(
     .filter(node => is_reached[node] and not is_dead_end[node])
   proof ends_are_found(ends, is_reached, is_dead_end, rules, matcher, moves, prefix, gap)
   ends
-}
-
-// Says which nodes have a move to one of these.
-fn sources_of(moves: [List<Move>], nodes: [Bool]) -> List<Bool> {
-  moves.map(own => own.any(move => nodes[move.target]))
 }
 
 // How many symbols every bridge has.

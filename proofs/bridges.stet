@@ -11,6 +11,13 @@ spec fn is_row(row: [Bool], rules: Rules, matcher: Matcher, length: Int, suffix:
   }
 }
 
+// What bridges are being looked for. Each step of the search has it, only to state its claims.
+spec data Search { rules: Rules, matcher: Matcher, prefix: List<u8>, gap: Size, suffix: List<u8> }
+
+spec fn Search.has_row(self, row: [Bool], length: Int) -> Bool {
+  is_row(row, @rules, @matcher, length, @suffix)
+}
+
 spec fn is_table(
   fits: [List<Bool>],
   rules: Rules,
