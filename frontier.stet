@@ -16,11 +16,17 @@ pub type Frontier {
   ring: List<NodeSet>,
   newest: Size,
 
-  // How many more nodes may be looked at before the ring is taken to be of the wrong size, and
-  // grows by one. That only affects speed.
+  // How many more nodes may be looked at before the ring is taken to be of the wrong size. That
+  // only affects speed. It starts as a product of two sizes, which an Int might not hold.
   allowance: i128,
 }
   claim @newest < @ring.size and @allowance >= 0
+
+// The allowance is this many looks for each node of each set. A new ring's first round takes one of
+// them, and it needs some more to settle, or it would grow forever. But a ring of the wrong size
+// wastes them all, so they should be few. 4 is a choice with some margin: in
+// test/large_settings.stet, 2 works as well, 1 never settles, and 16 is too slow.
+const looks_per_node = 4
 
 type NodeSet {
   nodes: List<Bool>,
@@ -28,7 +34,8 @@ type NodeSet {
   // Sets with different fingerprints aren't equal, which saves comparing them.
   fingerprint: u64,
 
-  // For each node, how many moves lead there from this set.
+  // For each node, how many moves lead there from this set. No real count needs an i128, but all
+  // that the proof knows is that there are up to 2^56 nodes, with up to 2^56 moves each.
   counts: List<i128>,
 
   // The nodes where the next set in the ring may not be as those counts say.
@@ -61,7 +68,7 @@ fn Frontier.of_copies(
   claim result.follows(moves) and result.nodes() == old set.nodes
 
   set.unsure = List.filled_by(set.nodes.size, node => node)
-  allowance = i128(4) * count * set.nodes.size
+  allowance = i128(looks_per_node) * count * set.nodes.size
   Frontier { ring: List.filled(count, set), newest: 0, allowance }
 }
 
@@ -97,6 +104,9 @@ pub fn Frontier.advance(edit self, moves: [List<Move>]) {
   if changes.size <= @allowance {
     @allowance -= changes.size
   } else {
+    // The number of kinds isn't known, but growing by one comes to a multiple of it in fewer steps
+    // than that number, where doubling might never. Each set then differs little from the one that
+    // it replaces, so the allowance lasts and the ring stops growing.
     self = Frontier.of_copies(proof_only(moves), copy @ring[@newest], @ring.size + 1)
   }
 }
