@@ -7,7 +7,7 @@
 part proofs/frontier
 
 import splitmix
-import ./machine { Move }
+import ./machine { Move, moves_to, stay_inside }
 
 // The nodes where the paths end for now.
 pub type Frontier {
@@ -141,12 +141,12 @@ fn NodeSet.put(edit self, moves: [List<Move>], node: Size, is_in: Bool) {
   @fingerprint ^= splitmix.mix(u64(node))
   prove every target in 0..moves.size {
     count_moves(moves, @nodes, target, moves.size)
-      == (old @counts)[target] + signed(count_to(moves[node], target), is_in)
+      == (old @counts)[target] + signed(moves_to(moves[node], target), is_in)
   }
 
   for at, move in moves[node] {
     invariant every target in 0..moves.size {
-      @counts[target] == (old @counts)[target] + signed(count_to(moves[node][..at], target), is_in)
+      @counts[target] == (old @counts)[target] + signed(moves_to(moves[node][..at], target), is_in)
     }
 
     proof count_fits(moves, old @nodes, move.target, moves.size)

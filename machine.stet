@@ -129,10 +129,7 @@ pub fn Machine.path_to(self, state: Size) -> List<u8> {
 
 // Returns where a stream leads by these moves, or none if there's no move for one of its symbols.
 pub fn follow(moves: [List<Move>], from: Size, stream: [u8]) -> Size? {
-  proved require from < moves.size and every own in moves {
-    every move in own { move.target < moves.size }
-  }
-
+  proved require from < moves.size and stay_inside(moves)
   claim if result is some(state) {
     walk(moves, from, stream) == Int(state) and state < moves.size
   } else {
@@ -234,10 +231,7 @@ fn safe_moves(matcher: Matcher, node: Size, symbols: [u8]) -> List<Move> {
 
 // A node is a dead end if it has no move, or if all its moves lead to dead ends.
 pub fn find_dead_ends(moves: [List<Move>]) -> List<Bool> {
-  proved require every own in moves {
-    every move in own { move.target < moves.size }
-  }
-
+  proved require stay_inside(moves)
   claim result.size == moves.size
   claim every node in 0..moves.size {
     result[node] or any move in moves[node] { not result[move.target] }
@@ -303,10 +297,7 @@ pub fn find_dead_ends(moves: [List<Move>]) -> List<Bool> {
 
 // Lists the nodes that lead to each node, once for each move.
 fn list_sources(moves: [List<Move>]) -> List<List<Size>> {
-  proved require every own in moves {
-    every move in own { move.target < moves.size }
-  }
-
+  proved require stay_inside(moves)
   claim result.size == moves.size and are_sources(result, moves, moves.size, [])
   claim every listed in result {
     every source in listed { source < moves.size }

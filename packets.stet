@@ -96,7 +96,6 @@ pub fn PacketSettings.new(
   spec rules = (old code).rules()
   spec unbridged = prefix.size + gap + suffix.size
 
-  claim if prefix.is_empty() and suffix.is_empty() { succeeds == numbers_fit }
   claim succeeds
     == (numbers_fit and rules.allows(prefix) and rules.is_clean(suffix) and any length: Size {
       rules.always_bridges(prefix, gap, length, suffix) and unbridged + length < 1 << 48

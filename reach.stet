@@ -2,8 +2,8 @@
 
 part proofs/reach
 
-import ./frontier { Frontier, lead_to, stay_inside }
-import ./machine { Move }
+import ./frontier { Frontier, lead_to }
+import ./machine { Move, stay_inside }
 
 // Returns the nodes that exactly `length` moves can lead to from one node.
 pub fn ends_of_paths(moves: [List<Move>], from: Size, length: Size) -> List<Bool> {

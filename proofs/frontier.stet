@@ -1,17 +1,9 @@
 // Why a set that's only edited where it's unsure is the one that the moves lead to.
 part of frontier
 
-pub spec fn stay_inside(moves: [List<Move>]) -> Bool {
-  every own in moves {
-    every move in own { move.target < moves.size }
-  }
-}
-
 pub spec fn lead_to(moves: [Move], node: Int) -> Bool {
   any move in moves { move.target == node }
 }
-
-spec fn count_to(moves: [Move], target: Int) -> Int { moves.count(move => move.target == target) }
 
 // How many moves lead to a target from the nodes of a set that are below a limit.
 spec fn count_moves(moves: [List<Move>], nodes: [Bool], target: Int, limit: Int) -> Int {
@@ -20,7 +12,7 @@ spec fn count_moves(moves: [List<Move>], nodes: [Bool], target: Int, limit: Int)
 
   if limit <= 0 or limit > min(moves.size, nodes.size) { return 0 }
   count_moves(moves, nodes, target, limit - 1)
-    + if nodes[limit - 1] { count_to(moves[limit - 1], target) } else { 0 }
+    + if nodes[limit - 1] { moves_to(moves[limit - 1], target) } else { 0 }
 }
 
 spec fn NodeSet.is_counted(self, moves: [List<Move>]) -> Bool {

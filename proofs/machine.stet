@@ -14,6 +14,13 @@ pub spec fn are_in_order(moves: [Move]) -> Bool {
   }
 }
 
+// Whether every move leads to one of these nodes.
+pub spec fn stay_inside(moves: [List<Move>]) -> Bool {
+  every own in moves {
+    every move in own { move.target < moves.size }
+  }
+}
+
 spec fn are_well_formed(moves: [List<Move>]) -> Bool {
   moves.size >= 1 and every state in 0..moves.size {
     moves[state].size > 0
@@ -145,7 +152,9 @@ spec fn are_sources(sources: [List<Size>], moves: [List<Move>], next: Int, liste
   }
 }
 
-spec fn moves_to(moves: [Move], target: Int) -> Int { moves.count(move => move.target == target) }
+pub spec fn moves_to(moves: [Move], target: Int) -> Int {
+  moves.count(move => move.target == target)
+}
 
 spec fn moves_not_done(moves: [Move], is_done: [Bool]) -> Int {
   moves.count(move => not (is_done.get(move.target) else false))
@@ -185,11 +194,6 @@ pub proof fn walks_join(machine: Machine, state: Int, first: [u8], second: [u8])
     }
 
   if not second.is_empty() { walks_join(machine, state, first, second[..second.size - 1]) }
-}
-
-pub proof fn walk_ends_in_a_state(machine: Machine, state: Int, stream: [u8]) {
-  require 0 <= state < machine.moves.size
-  claim if machine.state_after(state, stream) is some(end) { 0 <= end < machine.moves.size }
 }
 
 pub proof fn walk_has_no_sequence(machine: Machine, stream: [u8], sequence: [u8]) {

@@ -164,7 +164,7 @@ proof fn path_has_stream(
 
 // What `find_dead_ends` claims.
 spec fn marks_dead_ends(is_dead_end: [Bool], moves: [List<Move>]) -> Bool {
-  is_dead_end.size == moves.size and frontier.stay_inside(moves) and every node in 0..moves.size {
+  is_dead_end.size == moves.size and machine.stay_inside(moves) and every node in 0..moves.size {
     if is_dead_end[node] {
       machine.ends_within(moves, node, moves.size)
     } else {
