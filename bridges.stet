@@ -6,7 +6,6 @@
 
 part proofs/bridges, proofs/nodes
 
-import ./frontier
 import ./machine { Move }
 import ./matcher { Matcher, root }
 import ./reach
@@ -54,11 +53,8 @@ pub fn Bridges.new(
 
   matcher = Matcher(forbidden)
   moves = machine.all_safe_moves(matcher, alphabet)
-  prove is_graph(rules, matcher, moves)
   search: ProofOnly<Search> = proof_only(Search { rules, matcher, prefix, gap, suffix })
   takes_suffix = nodes_taking(search, moves, suffix)
-  proof allowed_is_clean(rules, prefix)
-  proof beginning_is_clean(rules, [], prefix)
   if not takes_suffix[root] { fail :unclean_suffix }
 
   ends = head_nodes(proof_only(rules), matcher, moves, prefix, gap)
@@ -71,9 +67,7 @@ pub fn Bridges.new(
 fn nodes_taking(search: ProofOnly<Search>, moves: [List<Move>], suffix: [u8]) -> List<Bool> {
   proved require is_graph(search.rules, search.matcher, moves) and suffix == search.suffix
   claim search.has_row(result, 0)
-  claim if search.rules.is_clean([]) { result[root] == search.rules.is_clean(suffix) } by {
-    walk_keeps_clean(search.rules, search.matcher, moves, [], suffix)
-  }
+  claim if search.rules.is_clean([]) { result[root] == search.rules.is_clean(suffix) }
 
   claim never panics
   claim terminates
@@ -155,9 +149,6 @@ fn rows_up_to(
 
   var fits: List<List<Bool>> = [takes_suffix]
   for shorter in 0..length {
-    invariant fits.size == shorter + 1
-    invariant every at, row in fits { search.has_row(row, at) }
-
     fits.push(next_row(search, moves, fits[shorter], proof_only(shorter)))
   }
 

@@ -143,6 +143,13 @@ pub fn Collector.add(edit self, packet: [u8]) -> Receipt fails BadPacket {
   (index, place) = @settings.layout.locate(number)
   member = Member { place, last_size, piece }
   if @held.get(index, place) is some(known) {
+    // Packets of one lot never conflict.
+    prove every data: List<u8> {
+      if @is_collecting(data) and @settings.is_packet(packet, data, number) { known == member }
+    } by {
+      place_has_one_member(@settings.lot_of(data), index, known, member)
+    }
+
     if known != member { fail :conflict(number) }
     return Receipt { number, is_new: false }
   }
@@ -234,6 +241,10 @@ pub fn Collector.data(self) -> List<u8>? fails BadData {
   if @whole is some(whole) {
     found = whole.data() else fail :mixed
     if @max_size is some(largest) and found.size > largest { fail :too_large }
+
+    // These save a long search.
+    prove @settings.layout.packet_count(whole.piece_count) <= 1 << 24
+    proof fewer_pieces_take_fewer(@settings.layout, found.size, whole.piece_count)
     if @held.outnumbers(found.size) { fail :mixed }
     return found
   }

@@ -126,6 +126,7 @@ pub fn Held.has_enough(self, piece_count: Int) -> Bool {
       result == @all_have_enough(lot)
     }
   } by {
+    // This is why it's enough to look at one group.
     enough_is_found(self, lot)
   }
 
@@ -219,12 +220,6 @@ pub fn Held.find_size(self) -> u64? {
 
     start.extend(piece)
     found = frame.read_size(start) catch _ { return none }
-    prove every lot: Lot {
-      if @is_from(lot) { is_size_read(found, start, lot.data.size) }
-    } by {
-      prove starts_like(start, leb128.encoding(u64(lot.data.size)))
-    }
-
     if found is some((_, size)) { return size }
   }
 

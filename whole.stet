@@ -100,8 +100,6 @@ pub fn Whole.group_changed_by(self, held: Held, index: Int, member: Member) -> I
   proved require 0 <= index and @is_from(held.groups) and @layout == held.layout
   claim every now: Held {
     if now.is_after(held, index, member) { @is_from_except(now.groups, result) }
-  } by {
-    prove Pieces { list: @pieces_of(index) }.list == @pieces_of(index)
   }
 
   is_past = index >= @layout.group_count(@piece_count)
@@ -178,6 +176,7 @@ fn write_group(edit bytes: [u8], shape: Layout, piece_count: Int, index: Int, gr
       or pieces_in(bytes, shape, piece_count, other)
         == pieces_in(old bytes, shape, piece_count, other)
   } by {
+    // A program that imports the package needs this step.
     other_group_is_kept(old bytes, bytes, shape, piece_count, index, other)
   }
 

@@ -279,11 +279,6 @@ proof fn row_decides(
   claim rules.always_bridges(prefix, gap, length, suffix) == every node in nodes { row[node] }
 }
 
-proof fn allowed_is_clean(rules: Rules, stream: [u8]) {
-  require rules.allows(stream)
-  claim rules.is_clean(stream)
-}
-
 // Whether every stream that has a bridge of length `a` has one of length `b`.
 spec fn bridges_imply(rules: Rules, a: Int, b: Int, suffix: [u8]) -> Bool {
   every stream: Stream {

@@ -15,6 +15,17 @@ proof fn more_data_takes_more(shape: Layout, less: Int, more: Int) {
   if 0 <= less <= more { longer_data_has_longer_length(less, more) }
 }
 
+proof fn fewer_pieces_take_fewer(shape: Layout, size: Size, piece_count: Int) {
+  require 1 <= piece_count <= 1 << 24,
+    leb128.encoding(size).size + size + 4 <= piece_count * shape.room
+  claim shape.packets_for(size) <= shape.packet_count(piece_count)
+}
+
+proof fn place_has_one_member(lot: Lot, index: Int, a: Member, b: Member) {
+  require lot.has_member(index, a), lot.has_member(index, b), a.place == b.place
+  claim a == b
+}
+
 proof fn lacking_in_group(collector: Collector, index: Int, count: Int) {
   spec span = collector.settings.layout.group_size + collector.settings.layout.spares
 

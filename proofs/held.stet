@@ -147,13 +147,6 @@ proof fn enough_is_found(held: Held, lot: Lot) {
   if held.first_short_group < last { prove not held.has_enough_in(lot, held.first_short_group) }
 }
 
-// Whether what was found in these bytes is the size, or else they have only part of its varint.
-spec fn is_size_read(found: (Size, u64)?, bytes: [u8], size: Int) -> Bool {
-  require size >= 0
-
-  if found is some((_, known)) { known == size } else { bytes.size < leb128.encoding(size).size }
-}
-
 proof fn length_has_piece(start: [u8], lot: Lot, at: Int) {
   require 0 <= at,
     are_first_pieces(start, lot, at),

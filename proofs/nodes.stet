@@ -8,10 +8,6 @@ spec fn is_graph(rules: Rules, matcher: Matcher, moves: [List<Move>]) -> Bool {
     and every own in moves { machine.are_in_order(own) }
 }
 
-proof fn beginning_is_clean(rules: Rules, first: [u8], second: [u8]) {
-  claim if rules.is_clean(first + second) { rules.is_clean(first) }
-}
-
 proof fn reads_join(matcher: Matcher, first: [u8], second: [u8]) {
   claim matcher.node_after(root, first + second)
     == matcher.node_after(matcher.node_after(root, first), second)
