@@ -24,7 +24,7 @@ None.
 
 ### Messages
 - `decode` takes exactly one message. Symbols after it are refused.
-- A message that's too large fails with the offset of the block that completes its length.
+- A message is too large as soon as the block that completes its length is whole, and not before. The failure has that block's offset.
 - If one block has several kinds of damage, the first of these is named: a symbol that isn't allowed, an unused block, a malformed size, too large, bad padding.
 - A Sender may be copied, so that a caller can go back after a failed write.
 
@@ -35,5 +35,7 @@ None.
 - A packet that was made with another group size or number of spares is refused as damaged, like one with another label.
 - A group is rebuilt from its lowest numbers, and no other choice is tried.
 - If there are enough packets and they fail the check, the data fails as mixed even if its length is too large, since the length may be wrong too.
-- If mixed packets disagree about where the data ends, and a piece of the length isn't held, the earliest end decides which are missing. So it does if the length is malformed, or needs over 2^24 packets.
+- In telling whether most packets lie past the data's end, spares count, and repeats and refused packets don't.
+- Until a Collector knows where the data ends, it lists nothing as missing after the highest group that it has a packet of.
+- If mixed packets disagree about where the data ends, the length decides which are missing, so long as its own pieces are held. Otherwise the earliest end does, as it does if the length is malformed or needs over 2^24 packets.
 - Asking for the data fails as mixed once there are enough packets for the earliest end that a packet gives, unless there are enough for the length too.
