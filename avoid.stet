@@ -24,7 +24,7 @@ import ./bridges { Bridges }
 import ./ends { Ends }
 import ./erasure
 import ./frame { is_within, starts_like }
-import ./group { Group, Member, Pieces, members_are_counted, only_one_is_given }
+import ./group { Member, members_are_counted, only_one_is_given }
 import ./held { Held, are_first_pieces, has_place, none_is_past, number_is_located }
 import ./layout { Layout }
 import ./limbs

@@ -5,7 +5,7 @@ part proofs/whole
 
 import ./erasure
 import ./frame { Extent }
-import ./group { Group, Member, Pieces }
+import ./group { Group, Member }
 import ./held { Held }
 import ./layout { Layout }
 import ./seal
